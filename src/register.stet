@@ -1,0 +1,75 @@
+// Says who held each name on each day: which page an address, or which section an anchor. Days are
+// counted as Date.day_number counts them.
+
+// The `until` of a tenure that hasn't ended. It's later than any date.
+pub const no_end = Int.max_value()
+
+// The holder has the name on the day `from`, and no longer has it on the day `until`.
+pub data Tenure<Holder> { holder: Holder, from: Int, until: Int }
+
+pub type Register<Name: Key + Copy + Owned, Holder: Equal + Copy + Owned> {
+  tenures: Map<Name, List<Tenure<Holder>>> = Map(),
+}
+  claim every _, tenures in @tenures {
+    every a in tenures {
+      every b in tenures { a.holder == b.holder or not overlap(a, b) }
+    }
+  }
+
+fn overlap<Holder>(a: Tenure<Holder>, b: Tenure<Holder>) -> Bool {
+  max(a.from, b.from) < min(a.until, b.until)
+}
+
+pub fn Register.new<Name: Key + Copy + Owned, Holder: Equal + Copy + Owned>() -> Register<Name, Holder> {
+  Register {}
+}
+
+pub spec fn Register.holds(self, name: Name, holder: Holder, day: Int) -> Bool {
+  @tenures.get(name) is some(tenures) and any tenure in tenures {
+    tenure.holder == holder and tenure.from <= day < tenure.until
+  }
+}
+
+pub fn Register.holder(self, name: Name, day: Int) -> Holder? {
+  claim every holder: Holder { @holds(name, holder, day) == (result == some(holder)) }
+
+  tenures = try @tenures.get(name)
+  tenures.first_where(tenure => tenure.from <= day < tenure.until)?.holder
+}
+
+// If someone else has the name on one of those days, adds nothing, and returns their tenure.
+pub fn Register.add(edit self, name: Name, new: Tenure<Holder>) -> Tenure<Holder>? {
+  claim if result is some(rival) {
+    identical(self, old self)
+      and rival.holder != new.holder
+      and new.from <= max(rival.from, new.from) < new.until
+      and @holds(name, rival.holder, max(rival.from, new.from))
+  }
+
+  claim if result is none {
+    every other: Name, holder: Holder, day: Int {
+      @holds(other, holder, day)
+        == ((old self).holds(other, holder, day)
+          or (other == name and holder == new.holder and new.from <= day < new.until))
+    }
+  }
+
+  if @tenures.get(name) is some(tenures) {
+    rival = tenures.first_where(held => held.holder != new.holder and overlap(held, new))
+    if rival is not none { return rival }
+  }
+
+  @tenures.get_or_insert(name, []).push(new)
+  none
+}
+
+// No name has two holders on one day.
+pub proof fn is_never_shared<Name: Key + Copy + Owned, Holder: Equal + Copy + Owned>(
+  register: Register<Name, Holder>,
+  name: Name,
+  a: Holder,
+  b: Holder,
+  day: Int,
+) {
+  claim if register.holds(name, a, day) and register.holds(name, b, day) { a == b }
+}
