@@ -1,0 +1,111 @@
+// Follows a page through merges, splits and retirement.
+import ./names { PageKey }
+import ./register { no_end }
+
+// On this day a page's content passed to its heirs. A merge has one, a split has several, which may
+// include the page itself, and a retirement has none.
+pub data Handover { day: Int, heirs: List<PageKey> }
+
+pub data Lineage { handovers: Map<PageKey, List<Handover>> = Map() }
+
+// Whether some of what `page` had on the day `from` is in `target` on the day `to`. This goes a day
+// at a time, and says what `successors` has to find.
+pub spec fn Lineage.leads_to(self, page: PageKey, from: Int, to: Int, target: PageKey) -> Bool {
+  decreases to - from
+
+  if from >= to { return page == target }
+
+  if @handovers.get(page) is some(handovers)
+      and handovers.first_where(handover => handover.day == from + 1) is some(handover) {
+    any heir in handover.heirs { @leads_to(heir, from + 1, to, target) }
+  } else {
+    @leads_to(page, from + 1, to, target)
+  }
+}
+
+// The pages that have, on the day `to`, what `page` had on the day `from`.
+pub fn Lineage.successors(self, page: PageKey, from: Int, to: Int) -> Set<PageKey> {
+  require to < no_end
+  claim every target: PageKey { result.has(target) == @leads_to(page, from, to, target) }
+
+  var pages = Set.of([copy page]), day = from
+  loop {
+    invariant every target: PageKey {
+      @leads_to(page, from, to, target) == any each in pages { @leads_to(each, day, to, target) }
+    }
+
+    next = @next_handover(pages, day)
+    spec last_quiet = min(next - 1, to)
+    prove every target: PageKey {
+      every each in pages {
+        @leads_to(each, day, to, target) == @leads_to(each, max(day, last_quiet), to, target)
+      }
+    } by {
+      skips_quiet_days(self, each, day, last_quiet, to, target)
+    }
+
+    if next > to { return pages }
+
+    prove every target: PageKey {
+      every each in pages {
+        @leads_to(each, day, to, target)
+          == any heir in @heirs(each, next) { @leads_to(heir, next, to, target) }
+      }
+    }
+
+    pages = @hand_over(pages, next)
+    day = next
+  }
+}
+
+spec fn Lineage.is_quiet(self, page: PageKey, after: Int, before: Int) -> Bool {
+  @handovers.get(page) is not some(_)
+    or every handover in @handovers[page] { not (after < handover.day < before) }
+}
+
+// The first day after this one on which any of the pages hands over, or `no_end`.
+pub fn Lineage.next_handover(self, pages: Set<PageKey>, after: Int) -> Int {
+  claim result == no_end or result > after
+  claim every page in pages { @is_quiet(page, after, result) }
+
+  var next = no_end
+  for page in pages {
+    for handover in @handovers.get(page) else continue {
+      if after < handover.day < next { next = handover.day }
+    }
+  }
+
+  next
+}
+
+fn Lineage.heirs(self, page: PageKey, day: Int) -> List<PageKey> {
+  handover = @handovers.get(page)?.first_where(each => each.day == day) else return [copy page]
+  copy handover.heirs
+}
+
+// Where the content of these pages is once this day's handovers have been made.
+pub fn Lineage.hand_over(self, pages: Set<PageKey>, day: Int) -> Set<PageKey> {
+  claim every heir: PageKey {
+    result.has(heir) == any page in pages { @heirs(page, day).has(heir) }
+  }
+
+  var heirs = Set<PageKey>()
+  for page in pages { heirs.extend(@heirs(page, day)) }
+  heirs
+}
+
+proof fn skips_quiet_days(
+  lineage: Lineage,
+  page: PageKey,
+  from: Int,
+  last: Int,
+  to: Int,
+  target: PageKey,
+) {
+  require last <= to, lineage.is_quiet(page, from, last + 1)
+  claim lineage.leads_to(page, from, to, target)
+    == lineage.leads_to(page, max(from, last), to, target)
+  decreases last - from
+
+  if from < last { skips_quiet_days(lineage, page, from + 1, last, to, target) }
+}
