@@ -1,0 +1,31 @@
+// Short ways for tests to write steps and sites. A day is a number of days after 2020-01-01.
+import format { Flat }
+import time { Date }
+import ./names { Address, PageKey }
+import ./steps { Action, Merge, PageAt, Retire, Split, Step }
+
+pub fn date(day: Int) -> Date {
+  Date { year: 2020, month: 1, day: 1 }.plus_days(day) else panic("a test's day is a date")
+}
+
+pub fn address(path: Str) -> Address { Address.read(path) else panic("a test's path is valid") }
+
+fn step(day: Int, action: Action) -> Step { Step { on: date(day), action: Flat(action) } }
+
+pub fn publish(day: Int, page: PageKey, path: Str) -> Step {
+  step(day, :publish(PageAt { page, address: address(path) }))
+}
+
+pub fn rename(day: Int, page: PageKey, path: Str) -> Step {
+  step(day, :rename(PageAt { page, address: address(path) }))
+}
+
+pub fn merge(day: Int, page: PageKey, into: PageKey) -> Step {
+  step(day, :merge(Merge { page, into }))
+}
+
+pub fn split(day: Int, page: PageKey, into: List<PageKey>) -> Step {
+  step(day, :split(Split { page, into }))
+}
+
+pub fn retire(day: Int, page: PageKey) -> Step { step(day, :retire(Retire { page })) }

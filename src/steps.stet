@@ -1,0 +1,34 @@
+// The things that can happen to a site, as writers send them.
+import format { Flat }
+import json { Json }
+import time { Date }
+import ./names { Address, PageKey }
+
+// An action holds from the start of its day.
+pub data Step is Json { on: Date, action: Flat<Action> }
+
+pub type Action = publish(PageAt) | rename(PageAt) | merge(Merge) | split(Split) | retire(Retire)
+
+pub Action is Json { tag = :member("type") }
+
+pub data PageAt { page: PageKey, address: Address }
+pub data Merge { page: PageKey, into: PageKey } where page != into, "can't merge a page into itself"
+pub data Retire { page: PageKey }
+
+// The page carries on if it's one of the parts.
+pub data Split { page: PageKey, into: Parts }
+
+pub type Parts = List<PageKey>
+  where 2 <= it.size <= 100 and Set.of(it).size == it.size, "must be 2 to 100 different pages"
+
+pub fn Step.day(self) -> Int { @on.day_number() }
+
+// The pages that the action passes its page's content to, if it's one that does.
+pub fn Action.heirs(self) -> List<PageKey>? {
+  match self {
+    :merge(merge) => [copy merge.into]
+    :split(split) => copy split.into
+    :retire(_) => List<PageKey>()
+    :publish(_) | :rename(_) => none
+  }
+}
