@@ -4,14 +4,25 @@ import json { Json }
 import keys
 import sql { Row }
 import server/auth
-import server/http { Staff }
+import server/http { SignedIn, Staff }
 import server/tables
+import server/verbs
 
 // In order of rank, since the library knows a role by its number. Each may do all that those before
 // it may.
 pub type Role = reader | writer | editor | admin
 pub Role is Json
 pub Role is Row
+
+pub type Reader = SignedIn<Text>
+pub type Writer = verbs.HasRole<Text, 1>
+pub type Editor = verbs.HasRole<Text, 2>
+
+expect Int(Role.writer) == 1 and Int(Role.editor) == 2
+
+pub fn account_id(caller: SignedIn<Text>) -> Int {
+  caller.id.to_int() else panic("sign_in gives an account's number")
+}
 
 // The first migration adds this account, which is an admin.
 const admin_id: Str = "1"

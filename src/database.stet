@@ -22,5 +22,49 @@ pub Migrations is db.Schema {
         insert into account (name, role) values ('admin', 'admin')
         """,
     ),
+    db.step(
+      "create_change",
+      """
+        create table change (
+          id bigserial primary key,
+          status text not null,
+          note text not null,
+          steps jsonb not null,
+          author_id bigint not null references account,
+          created_at timestamptz not null default now())
+        """,
+    ),
+
+    // These tables hold only what's in force. page_heir and page_address follow from step. They let
+    // a request find its part of the history, and the database refuse a shared address by itself.
+    db.step(
+      "create_history",
+      """
+        create extension if not exists btree_gist;
+
+        create table step (
+          change_id bigint not null references change,
+          page text,
+          body jsonb not null);
+        create index step_by_page on step (page);
+
+        create table page_heir (
+          change_id bigint not null references change,
+          page text not null,
+          heir text not null);
+        create index page_heir_by_page on page_heir (page);
+        create index page_heir_by_heir on page_heir (heir);
+
+        create table page_address (
+          page text not null,
+          address text not null,
+          from_day date not null,
+          until_day date check (until_day > from_day),
+          primary key (page, from_day),
+          constraint one_page_at_an_address
+            exclude using gist (address with =, daterange(from_day, until_day) with &&));
+        create index page_address_by_address on page_address (address)
+        """,
+    ),
   ]
 }

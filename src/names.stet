@@ -1,8 +1,12 @@
 // What pages, sections and their locations are called.
+import sql { Row }
 
 // A key names a piece of content for good, wherever it moves. Writers choose them.
 pub type PageKey = distinct Text where is_key(it), "must be 1 to 100 of a-z, 0-9, - and _"
 pub type SectionKey = distinct Text where is_key(it), "must be 1 to 100 of a-z, 0-9, - and _"
+
+pub PageKey is Row
+pub SectionKey is Row
 
 fn is_key(text: Str) -> Bool {
   1 <= text.size <= 100 and text.bytes.all(c => c is 'a'..='z' | '0'..='9' | '-' | '_')

@@ -1,12 +1,15 @@
-// Helpers for the tests that run the real server beside an empty database. A scene's clock starts
-// on 2027-03-01.
+// Helpers for the tests that run the real server beside an empty database.
 import json
 import keys { FakeKeys }
 import server/db { Schema }
-import server/scenarios { TestClient, as_user }
+import server/scenarios { Reply, TestClient, as_user }
 import server/test_db
 import ./database
 import ./main
+import ./steps { Step }
+
+// A scene starts on 2027-03-01, which is this day as sample.tests counts them.
+pub const first_day = 2_616
 
 const admin_token: Str = "the admin's token for tests"
 
@@ -27,4 +30,8 @@ pub fn join(name: Str, role: Str) -> TestClient {
   body = json.object().text("name", name).text("role", role).finish()
   id = admin().post("/accounts", body).int_at("id")
   with_token(name, admin().post("/accounts/{id}/token", "").text_at("token"))
+}
+
+pub fn record(client: TestClient, steps: [Step]) -> Reply {
+  client.post("/records", json.object().put("steps", steps).finish())
 }

@@ -13,6 +13,12 @@ pub data Conflict { problem: Problem, on: Date, detail: Text }
 // A page's time at one address, up to but not including the day `until`.
 pub data Stay { address: Address, from: Int, until: Int = no_end }
 
+pub fn Stay.from_date(self) -> Date { Date.from_day_number(@from) }
+
+pub fn Stay.until_date(self) -> Date? {
+  if @until == no_end { none } else { Date.from_day_number(@until) }
+}
+
 pub type Site {
   pub readonly stays: Map<PageKey, List<Stay>> = Map(),  // each page's, in order
   pub readonly addresses: Register<Address, PageKey> = Register.new(),

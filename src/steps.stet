@@ -5,7 +5,8 @@ import time { Date }
 import ./names { Address, PageKey }
 
 // An action holds from the start of its day.
-pub data Step is Json { on: Date, action: Flat<Action> }
+pub data Step { on: Date, action: Flat<Action> }
+pub Step is Json { is_saved = true }
 
 pub type Action = publish(PageAt) | rename(PageAt) | merge(Merge) | split(Split) | retire(Retire)
 
@@ -31,4 +32,20 @@ pub fn Action.heirs(self) -> List<PageKey>? {
     :retire(_) => List<PageKey>()
     :publish(_) | :rename(_) => none
   }
+}
+
+// The page that the action is done to.
+pub fn Action.page(self) -> PageKey {
+  match self {
+    :publish(new) | :rename(new) => new.page
+    :merge(merge) => merge.page
+    :split(split) => split.page
+    :retire(retire) => retire.page
+  }
+}
+
+pub fn Action.pages(self) -> List<PageKey> { [@page()] + (@heirs() else []) }
+
+pub fn Action.address(self) -> Address? {
+  if self is :publish(new) | :rename(new) { new.address } else { none }
 }

@@ -1,0 +1,40 @@
+// A change is some steps that stand or fall together. A writer's record of the past is in force at
+// once.
+import error
+import json { Json }
+import time
+import server/db { Tx }
+import server/http { Created }
+import server/row
+import server/tables
+import server/verbs { Verbs }
+import ./access { Writer }
+import ./history
+import ./steps { Step }
+
+pub fn add_routes(edit router: http.Router<Text>) { router.change("POST /records", add_record) }
+
+type Changes {}
+Changes is tables.Shared { name = "change" }
+
+type Note = Text where it.char_count() <= 2_000
+type Steps = List<Step> where 1 <= it.size <= 1_000
+
+data NewRecord is Json { note: Note = "", steps: Steps }
+data Saved is Json { id: Int }
+
+fn add_record(writer: Writer, edit tx: Tx, new: NewRecord) -> Created<Saved> {
+  today = time.date(Clock.now())
+  if new.steps.any(step => step.on > today) {
+    fail error.bad_request("a step after today needs an editor's approval", code: "in_the_future")
+  }
+
+  id = row.required(tx.execute_one<Int>("""
+    insert into {Changes.rows()} (status, note, steps, author_id)
+    values ('recorded', {new.note}, {json.AsText(copy new.steps)}, {access.account_id(writer.caller)})
+    returning id
+    """))
+
+  history.add(edit tx, id, new.steps)
+  Created(Saved { id })
+}

@@ -1,0 +1,74 @@
+import keys
+import tasks
+import server/db
+import server/scenarios { anonymous }
+import server/test_db
+import ./sample { merge, publish, rename, retire }
+import ./scene { admin, join, record, with_server }
+import ./names
+
+with scenarios, Keys, keys.KeyChecks = scene.test_keys()
+
+test "only writers record, and only up to today" {
+  with_server(() => {
+    (rae, wes, today) = (join("rae", "reader"), join("wes", "writer"), scene.first_day)
+    expect record(anonymous(), [publish(today, "a", "/x")]).status() == 401
+    expect record(rae, [publish(today, "a", "/x")]).status() == 403
+    expect record(wes, [publish(today + 1, "a", "/x")]).text_at("code") == "in_the_future"
+    expect record(wes, []).status() == 400
+    expect record(wes, [publish(today, "a", "/x")]).status() == 201
+  })
+}
+
+test "an earlier holder of an address can be recorded later, if it left in time" {
+  with_server(() => {
+    expect record(admin(), [publish(10, "new", "/x")]).status() == 201
+
+    refused = record(admin(), [publish(0, "first", "/x"), rename(11, "first", "/y")])
+    expect refused.status() == 409 and refused.text_at("code") == "address_taken"
+    expect refused.text_at("error") == "on 2020-01-11, /x would belong to both first and new"
+    expect test_db.rows("select id from change").size == 1
+
+    expect record(admin(), [publish(0, "first", "/x"), rename(10, "first", "/y")]).status() == 201
+  })
+}
+
+test "a page can't end before another is merged into it" {
+  with_server(() => {
+    steps = [publish(0, "a", "/x"), publish(0, "b", "/y"), merge(10, "a", "b")]
+    expect record(admin(), steps).status() == 201
+    expect record(admin(), [retire(5, "b")]).text_at("code") == "no_such_page"
+    expect record(admin(), [retire(11, "b")]).status() == 201
+  })
+}
+
+test "when writers claim an address at once, only one gets it" {
+  with_server(() => {
+    (wes, pages) = (join("wes", "writer"), ["a", "b", "c"])
+    statuses =
+      tasks.map_index(3, i => record(wes, [publish(i, names.PageKey(pages[i]), "/x")]).status())
+    expect statuses.sorted() == [201, 409, 409]
+    expect test_db.rows("select page from page_address").size == 1
+  })
+}
+
+test "the database itself refuses a second page at an address" {
+  with_server(() => {
+    expect record(admin(), [publish(0, "a", "/x"), retire(10, "a")]).status() == 201
+    with db.Pool = db.new_pool(), db.Db = test_db.of_scene() {
+      expect db.execute(
+        "insert into page_address values ('b', '/x', '2020-01-10', null)"
+      ) fails error.Error { status: 409, .. }
+      expect db.execute("insert into page_address values ('b', '/x', '2020-01-11', null)") == 1
+    }
+  })
+}
+
+test "a retry isn't refused for the record that it made itself" {
+  with_server(() => {
+    wes = join("wes", "writer").with_header("idempotency-key", "k")
+    _ = simulate(only: [:lost_reply], () => record(wes, [publish(0, "a", "/x")]))
+    expect record(wes, [publish(0, "a", "/x")]).status() == 201
+    expect test_db.rows("select id from change").size == 1
+  })
+}

@@ -1,0 +1,103 @@
+// Keeps the steps that are in force. A site can be large, so each request loads only the part that
+// it depends on.
+import json
+import sql { Row }
+import time { Date }
+import server/db { Tx }
+import server/tables
+import ./names { Address, PageKey }
+import ./refusals
+import ./site { Site }
+import ./steps { Step }
+
+data StepRow is Row { change_id: Int, page: PageKey, body: json.AsText<Step> }
+StepRow is tables.Shared { name = "step" }
+
+data HeirRow is Row { change_id: Int, page: PageKey, heir: PageKey }
+HeirRow is tables.Shared { name = "page_heir" }
+
+data StayRow is Row { page: PageKey, address: Address, from_day: Date, until_day: Date? }
+StayRow is tables.Shared { name = "page_address" }
+
+// Puts a change's steps in force, or fails with 409 if they disagree with the history.
+pub fn add(edit tx: Tx, change_id: Int, steps: [Step]) {
+  site = checked_site(load_affected(edit tx, steps) + steps)
+
+  var rows = List<StepRow>(), heirs = List<HeirRow>()
+  for step in steps {
+    page = step.action.value.page()
+    rows.push(StepRow { change_id, page, body: json.AsText(copy step) })
+    for heir in step.action.value.heirs() else continue {
+      heirs.push(HeirRow { change_id, page, heir })
+    }
+  }
+
+  _ = tx.insert_all(StepRow.rows(), rows)
+  _ = tx.insert_all(HeirRow.rows(), heirs)
+  save_stays(edit tx, site, pages_named(steps))
+}
+
+fn checked_site(steps: [Step]) -> Site {
+  Site.of(steps) catch conflict { fail refusals.of_conflict(conflict) }
+}
+
+fn save_stays(edit tx: Tx, site: Site, pages: [PageKey]) {
+  var rows = List<StayRow>()
+  for page in pages {
+    for stay in site.stays.get(page) else continue {
+      rows.push(StayRow {
+        page,
+        address: stay.address,
+        from_day: stay.from_date(),
+        until_day: stay.until_date(),
+      })
+    }
+  }
+
+  tx.execute("delete from {StayRow.rows()} where page = any({pages})")
+  _ = tx.insert_all(StayRow.rows(), rows)
+}
+
+fn pages_named(steps: [Step]) -> List<PageKey> {
+  Set.of(steps.flat_map(step => step.action.value.pages())).keys()
+}
+
+// Everything that these steps could disagree with: their pages, the pages that hand over to those,
+// and every other holder of their pages' addresses.
+fn load_affected(edit tx: Tx, steps: [Step]) -> List<Step> {
+  named = pages_named(steps)
+  addresses = steps.filter_map(step => step.action.value.address())
+    + tx.all<Address>("select address from {StayRow.rows()} where page = any({named})")
+
+  load(edit tx, with_ancestors(edit tx, named) + holders(edit tx, addresses))
+}
+
+// All the steps of these pages and of their heirs. Nothing that those refer to is left out, so they
+// make a Site by themselves.
+fn load(edit tx: Tx, pages: [PageKey]) -> List<Step> {
+  family = with_descendants(edit tx, pages)
+  tx.all<json.AsText<Step>>("select body from {StepRow.rows()} where page = any({family})")
+    .map(body => copy body.value)
+}
+
+fn holders(edit tx: Tx, addresses: [Address]) -> List<PageKey> {
+  tx.all<PageKey>("select distinct page from {StayRow.rows()} where address = any({addresses})")
+}
+
+fn with_descendants(edit tx: Tx, pages: [PageKey]) -> List<PageKey> {
+  tx.all<PageKey>("""
+    with recursive family (member) as (
+      select unnest({pages}::text[])
+      union select heir from {HeirRow.rows()} join family on page = member)
+    select member from family
+    """)
+}
+
+fn with_ancestors(edit tx: Tx, pages: [PageKey]) -> List<PageKey> {
+  tx.all<PageKey>("""
+    with recursive family (member) as (
+      select unnest({pages}::text[])
+      union select page from {HeirRow.rows()} join family on heir = member)
+    select member from family
+    """)
+}
