@@ -7,6 +7,7 @@ import server/db { Tx }
 import server/tables
 import ./names { Address, PageKey }
 import ./refusals
+import ./resolve { Citation }
 import ./site { Site }
 import ./steps { Step }
 
@@ -18,6 +19,14 @@ HeirRow is tables.Shared { name = "page_heir" }
 
 data StayRow is Row { page: PageKey, address: Address, from_day: Date, until_day: Date? }
 StayRow is tables.Shared { name = "page_address" }
+
+// As much of the site as it takes to resolve these citations, on any day.
+pub fn site_for(edit tx: Tx, citations: [Citation]) -> Site {
+  steps = load(edit tx, holders(edit tx, citations.map(citation => citation.address)))
+  Site.of(steps) catch _ {
+    panic("the steps in force agree, since each change was checked")
+  }
+}
 
 // Puts a change's steps in force, or fails with 409 if they disagree with the history.
 pub fn add(edit tx: Tx, change_id: Int, steps: [Step]) {

@@ -12,11 +12,13 @@ import ./access { Role }
 import ./accounts
 import ./changes
 import ./database
+import ./lookup
 import ./refusals
 
 fn add_routes(edit router: http.Router<Text>) {
   accounts.add_routes(edit router)
   changes.add_routes(edit router)
+  lookup.add_routes(edit router)
   router.health("/healthz", () => true)
 }
 

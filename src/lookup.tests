@@ -1,0 +1,42 @@
+import keys
+import server/scenarios { anonymous, kill, start }
+import ./sample { merge, publish, rename, split }
+import ./scene { admin, join, record, with_server }
+
+with scenarios, Keys, keys.KeyChecks = scene.test_keys()
+
+test "an old link is followed through a rename, a merge and a split, after a restart too" {
+  with_server(() => {
+    for steps in [
+      [publish(0, "rest", "/api"), publish(0, "web", "/web")],
+      [rename(10, "rest", "/legacy"), publish(10, "graphql", "/api")],
+      [merge(20, "rest", "web"), rename(20, "web", "/http")],
+      [split(30, "web", ["web", "sockets"]), publish(30, "sockets", "/ws")],
+    ] {
+      expect record(admin(), steps).status() == 201
+    }
+
+    kill()
+    start([])
+    rae = join("rae", "reader")
+    early = rae.get("/resolve?address=/api/&cited_on=2020-01-10")
+    expect early.text_at("outcome") == "ambiguous" and early.text_at("meant.page") == "rest"
+    expect early.int_at("successors.size") == 2
+    expect early.text_at("successors.0.address") == "/ws"
+    expect early.text_at("successors.1.address") == "/http"
+
+    late = rae.get("/resolve?address=/api&cited_on=2020-01-11")
+    expect late.text_at("outcome") == "found" and late.text_at("successors.0.page") == "graphql"
+  })
+}
+
+test "a question needs a token, a path, and a date that has come" {
+  with_server(() => {
+    expect anonymous().get("/resolve?address=/a&cited_on=2027-03-01").status() == 401
+    expect admin().get("/resolve?address=/a&cited_on=2027-03-01").text_at("outcome") == "unknown"
+    expect admin().get("/resolve?address=/a&cited_on=2027-03-02").text_at("code") == "in_the_future"
+    expect admin().get("/resolve?address=/a&cited_on=2027-02-30").status() == 400
+    expect admin().get("/resolve?address=a&cited_on=2027-03-01").status() == 400
+    expect admin().get("/resolve?address=/a").status() == 400
+  })
+}
