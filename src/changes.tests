@@ -3,7 +3,7 @@ import tasks
 import server/db
 import server/scenarios { anonymous }
 import server/test_db
-import ./sample { merge, publish, rename, retire }
+import ./sample { add_section, merge, move_section, publish, rename, retire }
 import ./scene { admin, join, record, with_server }
 import ./names
 
@@ -39,6 +39,18 @@ test "a page can't end before another is merged into it" {
     expect record(admin(), steps).status() == 201
     expect record(admin(), [retire(5, "b")]).text_at("code") == "no_such_page"
     expect record(admin(), [retire(11, "b")]).status() == 201
+  })
+}
+
+test "a section that's recorded late can't collide with one on a distant relative" {
+  with_server(() => {
+    pages: List<Step> = [publish(0, "a", "/a"), publish(0, "b", "/b"), publish(0, "c", "/c")]
+    merges = [merge(10, "a", "c"), merge(20, "b", "c")]
+    expect record(admin(), pages + merges + [add_section(0, "one", "a", "intro")]).status() == 201
+
+    late = add_section(0, "two", "b", "intro")
+    expect record(admin(), [copy late]).text_at("code") == "anchor_taken"
+    expect record(admin(), [late, move_section(20, "two", "c", "more")]).status() == 201
   })
 }
 

@@ -66,5 +66,12 @@ pub Migrations is db.Schema {
         create index page_address_by_address on page_address (address)
         """,
     ),
+    db.step(
+      "add_sections",
+      """
+        alter table step add column section text, add column anchor text;
+        create index step_by_section on step (section)
+        """,
+    ),
   ]
 }

@@ -5,13 +5,20 @@ import sql { Row }
 import time { Date }
 import server/db { Tx }
 import server/tables
-import ./names { Address, PageKey }
+import ./names { Address, Anchor, PageKey, SectionKey }
 import ./refusals
 import ./resolve { Citation }
 import ./site { Site }
 import ./steps { Step }
 
-data StepRow is Row { change_id: Int, page: PageKey, body: json.AsText<Step> }
+data StepRow is Row {
+  change_id: Int,
+  page: PageKey?,
+  section: SectionKey?,
+  anchor: Anchor?,
+  body: json.AsText<Step>,
+}
+
 StepRow is tables.Shared { name = "step" }
 
 data HeirRow is Row { change_id: Int, page: PageKey, heir: PageKey }
@@ -22,7 +29,7 @@ StayRow is tables.Shared { name = "page_address" }
 
 // As much of the site as it takes to resolve these citations, on any day.
 pub fn site_for(edit tx: Tx, citations: [Citation]) -> Site {
-  steps = load(edit tx, holders(edit tx, citations.map(citation => citation.address)))
+  steps = load(edit tx, holders(edit tx, citations.map(citation => citation.address)), [])
   Site.of(steps) catch _ {
     panic("the steps in force agree, since each change was checked")
   }
@@ -34,11 +41,17 @@ pub fn add(edit tx: Tx, change_id: Int, steps: [Step]) {
 
   var rows = List<StepRow>(), heirs = List<HeirRow>()
   for step in steps {
-    page = step.action.value.page()
-    rows.push(StepRow { change_id, page, body: json.AsText(copy step) })
-    for heir in step.action.value.heirs() else continue {
-      heirs.push(HeirRow { change_id, page, heir })
-    }
+    action = step.action.value
+    rows.push(StepRow {
+      change_id,
+      page: action.page(),
+      section: action.section(),
+      anchor: action.anchor(),
+      body: json.AsText(copy step),
+    })
+
+    page = action.page() else continue
+    for heir in action.heirs() else continue { heirs.push(HeirRow { change_id, page, heir }) }
   }
 
   _ = tx.insert_all(StepRow.rows(), rows)
@@ -71,22 +84,36 @@ fn pages_named(steps: [Step]) -> List<PageKey> {
   Set.of(steps.flat_map(step => step.action.value.pages())).keys()
 }
 
-// Everything that these steps could disagree with: their pages, the pages that hand over to those,
-// and every other holder of their pages' addresses.
+// Everything that these steps could disagree with. A section can be carried to any descendant of
+// its page, and meet one that was carried from any ancestor of that.
 fn load_affected(edit tx: Tx, steps: [Step]) -> List<Step> {
   named = pages_named(steps)
+  moved = steps.filter_map(step => step.action.value.section())
+  family = with_ancestors(edit tx, with_descendants(edit tx, named + pages_of(edit tx, moved)))
+  neighbors = tx.all<SectionKey>("""
+    select distinct section from {StepRow.rows()} where page = any({family}) and section is not null
+    """)
+
   addresses = steps.filter_map(step => step.action.value.address())
     + tx.all<Address>("select address from {StayRow.rows()} where page = any({named})")
 
-  load(edit tx, with_ancestors(edit tx, named) + holders(edit tx, addresses))
+  load(edit tx, family + holders(edit tx, addresses), moved + neighbors)
 }
 
-// All the steps of these pages and of their heirs. Nothing that those refer to is left out, so they
-// make a Site by themselves.
-fn load(edit tx: Tx, pages: [PageKey]) -> List<Step> {
-  family = with_descendants(edit tx, pages)
-  tx.all<json.AsText<Step>>("select body from {StepRow.rows()} where page = any({family})")
+// All the steps of these sections, of these pages and the sections' pages, and of their heirs.
+// Nothing that those steps refer to is left out, so they make a Site by themselves.
+fn load(edit tx: Tx, pages: [PageKey], sections: [SectionKey]) -> List<Step> {
+  family = with_descendants(edit tx, pages + pages_of(edit tx, sections))
+  tx.all<json.AsText<Step>>("""
+    select body from {StepRow.rows()}
+    where (section is null and page = any({family})) or section = any({sections})
+    """)
     .map(body => copy body.value)
+}
+
+fn pages_of(edit tx: Tx, sections: [SectionKey]) -> List<PageKey> {
+  tx.all<PageKey?>("select distinct page from {StepRow.rows()} where section = any({sections})")
+    .filter_map(page => page)
 }
 
 fn holders(edit tx: Tx, addresses: [Address]) -> List<PageKey> {

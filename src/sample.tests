@@ -1,14 +1,16 @@
 // Short ways for tests to write steps and sites. A day is a number of days after 2020-01-01.
 import format { Flat }
 import time { Date }
-import ./names { Address, PageKey }
-import ./steps { Action, Merge, PageAt, Retire, Split, Step }
+import ./names { Address, Anchor, PageKey, SectionKey }
+import ./steps { Action, Merge, PageAt, RemoveSection, Retire, SectionAt, Split, Step }
 
 pub fn date(day: Int) -> Date {
   Date { year: 2020, month: 1, day: 1 }.plus_days(day) else panic("a test's day is a date")
 }
 
 pub fn address(path: Str) -> Address { Address.read(path) else panic("a test's path is valid") }
+
+pub fn anchor(text: Str) -> Anchor { Anchor.read(text) else panic("a test's anchor is valid") }
 
 fn step(day: Int, action: Action) -> Step { Step { on: date(day), action: Flat(action) } }
 
@@ -29,3 +31,15 @@ pub fn split(day: Int, page: PageKey, into: List<PageKey>) -> Step {
 }
 
 pub fn retire(day: Int, page: PageKey) -> Step { step(day, :retire(Retire { page })) }
+
+pub fn add_section(day: Int, section: SectionKey, page: PageKey, at: Str) -> Step {
+  step(day, :add_section(SectionAt { section, page, anchor: anchor(at) }))
+}
+
+pub fn move_section(day: Int, section: SectionKey, page: PageKey, at: Str) -> Step {
+  step(day, :move_section(SectionAt { section, page, anchor: anchor(at) }))
+}
+
+pub fn remove_section(day: Int, section: SectionKey) -> Step {
+  step(day, :remove_section(RemoveSection { section }))
+}

@@ -2,11 +2,17 @@
 // steps that agree with each other.
 import time { Date }
 import ./lineage { Handover, Lineage }
-import ./names { Address, PageKey }
+import ./names { Address, Anchor, PageKey, SectionKey }
 import ./register { Register, Tenure, no_end }
-import ./steps { Action, Step }
+import ./steps { Action, SectionAt, Step }
 
-pub type Problem = address_taken | key_taken | no_such_page | twice_in_a_day
+pub type Problem =
+  | address_taken
+  | anchor_taken
+  | key_taken
+  | no_such_page
+  | no_such_section
+  | twice_in_a_day
 
 pub data Conflict { problem: Problem, on: Date, detail: Text }
 
@@ -19,10 +25,21 @@ pub fn Stay.until_date(self) -> Date? {
   if @until == no_end { none } else { Date.from_day_number(@until) }
 }
 
+pub data Spot { page: PageKey, anchor: Anchor }
+
+// A section was put at this spot, or removed if there's none.
+pub data Placement { day: Int, spot: Spot? }
+
 pub type Site {
   pub readonly stays: Map<PageKey, List<Stay>> = Map(),  // each page's, in order
   pub readonly addresses: Register<Address, PageKey> = Register.new(),
   pub readonly lineage: Lineage = Lineage {},
+
+  // A section stays on its page until it's placed again or the page ends, and then it goes to the
+  // page's heirs. So sections follow only the handovers that end a page.
+  pub readonly placements: Map<SectionKey, List<Placement>> = Map(),  // each section's, in order
+  pub readonly endings: Lineage = Lineage {},
+  pub readonly anchors: Register<Spot, SectionKey> = Register.new(),
 }
 
 // The steps may be in any order. Those of one day take effect together, so two pages can swap
@@ -38,6 +55,7 @@ pub fn Site.of(steps: [Step]) -> Site {
   }
 
   site.register_addresses()
+  site.register_anchors()
   site
 }
 
@@ -46,11 +64,14 @@ pub fn Site.address_of(self, page: PageKey, day: Int) -> Address? {
 }
 
 // A page has to be there before a day to hand over on it, and to outlast that to be renamed on it.
+// Sections are placed on the pages that the day ends with.
 fn turn_in_day(action: Action) -> Int {
   match action {
     :merge(_) | :split(_) | :retire(_) => 0
     :publish(_) => 1
     :rename(_) => 2
+    :add_section(_) => 3
+    :move_section(_) | :remove_section(_) => 4
   }
 }
 
@@ -61,6 +82,9 @@ fn Site.apply(edit self, step: Step) {
     :merge(merge) => @hand_over(merge.page, [copy merge.into], step.on)
     :split(split) => @hand_over(split.page, split.into, step.on)
     :retire(retire) => @hand_over(retire.page, [], step.on)
+    :add_section(new) => @add_section(new, step.on)
+    :move_section(new) => @move_section(new.section, @spot_for(new, step.on), step.on)
+    :remove_section(removed) => @move_section(removed.section, none, step.on)
   }
 }
 
@@ -86,7 +110,10 @@ fn Site.hand_over(edit self, page: PageKey, heirs: [PageKey], on: Date) {
   }
 
   handovers.push(Handover { day, heirs: copy heirs })
-  if not heirs.has(page) { @vacate(page, on) }
+  if not heirs.has(page) {
+    @vacate(page, on)
+    @endings.handovers[page] = [Handover { day, heirs: copy heirs }]
+  }
 }
 
 fn Site.vacate(edit self, page: PageKey, on: Date) {
@@ -106,6 +133,36 @@ fn Site.check_live(self, page: PageKey, on: Date) {
   }
 }
 
+fn Site.add_section(edit self, new: SectionAt, on: Date) {
+  if @placements.has(new.section) {
+    fail Conflict {
+      problem: :key_taken,
+      on,
+      detail: "section {new.section} has already been added",
+    }
+  }
+
+  @placements[new.section] = [Placement { day: on.day_number(), spot: @spot_for(new, on) }]
+}
+
+fn Site.move_section(edit self, section: SectionKey, spot: Spot?, on: Date) {
+  last = @placements.get(section)?.last()
+  if last?.spot is none {
+    fail Conflict { problem: :no_such_section, on, detail: "section {section} isn't on the site" }
+  }
+
+  if last?.day == on.day_number() {
+    fail Conflict { problem: :twice_in_a_day, on, detail: "section {section} is placed twice" }
+  }
+
+  @placements[section].push(Placement { day: on.day_number(), spot })
+}
+
+fn Site.spot_for(self, new: SectionAt, on: Date) -> Spot {
+  @check_live(new.page, on)
+  Spot { page: new.page, anchor: new.anchor }
+}
+
 fn Site.register_addresses(edit self) {
   for page, stays in @stays {
     for stay in stays {
@@ -118,5 +175,43 @@ fn Site.register_addresses(edit self) {
         }
       }
     }
+  }
+}
+
+fn Site.register_anchors(edit self) {
+  for section, placements in @placements {
+    for at, placement in placements {
+      spot = placement.spot else continue
+      until = placements.get(at + 1)?.day else no_end
+      tenure = Tenure { holder: copy section, from: placement.day, until }
+      register_carried(edit @anchors, @endings, spot, tenure)
+    }
+  }
+}
+
+// Gives a section its anchor on the page where it was put, and on each page that it may have been
+// carried to before it was placed again.
+fn register_carried(
+  edit anchors: Register<Spot, SectionKey>,
+  endings: Lineage,
+  spot: Spot,
+  whole: Tenure<SectionKey>,
+) {
+  var pages = Set.of([copy spot.page]), from = whole.from
+  while from < whole.until {
+    until = min(endings.next_handover(pages, from), whole.until)
+    for page in pages {
+      tenure = Tenure { holder: copy whole.holder, from, until }
+      if anchors.add(Spot { page, anchor: spot.anchor }, tenure) is some(rival) {
+        fail Conflict {
+          problem: :anchor_taken,
+          on: Date.from_day_number(max(rival.from, from)),
+          detail: "#{spot.anchor} on page {page} would belong to both {rival.holder} and {whole.holder}",
+        }
+      }
+    }
+
+    pages = endings.hand_over(pages, until)
+    from = until
   }
 }

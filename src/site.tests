@@ -1,4 +1,6 @@
-import ./sample { address, date, merge, publish, rename, retire, split }
+import ./sample {
+  add_section, address, date, merge, move_section, publish, remove_section, rename, retire, split,
+}
 
 fn Site.holder(self, path: Str, day: Int) -> PageKey? {
   @addresses.holder(address(path), date(day).day_number())
@@ -53,4 +55,42 @@ test "a page has one new address and one handover in a day" {
 test "two pages can't vanish into each other" {
   steps = [publish(0, "a", "/x"), publish(0, "b", "/y"), merge(1, "a", "b"), merge(1, "b", "a")]
   expect problem_with(steps) == (Problem.no_such_page, date(1))
+}
+
+fn two_intros() -> List<Step> {
+  [
+    publish(0, "a", "/x"),
+    publish(0, "b", "/y"),
+    add_section(0, "a-intro", "a", "intro"),
+    add_section(0, "b-intro", "b", "intro"),
+  ]
+}
+
+test "a merge can't put two sections at one anchor" {
+  merged = two_intros() + [merge(5, "a", "b")]
+  expect problem_with(merged) == (Problem.anchor_taken, date(5))
+  expect problem_with(merged + [move_section(6, "a-intro", "b", "more")])
+    == (Problem.anchor_taken, date(5))
+  expect problem_with(merged + [move_section(5, "a-intro", "b", "more")]) is none
+  expect problem_with(merged + [remove_section(5, "b-intro")]) is none
+}
+
+test "a split keeps a section's anchor free on every part that may have it" {
+  expect problem_with(two_intros() + [split(5, "a", ["a", "b"])]) is none
+  expect problem_with(two_intros() + [publish(5, "c", "/z"), split(5, "a", ["c", "b"])])
+    == (Problem.anchor_taken, date(5))
+}
+
+test "a section is added once, placed once a day on a live page, and removed for good" {
+  steps = two_intros() + [remove_section(5, "a-intro")]
+  for (step, problem) in [
+    (add_section(9, "a-intro", "a", "new"), Problem.key_taken),
+    (move_section(9, "a-intro", "a", "new"), Problem.no_such_section),
+    (move_section(-1, "b-intro", "b", "new"), Problem.no_such_page),
+    (remove_section(9, "unheard-of"), Problem.no_such_section),
+    (move_section(0, "b-intro", "b", "new"), Problem.twice_in_a_day),
+    (add_section(9, "new", "unheard-of", "new"), Problem.no_such_page),
+  ] {
+    expect problem_with(steps + [copy step]) == (problem, step.on)
+  }
 }
