@@ -5,9 +5,9 @@ import sql { Row }
 import time { Date }
 import server/db { Tx }
 import server/tables
+import ./follow { Citation }
 import ./names { Address, Anchor, PageKey, SectionKey }
 import ./refusals
-import ./resolve { Citation }
 import ./site { Site }
 import ./steps { Step }
 
@@ -29,7 +29,10 @@ StayRow is tables.Shared { name = "page_address" }
 
 // As much of the site as it takes to resolve these citations, on any day.
 pub fn site_for(edit tx: Tx, citations: [Citation]) -> Site {
-  steps = load(edit tx, holders(edit tx, citations.map(citation => citation.address)), [])
+  pages = holders(edit tx, citations.map(citation => citation.address))
+  anchors = citations.filter_map(citation => citation.anchor)
+  sections = if anchors.is_empty() { [] } else { sections_at(edit tx, pages, anchors) }
+  steps = load(edit tx, pages, sections)
   Site.of(steps) catch _ {
     panic("the steps in force agree, since each change was checked")
   }
@@ -109,6 +112,15 @@ fn load(edit tx: Tx, pages: [PageKey], sections: [SectionKey]) -> List<Step> {
     where (section is null and page = any({family})) or section = any({sections})
     """)
     .map(body => copy body.value)
+}
+
+// The sections that may ever have had one of these anchors on one of these pages.
+fn sections_at(edit tx: Tx, pages: [PageKey], anchors: [Anchor]) -> List<SectionKey> {
+  sources = with_ancestors(edit tx, pages)
+  tx.all<SectionKey>("""
+    select distinct section from {StepRow.rows()}
+    where page = any({sources}) and anchor = any({anchors}) and section is not null
+    """)
 }
 
 fn pages_of(edit tx: Tx, sections: [SectionKey]) -> List<PageKey> {

@@ -11,6 +11,7 @@ pub data Lineage { handovers: Map<PageKey, List<Handover>> = Map() }
 // Whether some of what `page` had on the day `from` is in `target` on the day `to`. This goes a day
 // at a time, and says what `successors` has to find.
 pub spec fn Lineage.leads_to(self, page: PageKey, from: Int, to: Int, target: PageKey) -> Bool {
+  claim if not @handovers.has(page) { result == (page == target) }
   decreases to - from
 
   if from >= to { return page == target }

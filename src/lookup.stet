@@ -5,13 +5,14 @@ import server/db { Tx }
 import server/http
 import server/verbs { Verbs }
 import ./access { Reader }
+import ./follow { Citation }
 import ./history
-import ./names { Address }
-import ./resolve { Citation, Resolution }
+import ./names { Address, Anchor }
+import ./resolve { Resolution }
 
 pub fn add_routes(edit router: http.Router<Text>) { router.query("GET /resolve", resolve_citation) }
 
-data Question is http.Query { address: Address, cited_on: Date }
+data Question is http.Query { address: Address, anchor: Anchor? = none, cited_on: Date }
 
 fn resolve_citation(_: Reader, edit tx: Tx, question: Question) -> Resolution {
   today = time.date(Clock.now())
@@ -19,6 +20,11 @@ fn resolve_citation(_: Reader, edit tx: Tx, question: Question) -> Resolution {
     fail error.bad_request("cited_on is after today", code: "in_the_future")
   }
 
-  citation = Citation { address: question.address, cited_on: question.cited_on }
+  citation = Citation {
+    address: question.address,
+    anchor: question.anchor,
+    cited_on: question.cited_on,
+  }
+
   resolve.resolve(history.site_for(edit tx, [copy citation]), citation, today)
 }

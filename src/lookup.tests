@@ -1,6 +1,6 @@
 import keys
 import server/scenarios { anonymous, kill, start }
-import ./sample { merge, publish, rename, split }
+import ./sample { add_section, merge, move_section, publish, rename, split }
 import ./scene { admin, join, record, with_server }
 
 with scenarios, Keys, keys.KeyChecks = scene.test_keys()
@@ -27,6 +27,22 @@ test "an old link is followed through a rename, a merge and a split, after a res
 
     late = rae.get("/resolve?address=/api&cited_on=2020-01-11")
     expect late.text_at("outcome") == "found" and late.text_at("successors.0.page") == "graphql"
+  })
+}
+
+test "a section that a merge carried is followed from its new page" {
+  with_server(() => {
+    for steps in [
+      [publish(0, "a", "/a"), add_section(0, "tls", "a", "tls")],
+      [publish(0, "b", "/b"), merge(10, "a", "b")],
+      [publish(20, "c", "/c"), move_section(20, "tls", "c", "https")],
+    ] {
+      expect record(admin(), steps).status() == 201
+    }
+
+    reply = admin().get("/resolve?address=/b&anchor=tls&cited_on=2020-01-15")
+    expect reply.json_at("meant") == `{"page":"b","section":"tls"}`
+    expect reply.json_at("successors") == `[{"page":"c","address":"/c","anchor":"https"}]`
   })
 }
 

@@ -1,12 +1,9 @@
-// Works out what a citation meant, and where that is on a later day.
+// The answer to "where should this link lead?"
 import json { Json }
 import time { Date }
-import ./names { Address, PageKey }
+import ./follow { Citation, Content, Whereabouts }
+import ./names { Address, Anchor, PageKey }
 import ./site { Site }
-
-pub data Citation { address: Address, cited_on: Date }
-
-pub data Content { page: PageKey }
 
 pub type Outcome =
   | found      // It has one home.
@@ -14,18 +11,36 @@ pub type Outcome =
   | gone       // It has been taken off the site.
   | unknown    // No page had the address when it was cited.
 
-pub data Home { page: PageKey, address: Address }
+pub data Home { page: PageKey, address: Address, anchor: Anchor? }
 
 pub data Resolution { outcome: Outcome, meant: Content?, successors: List<Home> }
 pub Resolution is Json { writes_null = true }
 
 pub fn resolve(site: Site, citation: Citation, today: Date) -> Resolution {
-  (cited, day) = (citation.cited_on.day_number(), today.day_number())
-  page = site.addresses.holder(citation.address, cited)
+  claim result.meant == follow.meaning(site, citation)
+  claim (result.outcome is :ambiguous) == (result.successors.size > 1)
+  claim match follow.whereabouts(site, citation, today) {
+    some(found) => lists_exactly(result.successors, found)
+    none => result.successors.is_empty()
+  }
+
+  found = follow.whereabouts(site, citation, today)
     else return Resolution { outcome: :unknown, meant: none, successors: [] }
 
-  successors = homes(site, site.lineage.successors(page, cited, day), day)
-  Resolution { outcome: outcome_of(successors.size), meant: Content { page }, successors }
+  successors = homes(site, found, today.day_number())
+  Resolution {
+    outcome: outcome_of(successors.size),
+    meant: follow.meaning(site, citation),
+    successors,
+  }
+}
+
+spec fn lists_exactly(homes: [Home], found: Whereabouts) -> Bool {
+  homes.size == found.pages.size
+    and (every home in homes { found.pages.has(home.page) and home.anchor == found.anchor })
+    and every page in found.pages {
+      any home in homes { home.page == page }
+    }
 }
 
 table outcome_of(successors: Size) -> Outcome {
@@ -34,9 +49,11 @@ table outcome_of(successors: Size) -> Outcome {
   else => :ambiguous
 }
 
-fn homes(site: Site, pages: Set<PageKey>, day: Int) -> List<Home> {
-  pages.keys().sorted().map(page => {
+fn homes(site: Site, found: Whereabouts, day: Int) -> List<Home> {
+  claim lists_exactly(result, found)
+
+  found.pages.keys().sorted().map(page => {
     address = site.address_of(page, day) else panic("a page only ends by handing over to live ones")
-    Home { page, address }
+    Home { page, address, anchor: found.anchor }
   })
 }

@@ -1,14 +1,17 @@
-import ./sample { address, date, merge, publish, rename, retire, split }
+import ./sample {
+  add_section, date, merge, move_section, publish, remove_section, rename, retire, split,
+}
+import ./names { PageKey }
 import ./steps { Step }
 
 // The outcome and the successors' addresses, in a line.
 fn answer(steps: [Step], target: Str, cited: Int, today: Int) -> Text {
-  found = resolve(
-    Site.of(steps),
-    Citation { address: address(target), cited_on: date(cited) },
-    date(today),
-  )
-  ([Text(found.outcome.name)] + found.successors.map(home => home.address.text())).join(" ")
+  found = resolve(Site.of(steps), sample.citation(target, cited), date(today))
+  places = found.successors.map(home => {
+    if home.anchor is some(anchor) { "{home.address}#{anchor}" } else { "{home.address}" }
+  })
+
+  ([Text(found.outcome.name)] + places).join(" ")
 }
 
 test "a reused address leads where its content went, by the day that it was cited" {
@@ -41,4 +44,54 @@ test "a split lists each part that's left, once" {
   expect answer(steps, "/guide", 0, 20) == "ambiguous /a /b"
   expect answer(steps, "/guide", 0, 30) == "found /a"
   expect answer(steps, "/guide", 0, 40) == "gone"
+}
+
+// A guide with three sections, which is split on day 10. Only one section's place is recorded.
+fn split_guide(parts: List<PageKey>) -> List<Step> {
+  [
+    publish(0, "guide", "/guide"),
+    add_section(0, "install", "guide", "install"),
+    add_section(0, "faq", "guide", "faq"),
+    add_section(0, "news", "guide", "news"),
+    publish(10, "a", "/a"),
+    publish(10, "b", "/b"),
+    split(10, "guide", parts),
+    move_section(10, "install", "b", "setup"),
+    remove_section(10, "news"),
+  ]
+}
+
+test "a section is followed when its page is split, and through what happens afterward" {
+  steps = split_guide(["a", "b"]) + [merge(20, "b", "a"), rename(30, "a", "/c"), retire(40, "a")]
+  expect answer(steps, "/guide#install", 0, 9) == "found /guide#install"
+  expect answer(steps, "/guide#install", 0, 10) == "found /b#setup"
+  expect answer(steps, "/guide#install", 0, 30) == "found /c#setup"
+  expect answer(steps, "/a#setup", 20, 30) == "found /c#setup"
+  expect answer(steps, "/guide#install", 0, 40) == "gone"
+  expect answer(steps, "/guide#news", 0, 10) == "gone"
+}
+
+test "a section that a split doesn't place may be in any part, until its move is recorded" {
+  steps = split_guide(["a", "b"])
+  expect answer(steps, "/guide#faq", 0, 99) == "ambiguous /a#faq /b#faq"
+  expect answer(steps, "/b#faq", 50, 99) == "found /b#faq"
+  expect answer(steps + [move_section(10, "faq", "a", "faq")], "/guide#faq", 0, 99)
+    == "found /a#faq"
+}
+
+test "a section stays on a page that carries on after a split" {
+  steps = split_guide(["guide", "b"])
+  expect answer(steps, "/guide#faq", 0, 99) == "found /guide#faq"
+  expect answer(steps, "/guide#install", 0, 99) == "found /b#setup"
+  expect answer(steps, "/guide", 0, 99) == "ambiguous /b /guide"
+}
+
+test "a reused anchor means the section that had it then" {
+  steps = split_guide(["guide", "b"]) + [add_section(20, "plugins", "guide", "install")]
+  expect answer(steps, "/guide#install", 9, 99) == "found /b#setup"
+  expect answer(steps, "/guide#install", 20, 99) == "found /guide#install"
+}
+
+test "an anchor that no section had is followed as its page" {
+  expect answer(split_guide(["a", "b"]), "/guide#unheard-of", 0, 99) == "ambiguous /a /b"
 }

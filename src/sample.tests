@@ -1,6 +1,7 @@
 // Short ways for tests to write steps and sites. A day is a number of days after 2020-01-01.
 import format { Flat }
 import time { Date }
+import ./follow { Citation }
 import ./names { Address, Anchor, PageKey, SectionKey }
 import ./steps { Action, Merge, PageAt, RemoveSection, Retire, SectionAt, Split, Step }
 
@@ -11,6 +12,16 @@ pub fn date(day: Int) -> Date {
 pub fn address(path: Str) -> Address { Address.read(path) else panic("a test's path is valid") }
 
 pub fn anchor(text: Str) -> Anchor { Anchor.read(text) else panic("a test's anchor is valid") }
+
+// The target is a path, with or without a # and an anchor.
+pub fn citation(target: Str, day: Int) -> Citation {
+  (path, fragment) = target.cut('#')
+  Citation {
+    address: address(path),
+    anchor: fragment.map(text => anchor(text)),
+    cited_on: date(day),
+  }
+}
 
 fn step(day: Int, action: Action) -> Step { Step { on: date(day), action: Flat(action) } }
 

@@ -1,0 +1,104 @@
+// Works out what a citation meant, and which pages have that on a later day.
+import time { Date }
+import ./names { Address, Anchor, PageKey, SectionKey }
+import ./site { Placement, Site, Spot }
+
+pub data Citation { address: Address, anchor: Anchor? = none, cited_on: Date }
+
+// With no section, it's the whole page.
+pub data Content { page: PageKey, section: SectionKey? }
+
+// The pages that may have some content, and its anchor there if it's a section.
+pub data Whereabouts { pages: Set<PageKey>, anchor: Anchor? }
+
+// What a reader finds at this address on this day. An anchor that no section has is ignored, as a
+// browser ignores it.
+pub fn content_at(site: Site, address: Address, anchor: Anchor?, day: Int) -> Content? {
+  claim every page: PageKey {
+    site.addresses.holds(address, page, day) == (result?.page == page)
+  }
+
+  claim if result is some(content) {
+    every section: SectionKey {
+      (content.section == section)
+        == (anchor is some(named)
+          and site.anchors.holds(Spot { page: content.page, anchor: named }, section, day))
+    }
+  }
+
+  page = try site.addresses.holder(address, day)
+  named = anchor else return Content { page, section: none }
+  Content { page, section: site.anchors.holder(Spot { page, anchor: named }, day) }
+}
+
+pub fn meaning(site: Site, citation: Citation) -> Content? {
+  content_at(site, citation.address, citation.anchor, citation.cited_on.day_number())
+}
+
+// Where the content that a citation meant is on this day, or none if it meant nothing.
+pub fn whereabouts(site: Site, citation: Citation, today: Date) -> Whereabouts? {
+  spec cited = citation.cited_on.day_number()
+  spec day = today.day_number()
+  claim (result is none) == (meaning(site, citation) is none)
+  claim if result is some(found) and meaning(site, citation) is some(meant) {
+    every target: PageKey {
+      found.pages.has(target) == may_have(site, meant, cited, day, target)
+    }
+  }
+
+  // A section that was moved is where it was put, whatever became of the page that it left.
+  claim if result is some(found)
+      and meaning(site, citation)?.section is some(section)
+      and last_move(site, section, cited, day)?.spot is some(spot)
+      and not site.endings.handovers.has(spot.page) {
+    found.anchor == spot.anchor
+      and every target: PageKey { found.pages.has(target) == (target == spot.page) }
+  }
+
+  meant = try meaning(site, citation)
+  trail = trail_of(site, citation, meant, today.day_number())
+    else return Whereabouts { pages: Set(), anchor: none }
+
+  Whereabouts { pages: trail.follow(site, today.day_number()), anchor: trail.anchor }
+}
+
+// Whether `target` is, on `day`, a possible successor of what was meant on the day `cited`.
+spec fn may_have(site: Site, meant: Content, cited: Int, day: Int, target: PageKey) -> Bool {
+  section = meant.section else return site.lineage.leads_to(meant.page, cited, day, target)
+  moved = last_move(site, section, cited, day)
+    else return site.endings.leads_to(meant.page, cited, day, target)
+
+  moved.spot is some(spot) and site.endings.leads_to(spot.page, moved.day, day, target)
+}
+
+// The last page that some content is known to have been on, and when. Only a section has an anchor.
+data Trail { page: PageKey, anchor: Anchor?, since: Int }
+
+// Returns none for a section that has been removed.
+fn trail_of(site: Site, citation: Citation, meant: Content, day: Int) -> Trail? {
+  cited = citation.cited_on.day_number()
+  section = meant.section else return Trail { page: meant.page, anchor: none, since: cited }
+  moved = last_move(site, section, cited, day)
+    else return Trail { page: meant.page, anchor: citation.anchor, since: cited }
+
+  spot = try moved.spot
+  Trail { page: spot.page, anchor: spot.anchor, since: moved.day }
+}
+
+fn Trail.follow(self, site: Site, day: Int) -> Set<PageKey> {
+  if @anchor is none { return site.lineage.successors(@page, @since, day) }
+  site.endings.successors(@page, @since, day)
+}
+
+// The section's latest placement after the day `after`, up to and including `day`.
+fn last_move(site: Site, section: SectionKey, after: Int, day: Int) -> Placement? {
+  claim if site.placements.get(section) is some(placements) {
+    (if result is some(last) { placements.has(last) and after < last.day <= day })
+      and every other in placements {
+        if after < other.day <= day { result is some(last) and other.day <= last.day }
+      }
+  }
+
+  placements = try site.placements.get(section)
+  placements.filter(each => after < each.day <= day).max_by(each => each.day)
+}
