@@ -24,6 +24,7 @@ test "an old link is followed through a rename, a merge and a split, after a res
     expect early.int_at("successors.size") == 2
     expect early.text_at("successors.0.address") == "/ws"
     expect early.text_at("successors.1.address") == "/http"
+    expect early.text_at("condition") == "changed" and early.text_at("shown.page") == "graphql"
 
     late = rae.get("/resolve?address=/api&cited_on=2020-01-11")
     expect late.text_at("outcome") == "found" and late.text_at("successors.0.page") == "graphql"

@@ -1,6 +1,7 @@
 // The answer to "where should this link lead?"
 import json { Json }
 import time { Date }
+import ./condition { Condition }
 import ./follow { Citation, Content, Whereabouts }
 import ./names { Address, Anchor, PageKey }
 import ./site { Site }
@@ -13,7 +14,14 @@ pub type Outcome =
 
 pub data Home { page: PageKey, address: Address, anchor: Anchor? }
 
-pub data Resolution { outcome: Outcome, meant: Content?, successors: List<Home> }
+pub data Resolution {
+  outcome: Outcome,
+  meant: Content?,
+  successors: List<Home>,
+  condition: Condition,
+  shown: Content?,  // what's at the cited address now
+}
+
 pub Resolution is Json { writes_null = true }
 
 pub fn resolve(site: Site, citation: Citation, today: Date) -> Resolution {
@@ -24,14 +32,15 @@ pub fn resolve(site: Site, citation: Citation, today: Date) -> Resolution {
     none => result.successors.is_empty()
   }
 
+  day = today.day_number()
   found = follow.whereabouts(site, citation, today)
-    else return Resolution { outcome: :unknown, meant: none, successors: [] }
-
-  successors = homes(site, found, today.day_number())
+  successors = if found is some(places) { homes(site, places, day) } else { [] }
   Resolution {
-    outcome: outcome_of(successors.size),
+    outcome: if found is none { :unknown } else { outcome_of(successors.size) },
     meant: follow.meaning(site, citation),
     successors,
+    condition: condition.of(site, citation, today),
+    shown: follow.content_at(site, citation.address, citation.anchor, day),
   }
 }
 

@@ -1,0 +1,38 @@
+// What happens to a reader who follows a link as it was written.
+import time { Date }
+import ./follow { Citation }
+import ./site { Site }
+
+pub type Condition =
+  | intact   // They find what was meant.
+  | partial  // They find one of its several possible successors.
+  | changed  // A page opens, but it has something else, or no longer has the section.
+  | broken   // No page has the address.
+  | unknown  // No page had the address when it was cited, so there's nothing to compare with.
+
+pub fn of(site: Site, citation: Citation, today: Date) -> Condition {
+  spec meaning = follow.meaning(site, citation)
+  spec finding = follow.content_at(site, citation.address, citation.anchor, today.day_number())
+  claim (result is :unknown) == (meaning is none)
+  claim (result is :broken) == (meaning is not none and finding is none)
+  claim if meaning is some(meant)
+      and finding is some(content)
+      and follow.whereabouts(site, citation, today) is some(found) {
+    (result is :intact)
+      == ((meant.section is none or content.section == meant.section)
+        and found.pages.has(content.page)
+        and found.pages.size == 1)
+  }
+
+  meant = follow.meaning(site, citation) else return :unknown
+  shown = follow.content_at(site, citation.address, citation.anchor, today.day_number())
+    else return :broken
+
+  pages = follow.whereabouts(site, citation, today)?.pages else panic("it meant something")
+  if meant.section is not none and shown.section != meant.section { return :changed }
+  if not pages.has(shown.page) { return :changed }
+  if pages.size == 1 { :intact } else { :partial }
+}
+
+// The link still works, so nobody is told that it has lost some or all of its meaning.
+pub fn Condition.is_misleading(self) -> Bool { self is :partial | :changed }
