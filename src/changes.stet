@@ -1,14 +1,13 @@
 // A change is some steps that stand or fall together. A writer's record of the past is in force at
 // once.
-import error
 import json { Json }
-import time
 import server/db { Tx }
 import server/http { Created }
 import server/row
 import server/tables
 import server/verbs { Verbs }
 import ./access { Writer }
+import ./calendar
 import ./history
 import ./steps { Step }
 
@@ -24,10 +23,7 @@ data NewRecord is Json { note: Note = "", steps: Steps }
 data Saved is Json { id: Int }
 
 fn add_record(writer: Writer, edit tx: Tx, new: NewRecord) -> Created<Saved> {
-  today = time.date(Clock.now())
-  if new.steps.any(step => step.on > today) {
-    fail error.bad_request("a step after today needs an editor's approval", code: "in_the_future")
-  }
+  for step in new.steps { calendar.check_has_come(step.on) }
 
   id = row.required(tx.execute_one<Int>("""
     insert into {Changes.rows()} (status, note, steps, author_id)

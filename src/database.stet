@@ -73,5 +73,18 @@ pub Migrations is db.Schema {
         create index step_by_section on step (section)
         """,
     ),
+    db.step(
+      "create_link",
+      """
+        create table link (
+          id bigserial primary key,
+          source text not null,
+          address text not null,
+          anchor text,
+          cited_on date not null,
+          author_id bigint not null references account);
+        create index link_by_address on link (address)
+        """,
+    ),
   ]
 }

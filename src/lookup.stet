@@ -1,10 +1,10 @@
 // Answers questions about one address.
-import error
 import time { Date }
 import server/db { Tx }
 import server/http
 import server/verbs { Verbs }
 import ./access { Reader }
+import ./calendar
 import ./follow { Citation }
 import ./history
 import ./names { Address, Anchor }
@@ -15,16 +15,12 @@ pub fn add_routes(edit router: http.Router<Text>) { router.query("GET /resolve",
 data Question is http.Query { address: Address, anchor: Anchor? = none, cited_on: Date }
 
 fn resolve_citation(_: Reader, edit tx: Tx, question: Question) -> Resolution {
-  today = time.date(Clock.now())
-  if question.cited_on > today {
-    fail error.bad_request("cited_on is after today", code: "in_the_future")
-  }
-
+  calendar.check_has_come(question.cited_on)
   citation = Citation {
     address: question.address,
     anchor: question.anchor,
     cited_on: question.cited_on,
   }
 
-  resolve.resolve(history.site_for(edit tx, [copy citation]), citation, today)
+  resolve.resolve(history.site_for(edit tx, [copy citation]), citation, calendar.today())
 }

@@ -12,12 +12,14 @@ import ./access { Role }
 import ./accounts
 import ./changes
 import ./database
+import ./links
 import ./lookup
 import ./refusals
 
 fn add_routes(edit router: http.Router<Text>) {
   accounts.add_routes(edit router)
   changes.add_routes(edit router)
+  links.add_routes(edit router)
   lookup.add_routes(edit router)
   router.health("/healthz", () => true)
 }

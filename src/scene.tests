@@ -6,6 +6,7 @@ import server/scenarios { Reply, TestClient, as_user }
 import server/test_db
 import ./database
 import ./main
+import ./sample
 import ./steps { Step }
 
 // A scene starts on 2027-03-01, which is this day as sample.tests counts them.
@@ -34,4 +35,16 @@ pub fn join(name: Str, role: Str) -> TestClient {
 
 pub fn record(client: TestClient, steps: [Step]) -> Reply {
   client.post("/records", json.object().put("steps", steps).finish())
+}
+
+// Records a link to a path, with or without a # and an anchor, and returns its id.
+pub fn cite(target: Str, day: Int) -> Int {
+  cited = sample.citation(target, day)
+  body = json.object()
+    .put("source", "a blog")
+    .put("address", cited.address)
+    .put("anchor", cited.anchor)
+    .put("cited_on", cited.cited_on)
+
+  admin().post("/links", body.finish()).int_at("id")
 }
