@@ -29,6 +29,10 @@ pub fn Link.citation(self) -> Citation {
   Citation { address: @address, anchor: @anchor, cited_on: @cited_on }
 }
 
+pub fn after(edit tx: Tx, id: Int, count: Int) -> List<Link> {
+  tx.all<Link>("select * from {Link.rows()} where id > {id} order by id limit {count}")
+}
+
 pub data LinkView {
   id: Int,
   source: Text,

@@ -15,12 +15,14 @@ import ./database
 import ./links
 import ./lookup
 import ./refusals
+import ./reports
 
 fn add_routes(edit router: http.Router<Text>) {
   accounts.add_routes(edit router)
   changes.add_routes(edit router)
   links.add_routes(edit router)
   lookup.add_routes(edit router)
+  reports.add_routes(edit router)
   router.health("/healthz", () => true)
 }
 

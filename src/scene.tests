@@ -48,3 +48,10 @@ pub fn cite(target: Str, day: Int) -> Int {
 
   admin().post("/links", body.finish()).int_at("id")
 }
+
+// The ids in a list that fits in one reply.
+pub fn listed(path: Str) -> List<Int> {
+  reply = admin().get(path)
+  expect reply.json_at("next") == "null"
+  List.filled_by(reply.int_at("items.size"), i => reply.int_at("items.{i}.id"))
+}
