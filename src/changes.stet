@@ -1,36 +1,118 @@
 // A change is some steps that stand or fall together. A writer's record of the past is in force at
-// once.
+// once. A restructuring is for a day to come, and is in force once an editor has approved it. Its
+// steps are dated, so nothing has to run when that day comes.
+import error
+import format { Flat }
 import json { Json }
-import server/db { Tx }
+import sql { Row }
+import time { Date }
+import server/db { Page, Tx }
 import server/http { Created }
+import server/owned
 import server/row
 import server/tables
 import server/verbs { Verbs }
-import ./access { Writer }
+import ./access { Editor, Reader, Writer }
 import ./calendar
 import ./history
-import ./steps { Step }
+import ./steps { Action, Step }
 
-pub fn add_routes(edit router: http.Router<Text>) { router.change("POST /records", add_record) }
+pub fn add_routes(edit router: http.Router<Text>) {
+  router.change("POST /records", add_record)
+  router.change("POST /restructurings", propose)
+  router.query("GET /changes", list_changes)
+  router.query("GET /changes/:id", (_: Reader, edit tx: Tx, id: Int) => find(edit tx, id))
+  router.change("POST /changes/:id/approve", approve)
+}
 
-type Changes {}
-Changes is tables.Shared { name = "change" }
+pub type Status = recorded | proposed | approved
+pub Status is Row
+
+pub data Change is Row {
+  id: Int,
+  status: Status,
+  scheduled_on: Date?,  // Only a restructuring has one.
+  note: Text,
+  author_id: Int,
+  approved_by: Int?,
+  created_at: Moment,
+  steps: json.AsText<List<Step>>,
+}
+
+pub Change is Json { writes_null = true }
+Change is tables.Shared { name = "change" }
+
+pub fn find(edit tx: Tx, id: Int) -> Change { error.found(tx.find<Change>(Change.rows(), id)) }
+
+// The day of a restructuring that has yet to happen. Once that has come, links may have been cited
+// without it, so putting it in force would change what they meant.
+pub fn Change.day_ahead(self, today: Date) -> Date? {
+  day = try @scheduled_on
+  if day > today { day } else { none }
+}
+
+data Filter is http.Query { status: Status? = none }
+
+fn list_changes(_: Reader, edit tx: Tx, filter: Filter, paging: owned.Wanted<20>) -> Page<Change> {
+  var rows = Change.rows()
+  if filter.status is some(status) { rows = rows.where("status = {status}") }
+  tx.page<Change>(rows, "id", paging.page())
+}
+
+const max_steps = 1_000
 
 type Note = Text where it.char_count() <= 2_000
-type Steps = List<Step> where 1 <= it.size <= 1_000
+type Steps = List<Step> where 1 <= it.size <= max_steps
+type Actions = List<Action> where 1 <= it.size <= max_steps
 
 data NewRecord is Json { note: Note = "", steps: Steps }
-data Saved is Json { id: Int }
+data NewRestructuring is Json { on: Date, note: Note = "", steps: Actions }
+data Saved is Json, Row { id: Int, status: Status }
 
 fn add_record(writer: Writer, edit tx: Tx, new: NewRecord) -> Created<Saved> {
   for step in new.steps { calendar.check_has_come(step.on) }
 
-  id = row.required(tx.execute_one<Int>("""
-    insert into {Changes.rows()} (status, note, steps, author_id)
-    values ('recorded', {new.note}, {json.AsText(copy new.steps)}, {access.account_id(writer.caller)})
-    returning id
-    """))
+  saved = insert(edit tx, writer, none, new.note, new.steps)
+  history.add(edit tx, saved.id, new.steps)
+  Created(saved)
+}
 
-  history.add(edit tx, id, new.steps)
-  Created(Saved { id })
+// A proposal reserves nothing, so it's checked again when it's approved.
+fn propose(writer: Writer, edit tx: Tx, new: NewRestructuring) -> Created<Saved> {
+  if new.on <= calendar.today() {
+    fail error.bad_request("a restructuring has to be for a day after today", code: "not_ahead")
+  }
+
+  steps = new.steps.map(action => Step { on: new.on, action: Flat(copy action) })
+  _ = history.site_with(edit tx, steps)
+  Created(insert(edit tx, writer, new.on, new.note, steps))
+}
+
+fn insert(edit tx: Tx, writer: Writer, scheduled_on: Date?, note: Str, steps: List<Step>) -> Saved {
+  status: Status = if scheduled_on is none { :recorded } else { :proposed }
+  author_id = access.account_id(writer.caller)
+  row.required(tx.execute_one<Saved>("""
+    insert into {Change.rows()} (status, scheduled_on, note, steps, author_id)
+    values ({status}, {scheduled_on}, {note}, {json.AsText(copy steps)}, {author_id})
+    returning id, status
+    """))
+}
+
+fn approve(editor: Editor, edit tx: Tx, id: Int) -> Saved {
+  change = find(edit tx, id)
+  if change.status != :proposed {
+    fail error.conflict("only a proposal can be approved", code: "not_proposed")
+  }
+
+  if change.day_ahead(calendar.today()) is none {
+    fail error.conflict("its day has come, so propose it for another", code: "not_ahead")
+  }
+
+  history.add(edit tx, id, change.steps.value)
+  tx.must_change("""
+    update {Change.rows()} set status = 'approved', approved_by = {access.account_id(editor.caller)}
+    where id = {id}
+    """)
+
+  Saved { id, status: :approved }
 }

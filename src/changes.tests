@@ -5,14 +5,14 @@ import server/db
 import server/scenarios { anonymous }
 import server/test_db
 import ./sample { add_section, merge, move_section, publish, rename, retire }
-import ./scene { admin, join, record, with_server }
+import ./scene { admin, first_day, join, pass_days, record, with_server }
 import ./names
 
 with scenarios, Keys, keys.KeyChecks = scene.test_keys()
 
 test "only writers record, and only up to today" {
   with_server(() => {
-    (rae, wes, today) = (join("rae", "reader"), join("wes", "writer"), scene.first_day)
+    (rae, wes, today) = (join("rae", "reader"), join("wes", "writer"), first_day)
     expect record(anonymous(), [publish(today, "a", "/x")]).status() == 401
     expect record(rae, [publish(today, "a", "/x")]).status() == 403
     expect record(wes, [publish(today + 1, "a", "/x")]).text_at("code") == "in_the_future"
@@ -83,5 +83,56 @@ test "a retry isn't refused for the record that it made itself" {
     _ = simulate(only: [:lost_reply], () => record(wes, [publish(0, "a", "/x")]))
     expect record(wes, [publish(0, "a", "/x")]).status() == 201
     expect test_db.rows("select id from change").size == 1
+  })
+}
+
+// Where a link to /x that was cited on day 0 leads today.
+fn home_of_x() -> Text {
+  admin().get("/resolve?address=/x&cited_on=2020-01-01").text_at("successors.0.address")
+}
+
+test "a restructuring takes effect on its day, and only if an editor approved it" {
+  with_server(() => {
+    (wes, eve) = (join("wes", "writer"), join("eve", "editor"))
+    _ = record(wes, [publish(0, "a", "/x")])
+    ignored = scene.propose(wes, [rename(first_day + 1, "a", "/ignored")]).int_at("id")
+    id = scene.propose(wes, [rename(first_day + 2, "a", "/y")]).int_at("id")
+    expect scene.approve(wes, id).status() == 403
+    expect scene.approve(eve, id).text_at("status") == "approved"
+    expect scene.approve(eve, id).text_at("code") == "not_proposed"
+    expect admin().get("/changes?status=proposed").int_at("items.0.id") == ignored
+
+    shown = wes.get("/changes/{id}")
+    expect shown.int_at("author_id") == 2 and shown.int_at("approved_by") == 3
+    expect shown.json_at("steps")
+      == `[{"type":"rename","on":"2027-03-03","page":"a","address":"/y"}]`
+
+    expect home_of_x() == "/x"
+    pass_days(1)
+    expect home_of_x() == "/x"
+    expect scene.approve(eve, ignored).text_at("code") == "not_ahead"
+    pass_days(1)
+    expect home_of_x() == "/y"
+  })
+}
+
+test "a proposal has to be for a later day, and to fit the history" {
+  with_server(() => {
+    step = publish(first_day + 1, "a", "/x")
+    expect scene.propose(join("rae", "reader"), [step]).status() == 403
+    expect scene.propose(admin(), [publish(first_day, "a", "/x")]).text_at("code") == "not_ahead"
+    expect scene.propose(admin(), [retire(first_day + 1, "a")]).text_at("code") == "no_such_page"
+    expect scene.approve(admin(), 1).status() == 404
+  })
+}
+
+test "of two plans for one address only one is approved, and then the address is reserved" {
+  with_server(() => {
+    ids = [publish(first_day + 5, "a", "/x"), publish(first_day + 9, "b", "/x")].map(
+      step => scene.propose(admin(), [copy step]).int_at("id")
+    )
+
+    expect tasks.map_index(2, i => scene.approve(admin(), ids[i]).status()).sorted() == [200, 409]
+    expect record(admin(), [publish(0, "c", "/x")]).text_at("code") == "address_taken"
   })
 }

@@ -86,5 +86,14 @@ pub Migrations is db.Schema {
         create index link_by_address on link (address)
         """,
     ),
+    db.step(
+      "add_restructurings",
+      """
+        alter table change
+          add column scheduled_on date,
+          add column approved_by bigint references account;
+        create index change_by_status on change (status, id)
+        """,
+    ),
   ]
 }

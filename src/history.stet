@@ -38,9 +38,15 @@ pub fn site_for(edit tx: Tx, citations: [Citation]) -> Site {
   }
 }
 
+// The part of the site that these steps affect, as it would be with them. Fails with 409 if they
+// disagree with the history.
+pub fn site_with(edit tx: Tx, steps: [Step]) -> Site {
+  checked_site(load_affected(edit tx, steps) + steps)
+}
+
 // Puts a change's steps in force, or fails with 409 if they disagree with the history.
 pub fn add(edit tx: Tx, change_id: Int, steps: [Step]) {
-  site = checked_site(load_affected(edit tx, steps) + steps)
+  site = site_with(edit tx, steps)
 
   var rows = List<StepRow>(), heirs = List<HeirRow>()
   for step in steps {

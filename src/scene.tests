@@ -55,3 +55,21 @@ pub fn listed(path: Str) -> List<Int> {
   expect reply.json_at("next") == "null"
   List.filled_by(reply.int_at("items.size"), i => reply.int_at("items.{i}.id"))
 }
+
+// The steps have to be for one day.
+pub fn propose(client: TestClient, steps: [Step]) -> Reply {
+  actions = steps.map(step => copy step.action.value)
+  client.post(
+    "/restructurings",
+    json.object().put("on", steps[0].on).put("steps", actions).finish(),
+  )
+}
+
+pub fn approve(client: TestClient, id: Int) -> Reply { client.post("/changes/{id}/approve", "") }
+
+// Time passes quickest while the server is off.
+pub fn pass_days(days: Int) {
+  scenarios.kill()
+  scenarios.wait(scenarios.day * days)
+  scenarios.start([])
+}
