@@ -27,21 +27,25 @@ HeirRow is tables.Shared { name = "page_heir" }
 data StayRow is Row { page: PageKey, address: Address, from_day: Date, until_day: Date? }
 StayRow is tables.Shared { name = "page_address" }
 
+// The pages and sections whose steps are to be loaded.
+pub type Scope { pages: List<PageKey>, sections: List<SectionKey> }
+
+pub fn Scope.joined(self, other: Scope) -> Scope {
+  Scope { pages: @pages + other.pages, sections: @sections + other.sections }
+}
+
 // As much of the site as it takes to resolve these citations, on any day.
 pub fn site_for(edit tx: Tx, citations: [Citation]) -> Site {
-  pages = holders(edit tx, citations.map(citation => citation.address))
-  anchors = citations.filter_map(citation => citation.anchor)
-  sections = if anchors.is_empty() { [] } else { sections_at(edit tx, pages, anchors) }
-  steps = load(edit tx, pages, sections)
-  Site.of(steps) catch _ {
+  Site.of(load(edit tx, cited_by(edit tx, citations))) catch _ {
     panic("the steps in force agree, since each change was checked")
   }
 }
 
-// The part of the site that these steps affect, as it would be with them. Fails with 409 if they
-// disagree with the history.
-pub fn site_with(edit tx: Tx, steps: [Step]) -> Site {
-  checked_site(load_affected(edit tx, steps) + steps)
+// The part of the site that these steps affect, as it would be with them in force, and without the
+// changes in `except`. Fails with 409 if they disagree with the history.
+pub fn site_with(edit tx: Tx, steps: [Step], except: [Int] = []) -> Site {
+  others = load(edit tx, affected_by(edit tx, steps), except)
+  Site.of(others + steps) catch conflict { fail refusals.of_conflict(conflict) }
 }
 
 // Puts a change's steps in force, or fails with 409 if they disagree with the history.
@@ -68,10 +72,6 @@ pub fn add(edit tx: Tx, change_id: Int, steps: [Step]) {
   save_stays(edit tx, site, pages_named(steps))
 }
 
-fn checked_site(steps: [Step]) -> Site {
-  Site.of(steps) catch conflict { fail refusals.of_conflict(conflict) }
-}
-
 fn save_stays(edit tx: Tx, site: Site, pages: [PageKey]) {
   var rows = List<StayRow>()
   for page in pages {
@@ -93,9 +93,16 @@ fn pages_named(steps: [Step]) -> List<PageKey> {
   Set.of(steps.flat_map(step => step.action.value.pages())).keys()
 }
 
+pub fn cited_by(edit tx: Tx, citations: [Citation]) -> Scope {
+  pages = holders(edit tx, citations.map(citation => citation.address))
+  anchors = citations.filter_map(citation => citation.anchor)
+  sections = if anchors.is_empty() { [] } else { sections_at(edit tx, pages, anchors) }
+  Scope { pages, sections }
+}
+
 // Everything that these steps could disagree with. A section can be carried to any descendant of
 // its page, and meet one that was carried from any ancestor of that.
-fn load_affected(edit tx: Tx, steps: [Step]) -> List<Step> {
+pub fn affected_by(edit tx: Tx, steps: [Step]) -> Scope {
   named = pages_named(steps)
   moved = steps.filter_map(step => step.action.value.section())
   family = with_ancestors(edit tx, with_descendants(edit tx, named + pages_of(edit tx, moved)))
@@ -106,18 +113,21 @@ fn load_affected(edit tx: Tx, steps: [Step]) -> List<Step> {
   addresses = steps.filter_map(step => step.action.value.address())
     + tx.all<Address>("select address from {StayRow.rows()} where page = any({named})")
 
-  load(edit tx, family + holders(edit tx, addresses), moved + neighbors)
+  Scope { pages: family + holders(edit tx, addresses), sections: moved + neighbors }
 }
 
-// All the steps of these sections, of these pages and the sections' pages, and of their heirs.
-// Nothing that those steps refer to is left out, so they make a Site by themselves.
-fn load(edit tx: Tx, pages: [PageKey], sections: [SectionKey]) -> List<Step> {
-  family = with_descendants(edit tx, pages + pages_of(edit tx, sections))
-  tx.all<json.AsText<Step>>("""
+// All the steps of the scope's sections, of its pages and the sections' pages, and of their heirs.
+// Nothing that those steps refer to is left out, so they make a Site by themselves, unless `except`
+// names changes to leave out.
+pub fn load(edit tx: Tx, scope: Scope, except: [Int] = []) -> List<Step> {
+  family = with_descendants(edit tx, scope.pages + pages_of(edit tx, scope.sections))
+  bodies = tx.all<json.AsText<Step>>("""
     select body from {StepRow.rows()}
-    where (section is null and page = any({family})) or section = any({sections})
+    where ((section is null and page = any({family})) or section = any({scope.sections}))
+      and change_id <> all({except})
     """)
-    .map(body => copy body.value)
+
+  bodies.map(body => copy body.value)
 }
 
 // The sections that may ever have had one of these anchors on one of these pages.

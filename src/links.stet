@@ -33,6 +33,13 @@ pub fn after(edit tx: Tx, id: Int, count: Int) -> List<Link> {
   tx.all<Link>("select * from {Link.rows()} where id > {id} order by id limit {count}")
 }
 
+pub fn after_among(edit tx: Tx, addresses: [Address], id: Int, count: Int) -> List<Link> {
+  tx.all<Link>("""
+    select * from {Link.rows()} where address = any({addresses}) and id > {id}
+    order by id limit {count}
+    """)
+}
+
 pub data LinkView {
   id: Int,
   source: Text,

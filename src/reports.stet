@@ -1,12 +1,18 @@
 // Lists of the links that need someone's attention.
+import error
+import format { Flat }
 import json { Json }
+import time { Date }
 import server/db { Tx }
 import server/http
 import server/verbs { Verbs }
 import ./access { Reader }
 import ./calendar
+import ./changes
 import ./history
+import ./impact
 import ./links { Link, LinkView }
+import ./refusals
 import ./resolve { Resolution }
 
 pub fn add_routes(edit router: http.Router<Text>) {
@@ -25,6 +31,8 @@ pub fn add_routes(edit router: http.Router<Text>) {
   router.query("GET /reports/ambiguous", (_: Reader, edit tx: Tx, cursor: Cursor) => {
     list_links(edit tx, cursor, found => found.outcome is :ambiguous)
   })
+
+  router.query("GET /changes/:id/impact", list_harmed)
 }
 
 data Cursor is http.Query { after: Int = 0 }
@@ -46,6 +54,34 @@ fn list_links(edit tx: Tx, cursor: Cursor, is_wanted: fn(Resolution) -> Bool) ->
       Examined { id: link.id, item: if is_wanted(view.resolution) { view } else { none } }
     })
   })
+}
+
+// The link's own resolution is for the plan's day, with the plan in force.
+data Harmed { link: Flat<LinkView>, without_plan: Resolution }
+Harmed is Json { writes_null = true }
+
+fn list_harmed(_: Reader, edit tx: Tx, id: Int, cursor: Cursor) -> Listing<Harmed> {
+  change = changes.find(edit tx, id)
+  on = change.day_ahead(calendar.today())
+    else fail error.conflict("this change isn't planned for a day to come", code: "not_ahead")
+
+  plan = change.steps.value
+  affected = history.affected_by(edit tx, plan)
+  addresses = history.site_with(edit tx, plan, except: [id]).all_addresses()
+  scan(cursor, Effort {}, (after, count) => {
+    batch = links.after_among(edit tx, addresses, after, count)
+    scope = affected.joined(history.cited_by(edit tx, batch.map(link => link.citation())))
+    others = history.load(edit tx, scope, except: [id])
+    forecast = impact.forecast(others, plan, on) catch e { fail refusals.of_conflict(e) }
+    batch.map(link => Examined { id: link.id, item: harm_to(link, forecast, on) })
+  })
+}
+
+fn harm_to(link: Link, forecast: impact.Forecast, on: Date) -> Harmed? {
+  view = link.view(forecast.with_plan, on)
+  without_plan = link.view(forecast.without_plan, on).resolution
+  if not impact.is_harmed(without_plan, view.resolution) { return none }
+  Harmed { link: Flat(view), without_plan }
 }
 
 data Examined<T> { id: Int, item: T? }

@@ -1,7 +1,8 @@
 import keys
 import server/scenarios { anonymous }
 import ./sample { add_section, move_section, publish, rename, retire, split }
-import ./scene { admin, cite, listed, record, with_server }
+import ./scene { admin, approve, cite, first_day, listed, propose, record, with_server }
+import ./steps { Step }
 
 with scenarios, Keys, keys.KeyChecks = scene.test_keys()
 
@@ -28,6 +29,67 @@ test "each report has just its own links" {
     expect listed("/links") == [reused, fresh, whole, moved, dead, unknown]
     expect listed("/links?after={moved}") == [dead, unknown]
     expect anonymous().get("/reports/changed-meaning").status() == 401
+  })
+}
+
+fn plan(steps: [Step]) -> Int { propose(admin(), steps).int_at("id") }
+
+test "a plan's report has the links that it would break, before and after it's approved" {
+  with_server(() => {
+    expect record(admin(), [
+      publish(0, "guide", "/old"),
+      rename(5, "guide", "/guide"),
+      add_section(5, "tls", "guide", "tls"),
+      add_section(5, "faq", "guide", "faq"),
+      publish(0, "other", "/other"),
+    ]).status() == 201
+
+    (whole, moved, dead) = (cite("/guide", 5), cite("/guide#tls", 5), cite("/old", 0))
+    _ = (cite("/guide#faq", 5), cite("/other", 0))
+    day = first_day + 7
+    id = plan([
+      split(day, "guide", ["guide", "security"]),
+      publish(day, "security", "/security"),
+      move_section(day, "tls", "security", "tls"),
+    ])
+
+    if each(false, true) { expect approve(admin(), id).status() == 200 }
+    expect listed("/changes/{id}/impact") == [whole, moved, dead]
+    expect listed("/reports/changed-meaning") == []
+
+    report = admin().get("/changes/{id}/impact")
+    expect report.text_at("items.1.without_plan.condition") == "intact"
+    expect report.text_at("items.1.resolution.condition") == "changed"
+    expect report.text_at("items.1.resolution.successors.0.address") == "/security"
+    expect report.text_at("items.2.resolution.outcome") == "ambiguous"
+    expect listed("/changes/{plan([publish(day, "stranger", "/old")])}/impact") == [dead]
+    expect admin().get("/changes/1/impact").text_at("code") == "not_ahead"
+  })
+}
+
+test "a plan isn't blamed for what another change does" {
+  with_server(() => {
+    _ = record(admin(), [publish(0, "a", "/a"), publish(0, "b", "/b")])
+    (to_a, to_b, day) = (cite("/a", 0), cite("/b", 0), first_day + 7)
+    first = plan([rename(day, "a", "/z")])
+    expect approve(admin(), first).status() == 200
+
+    second = plan([rename(each(day, day + 1), "b", "/y")])
+    expect approve(admin(), second).status() == 200
+    expect listed("/changes/{first}/impact") == [to_a]
+    expect listed("/changes/{second}/impact") == [to_b]
+  })
+}
+
+test "a plan has a report even if another relies on it, but not once it no longer fits" {
+  with_server(() => {
+    _ = record(admin(), [publish(0, "a", "/a")])
+    (link, day) = (cite("/a", 0), first_day + 7)
+    (frees, rival) = (plan([rename(day, "a", "/z")]), plan([retire(day, "a")]))
+    expect approve(admin(), frees).status() == 200
+    expect approve(admin(), plan([publish(each(day, day + 1), "b", "/a")])).status() == 200
+    expect listed("/changes/{frees}/impact") == [link]
+    expect admin().get("/changes/{rival}/impact").status() == 409
   })
 }
 

@@ -63,6 +63,11 @@ pub fn Site.address_of(self, page: PageKey, day: Int) -> Address? {
   @stays.get(page)?.first_where(stay => stay.from <= day < stay.until)?.address
 }
 
+// Every address that a page has had or will have.
+pub fn Site.all_addresses(self) -> List<Address> {
+  Set.of(@stays.values().flat_map(stays => stays.map(stay => stay.address))).keys()
+}
+
 // A page has to be there before a day to hand over on it, and to outlast that to be renamed on it.
 // Sections are placed on the pages that the day ends with.
 fn turn_in_day(action: Action) -> Int {
