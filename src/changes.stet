@@ -12,9 +12,9 @@ import server/owned
 import server/row
 import server/tables
 import server/verbs { Verbs }
-import ./access { Editor, Reader, Writer }
+import ./access { Editor, Reader, Role, Writer }
 import ./calendar
-import ./history
+import ./history { Addition }
 import ./steps { Action, Step }
 
 pub fn add_routes(edit router: http.Router<Text>) {
@@ -23,9 +23,10 @@ pub fn add_routes(edit router: http.Router<Text>) {
   router.query("GET /changes", list_changes)
   router.query("GET /changes/:id", (_: Reader, edit tx: Tx, id: Int) => find(edit tx, id))
   router.change("POST /changes/:id/approve", approve)
+  router.change("POST /changes/:id/withdraw", withdraw)
 }
 
-pub type Status = recorded | proposed | approved
+pub type Status = recorded | proposed | approved | withdrawn
 pub Status is Row
 
 pub data Change is Row {
@@ -35,6 +36,7 @@ pub data Change is Row {
   note: Text,
   author_id: Int,
   approved_by: Int?,
+  withdrawn_by: Int?,
   created_at: Moment,
   steps: json.AsText<List<Step>>,
 }
@@ -48,7 +50,7 @@ pub fn find(edit tx: Tx, id: Int) -> Change { error.found(tx.find<Change>(Change
 // without it, so putting it in force would change what they meant.
 pub fn Change.day_ahead(self, today: Date) -> Date? {
   day = try @scheduled_on
-  if day > today { day } else { none }
+  if day > today and @status != :withdrawn { day } else { none }
 }
 
 data Filter is http.Query { status: Status? = none }
@@ -63,17 +65,21 @@ const max_steps = 1_000
 
 type Note = Text where it.char_count() <= 2_000
 type Steps = List<Step> where 1 <= it.size <= max_steps
+type ChangeIds = List<Int> where it.size <= 100
 type Actions = List<Action> where 1 <= it.size <= max_steps
 
-data NewRecord is Json { note: Note = "", steps: Steps }
+// A mistake that later changes rely on can't be withdrawn by itself, so a record can replace it.
+data NewRecord is Json { note: Note = "", steps: Steps, replaces: ChangeIds = [] }
+
 data NewRestructuring is Json { on: Date, note: Note = "", steps: Actions }
 data Saved is Json, Row { id: Int, status: Status }
 
 fn add_record(writer: Writer, edit tx: Tx, new: NewRecord) -> Created<Saved> {
   for step in new.steps { calendar.check_has_come(step.on) }
+  for id in new.replaces { mark_withdrawn(edit tx, writer, id) }
 
   saved = insert(edit tx, writer, none, new.note, new.steps)
-  history.add(edit tx, saved.id, new.steps)
+  history.revise(edit tx, new.replaces, Addition { change_id: saved.id, steps: new.steps })
   Created(saved)
 }
 
@@ -84,7 +90,8 @@ fn propose(writer: Writer, edit tx: Tx, new: NewRestructuring) -> Created<Saved>
   }
 
   steps = new.steps.map(action => Step { on: new.on, action: Flat(copy action) })
-  _ = history.site_with(edit tx, steps)
+  scope = history.affected_by(edit tx, steps)
+  _ = history.site_with(edit tx, scope, steps)
   Created(insert(edit tx, writer, new.on, new.note, steps))
 }
 
@@ -108,11 +115,33 @@ fn approve(editor: Editor, edit tx: Tx, id: Int) -> Saved {
     fail error.conflict("its day has come, so propose it for another", code: "not_ahead")
   }
 
-  history.add(edit tx, id, change.steps.value)
+  history.revise(edit tx, added: Addition { change_id: id, steps: change.steps.value })
   tx.must_change("""
     update {Change.rows()} set status = 'approved', approved_by = {access.account_id(editor.caller)}
     where id = {id}
     """)
 
   Saved { id, status: :approved }
+}
+
+fn withdraw(writer: Writer, edit tx: Tx, id: Int) -> Saved {
+  mark_withdrawn(edit tx, writer, id)
+  history.revise(edit tx, removed: [id])
+  Saved { id, status: :withdrawn }
+}
+
+fn mark_withdrawn(edit tx: Tx, writer: Writer, id: Int) {
+  (change, me) = (find(edit tx, id), access.account_id(writer.caller))
+  if change.status == :withdrawn {
+    fail error.conflict("that change has already been withdrawn", code: "withdrawn")
+  }
+
+  is_editor = writer.caller.role >= Int(Role.editor)
+  if not is_editor and (change.author_id != me or change.status == :approved) {
+    fail error.forbidden("only an editor can withdraw an approved change, or someone else's")
+  }
+
+  tx.must_change(
+    "update {Change.rows()} set status = 'withdrawn', withdrawn_by = {me} where id = {id}"
+  )
 }

@@ -136,3 +136,50 @@ test "of two plans for one address only one is approved, and then the address is
     expect record(admin(), [publish(0, "c", "/x")]).text_at("code") == "address_taken"
   })
 }
+
+test "a writer withdraws only their own changes, and none that an editor has approved" {
+  with_server(() => {
+    (wes, wyn, eve) = (join("wes", "writer"), join("wyn", "writer"), join("eve", "editor"))
+    _ = record(wes, [publish(0, "a", "/x")])
+    mistake = record(wes, [rename(5, "a", "/typo")]).int_at("id")
+    expect scene.withdraw(wyn, mistake).status() == 403
+    expect record(wyn, [rename(5, "a", "/y")], replaces: [mistake]).status() == 403
+    expect scene.withdraw(wes, mistake).status() == 200 and home_of_x() == "/x"
+    expect scene.withdraw(wes, mistake).text_at("code") == "withdrawn"
+
+    dropped = scene.propose(wes, [retire(first_day + 1, "a")]).int_at("id")
+    expect scene.withdraw(wes, dropped).status() == 200
+    expect scene.approve(eve, dropped).text_at("code") == "not_proposed"
+
+    plan = scene.propose(wes, [rename(first_day + 1, "a", "/y")]).int_at("id")
+    expect scene.approve(eve, plan).status() == 200
+    expect scene.withdraw(wes, plan).status() == 403 and scene.withdraw(eve, plan).status() == 200
+    expect wes.get("/changes/{plan}").int_at("withdrawn_by") == 4
+    pass_days(1)
+    expect home_of_x() == "/x"
+  })
+}
+
+test "a change that another relies on can be replaced, but not just withdrawn" {
+  with_server(() => {
+    _ = record(admin(), [publish(0, "a", "/x")])
+    mistake = record(admin(), [rename(5, "a", "/typo")]).int_at("id")
+    _ = record(admin(), [publish(9, "b", "/x")])
+    expect scene.withdraw(admin(), mistake).text_at("code") == "address_taken"
+    expect admin().get("/changes/{mistake}").text_at("status") == "recorded"
+
+    expect record(admin(), [rename(5, "a", "/y")], replaces: [mistake]).status() == 201
+    expect admin().get("/changes/{mistake}").text_at("status") == "withdrawn"
+    expect home_of_x() == "/y"
+  })
+}
+
+test "a plan that's approved and withdrawn at once doesn't stay in force" {
+  with_server(() => {
+    id = scene.propose(admin(), [publish(first_day + 1, "a", "/x")]).int_at("id")
+    verbs = each(["approve", "withdraw"], ["withdraw", "approve"])
+    _ = tasks.map_index(2, i => admin().post("/changes/{id}/{verbs[i]}", "").status())
+    expect admin().get("/changes/{id}").text_at("status") == "withdrawn"
+    expect test_db.rows("select body from step").is_empty()
+  })
+}

@@ -95,5 +95,13 @@ pub Migrations is db.Schema {
         create index change_by_status on change (status, id)
         """,
     ),
+    db.step(
+      "add_withdrawals",
+      """
+        alter table change add column withdrawn_by bigint references account;
+        create index step_by_change on step (change_id);
+        create index page_heir_by_change on page_heir (change_id)
+        """,
+    ),
   ]
 }

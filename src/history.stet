@@ -41,17 +41,35 @@ pub fn site_for(edit tx: Tx, citations: [Citation]) -> Site {
   }
 }
 
-// The part of the site that these steps affect, as it would be with them in force, and without the
-// changes in `except`. Fails with 409 if they disagree with the history.
-pub fn site_with(edit tx: Tx, steps: [Step], except: [Int] = []) -> Site {
-  others = load(edit tx, affected_by(edit tx, steps), except)
+// The scope's part of the site, as it would be with these steps in force and without the changes in
+// `except`. Fails with 409 if what's left disagrees.
+pub fn site_with(edit tx: Tx, scope: Scope, steps: [Step], except: [Int] = []) -> Site {
+  others = load(edit tx, scope, except)
   Site.of(others + steps) catch conflict { fail refusals.of_conflict(conflict) }
 }
 
-// Puts a change's steps in force, or fails with 409 if they disagree with the history.
-pub fn add(edit tx: Tx, change_id: Int, steps: [Step]) {
-  site = site_with(edit tx, steps)
+pub data Addition { change_id: Int, steps: List<Step> }
 
+// Takes some changes out of force and puts another in, or fails with 409 if the history would then
+// disagree with itself. Nothing else writes to these tables.
+pub fn revise(edit tx: Tx, removed: [Int] = [], added: Addition? = none) {
+  steps = added?.steps else []
+  touched = steps + steps_of(edit tx, removed)
+  scope = affected_by(edit tx, touched)
+  site = site_with(edit tx, scope, steps, except: removed)
+
+  tx.execute("delete from {StepRow.rows()} where change_id = any({removed})")
+  tx.execute("delete from {HeirRow.rows()} where change_id = any({removed})")
+  if added is some(addition) { save_steps(edit tx, addition.change_id, addition.steps) }
+  save_stays(edit tx, site, pages_named(touched))
+}
+
+fn steps_of(edit tx: Tx, changes: [Int]) -> List<Step> {
+  tx.all<json.AsText<Step>>("select body from {StepRow.rows()} where change_id = any({changes})")
+    .map(body => copy body.value)
+}
+
+fn save_steps(edit tx: Tx, change_id: Int, steps: [Step]) {
   var rows = List<StepRow>(), heirs = List<HeirRow>()
   for step in steps {
     action = step.action.value
@@ -69,7 +87,6 @@ pub fn add(edit tx: Tx, change_id: Int, steps: [Step]) {
 
   _ = tx.insert_all(StepRow.rows(), rows)
   _ = tx.insert_all(HeirRow.rows(), heirs)
-  save_stays(edit tx, site, pages_named(steps))
 }
 
 fn save_stays(edit tx: Tx, site: Site, pages: [PageKey]) {

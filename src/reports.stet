@@ -67,7 +67,7 @@ fn list_harmed(_: Reader, edit tx: Tx, id: Int, cursor: Cursor) -> Listing<Harme
 
   plan = change.steps.value
   affected = history.affected_by(edit tx, plan)
-  addresses = history.site_with(edit tx, plan, except: [id]).all_addresses()
+  addresses = history.site_with(edit tx, affected, plan, except: [id]).all_addresses()
   scan(cursor, Effort {}, (after, count) => {
     batch = links.after_among(edit tx, addresses, after, count)
     scope = affected.joined(history.cited_by(edit tx, batch.map(link => link.citation())))

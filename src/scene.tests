@@ -33,8 +33,8 @@ pub fn join(name: Str, role: Str) -> TestClient {
   with_token(name, admin().post("/accounts/{id}/token", "").text_at("token"))
 }
 
-pub fn record(client: TestClient, steps: [Step]) -> Reply {
-  client.post("/records", json.object().put("steps", steps).finish())
+pub fn record(client: TestClient, steps: [Step], replaces: [Int] = []) -> Reply {
+  client.post("/records", json.object().put("steps", steps).put("replaces", replaces).finish())
 }
 
 // Records a link to a path, with or without a # and an anchor, and returns its id.
@@ -73,3 +73,5 @@ pub fn pass_days(days: Int) {
   scenarios.wait(scenarios.day * days)
   scenarios.start([])
 }
+
+pub fn withdraw(client: TestClient, id: Int) -> Reply { client.post("/changes/{id}/withdraw", "") }
