@@ -103,5 +103,15 @@ pub Migrations is db.Schema {
         create index page_heir_by_change on page_heir (change_id)
         """,
     ),
+    db.step(
+      "add_choices",
+      """
+        alter table link
+          add column chosen_page text,
+          add column chosen_on date,
+          add column chosen_by bigint references account,
+          add constraint choice_is_whole check (num_nulls(chosen_page, chosen_on, chosen_by) in (0, 3))
+        """,
+    ),
   ]
 }

@@ -1,9 +1,18 @@
 // Works out what a citation meant, and which pages have that on a later day.
 import time { Date }
+import ./lineage { Lineage, leads_on }
 import ./names { Address, Anchor, PageKey, SectionKey }
 import ./site { Placement, Site, Spot }
 
-pub data Citation { address: Address, anchor: Anchor? = none, cited_on: Date }
+pub data Citation {
+  address: Address,
+  anchor: Anchor? = none,
+  cited_on: Date,
+  choice: Choice? = none,
+}
+
+// On this day, an editor picked this page from the citation's possible successors.
+pub data Choice { page: PageKey, on: Date }
 
 // With no section, it's the whole page.
 pub data Content { page: PageKey, section: SectionKey? }
@@ -42,7 +51,16 @@ pub fn whereabouts(site: Site, citation: Citation, today: Date) -> Whereabouts? 
   claim (result is none) == (meaning(site, citation) is none)
   claim if result is some(found) and meaning(site, citation) is some(meant) {
     every target: PageKey {
-      found.pages.has(target) == may_have(site, meant, cited, day, target)
+      if found.pages.has(target) { may_have(site, meant, cited, day, target) }
+    }
+  }
+
+  // Nothing but an editor's choice leaves a possible successor out.
+  claim if result is some(found)
+      and meaning(site, citation) is some(meant)
+      and citation.choice is none {
+    every target: PageKey {
+      if may_have(site, meant, cited, day, target) { found.pages.has(target) }
     }
   }
 
@@ -59,7 +77,10 @@ pub fn whereabouts(site: Site, citation: Citation, today: Date) -> Whereabouts? 
   trail = trail_of(site, citation, meant, today.day_number())
     else return Whereabouts { pages: Set(), anchor: none }
 
-  Whereabouts { pages: trail.follow(site, today.day_number()), anchor: trail.anchor }
+  Whereabouts {
+    pages: trail.follow(site, citation.choice, today.day_number()),
+    anchor: trail.anchor,
+  }
 }
 
 // Whether `target` is, on `day`, a possible successor of what was meant on the day `cited`.
@@ -85,9 +106,41 @@ fn trail_of(site: Site, citation: Citation, meant: Content, day: Int) -> Trail? 
   Trail { page: spot.page, anchor: spot.anchor, since: moved.day }
 }
 
-fn Trail.follow(self, site: Site, day: Int) -> Set<PageKey> {
-  if @anchor is none { return site.lineage.successors(@page, @since, day) }
-  site.endings.successors(@page, @since, day)
+fn Trail.follow(self, site: Site, choice: Choice?, day: Int) -> Set<PageKey> {
+  if @anchor is none { return @through(site.lineage, choice, day) }
+  @through(site.endings, choice, day)
+}
+
+// A choice lapses if the history is corrected so that its page wasn't a successor after all, or if
+// the section has been placed since.
+fn Trail.through(self, lineage: Lineage, choice: Choice?, day: Int) -> Set<PageKey> {
+  claim every target: PageKey {
+    if result.has(target) { lineage.leads_to(@page, @since, day, target) }
+  }
+
+  claim if choice is none or not lineage.handovers.has(@page) {
+    every target: PageKey {
+      result.has(target) == lineage.leads_to(@page, @since, day, target)
+    }
+  }
+
+  if choice is some(chosen) {
+    chosen_day = chosen.on.day_number()
+    if @since <= chosen_day <= day
+        and lineage.successors(@page, @since, chosen_day).has(chosen.page) {
+      prove every target: PageKey {
+        if lineage.leads_to(chosen.page, chosen_day, day, target) {
+          lineage.leads_to(@page, @since, day, target)
+        }
+      } by {
+        leads_on(lineage, @page, @since, chosen.page, chosen_day, target, day)
+      }
+
+      return lineage.successors(chosen.page, chosen_day, day)
+    }
+  }
+
+  lineage.successors(@page, @since, day)
 }
 
 // The section's latest placement after the day `after`, up to and including `day`.

@@ -110,3 +110,32 @@ proof fn skips_quiet_days(
 
   if from < last { skips_quiet_days(lineage, page, from + 1, last, to, target) }
 }
+
+// A successor's successor is a successor.
+pub proof fn leads_on(
+  lineage: Lineage,
+  page: PageKey,
+  from: Int,
+  middle: PageKey,
+  day: Int,
+  target: PageKey,
+  to: Int,
+) {
+  require from <= day <= to
+  claim if lineage.leads_to(page, from, day, middle) and lineage.leads_to(middle, day, to, target) {
+    lineage.leads_to(page, from, to, target)
+  }
+
+  decreases day - from
+
+  if from < day {
+    prove every heir: PageKey {
+      if lineage.leads_to(heir, from + 1, day, middle)
+          and lineage.leads_to(middle, day, to, target) {
+        lineage.leads_to(heir, from + 1, to, target)
+      }
+    } by {
+      leads_on(lineage, heir, from + 1, middle, day, target, to)
+    }
+  }
+}

@@ -8,11 +8,11 @@ import server/http { Created }
 import server/row
 import server/tables
 import server/verbs { Verbs }
-import ./access { Reader, Writer }
+import ./access { Editor, Reader, Writer }
 import ./calendar
-import ./follow { Citation }
+import ./follow { Choice, Citation }
 import ./history
-import ./names { Address, Anchor }
+import ./names { Address, Anchor, PageKey }
 import ./resolve { Resolution }
 import ./site { Site }
 
@@ -20,14 +20,27 @@ pub fn add_routes(edit router: http.Router<Text>) {
   router.change("POST /links", add_link)
   router.query("GET /links/:id", show_link)
   router.change("DELETE /links/:id", delete_link)
+  router.change("PUT /links/:id/choice", choose)
+  router.change("DELETE /links/:id/choice", clear_choice)
 }
 
-pub data Link is Row { id: Int, source: Text, address: Address, anchor: Anchor?, cited_on: Date }
+pub data Link is Row {
+  id: Int,
+  source: Text,
+  address: Address,
+  anchor: Anchor?,
+  cited_on: Date,
+  chosen_page: PageKey?,
+  chosen_on: Date?,
+}
+
 Link is tables.Shared { name = "link" }
 
 pub fn Link.citation(self) -> Citation {
-  Citation { address: @address, anchor: @anchor, cited_on: @cited_on }
+  Citation { address: @address, anchor: @anchor, cited_on: @cited_on, choice: @choice() }
 }
+
+fn Link.choice(self) -> Choice? { Choice { page: try @chosen_page, on: try @chosen_on } }
 
 pub fn after(edit tx: Tx, id: Int, count: Int) -> List<Link> {
   tx.all<Link>("select * from {Link.rows()} where id > {id} order by id limit {count}")
@@ -46,6 +59,7 @@ pub data LinkView {
   address: Address,
   anchor: Anchor?,
   cited_on: Date,
+  choice: Choice?,
   resolution: Resolution,
 }
 
@@ -58,6 +72,7 @@ pub fn Link.view(self, site: Site, on: Date) -> LinkView {
     address: @address,
     anchor: @anchor,
     cited_on: @cited_on,
+    choice: @choice(),
     resolution: resolve.resolve(site, @citation(), on),
   }
 }
@@ -88,4 +103,32 @@ fn show_link(_: Reader, edit tx: Tx, id: Int) -> LinkView {
 
 fn delete_link(_: Writer, edit tx: Tx, id: Int) {
   tx.must_change("delete from {Link.rows()} where id = {id}")
+}
+
+data NewChoice is Json { page: PageKey }
+
+// This replaces any earlier choice, so the editor picks from all of the link's successors.
+fn choose(editor: Editor, edit tx: Tx, id: Int, new: NewChoice) {
+  link = error.found(tx.find<Link>(Link.rows(), id))
+  (citation, today) = (Citation { ..link.citation(), choice: none }, calendar.today())
+  found = resolve.resolve(history.site_for(edit tx, [copy citation]), citation, today)
+  if found.outcome != :ambiguous {
+    fail error.conflict("this link has no successors to choose between", code: "not_ambiguous")
+  }
+
+  if not found.successors.any(home => home.page == new.page) {
+    fail error.conflict("that page isn't one of this link's successors", code: "not_a_successor")
+  }
+
+  tx.must_change("""
+    update {Link.rows()}
+    set chosen_page = {new.page}, chosen_on = {today}, chosen_by = {access.account_id(editor.caller)}
+    where id = {id}
+    """)
+}
+
+fn clear_choice(_: Editor, edit tx: Tx, id: Int) {
+  tx.must_change("""
+    update {Link.rows()} set chosen_page = null, chosen_on = null, chosen_by = null where id = {id}
+    """)
 }

@@ -1,7 +1,7 @@
 import keys
 import server/scenarios
-import ./sample { publish, rename }
-import ./scene { admin, cite, join, record, with_server }
+import ./sample { add_section, move_section, publish, rename, split }
+import ./scene { admin, cite, first_day, join, listed, record, with_server }
 
 with scenarios, Keys, keys.KeyChecks = scene.test_keys()
 
@@ -29,5 +29,67 @@ test "writers add and delete links, and readers only see them" {
     expect rae.get(path).text_at("source") == "blog" and rae.delete(path).status() == 403
     expect wes.delete(path).status() == 204
     expect rae.get(path).status() == 404 and wes.delete(path).status() == 404
+  })
+}
+
+// Splits /guide into /a and /b, and returns the id of the split.
+fn split_guide() -> Int {
+  pages = [publish(0, "guide", "/guide"), publish(0, "a", "/a"), publish(0, "b", "/b")]
+  _ = record(admin(), pages[..] + [add_section(0, "faq", "guide", "faq")])
+  record(admin(), [split(10, "guide", ["a", "b"])]).int_at("id")
+}
+
+fn successors(id: Int) -> Text {
+  link = admin().get("/links/{id}")
+  List
+    .filled_by(link.int_at("resolution.successors.size"), i => {
+      link.text_at("resolution.successors.{i}.address")
+    })
+    .join(" ")
+}
+
+test "an editor chooses among one link's successors, and can think again" {
+  with_server(() => {
+    _ = split_guide()
+    (wes, eve) = (join("wes", "writer"), join("eve", "editor"))
+    (id, twin, settled) = (cite("/guide", 0), cite("/guide", 0), cite("/a", 0))
+    expect scene.choose(wes, id, "a").status() == 403
+    expect scene.choose(eve, id, "guide").text_at("code") == "not_a_successor"
+    expect scene.choose(eve, settled, "a").text_at("code") == "not_ambiguous"
+    expect scene.choose(eve, id, "a").status() == 204 and successors(id) == "/a"
+    expect successors(twin) == "/a /b" and listed("/reports/ambiguous") == [twin]
+
+    expect scene.choose(eve, id, "b").status() == 204 and successors(id) == "/b"
+    expect wes.delete("/links/{id}/choice").status() == 403
+    expect eve.delete("/links/{id}/choice").status() == 204 and successors(id) == "/a /b"
+  })
+}
+
+test "a chosen page is followed onward" {
+  with_server(() => {
+    _ = split_guide()
+    id = cite(each("/guide", "/guide#faq"), 0)
+    expect scene.choose(admin(), id, "a").status() == 204
+
+    scene.pass_days(1)
+    day = first_day + 1
+    _ = record(admin(), [
+      split(day, "a", ["c", "d"]),
+      publish(day, "c", "/c"),
+      publish(day, "d", "/d"),
+    ])
+    expect successors(id) == "/c /d"
+  })
+}
+
+test "a choice gives way to a correction of the history" {
+  with_server(() => {
+    split_id = split_guide()
+    (whole, section) = (cite("/guide", 0), cite("/guide#faq", 0))
+    for id in [whole, section] { expect scene.choose(admin(), id, "a").status() == 204 }
+
+    _ = record(admin(), [move_section(10, "faq", "b", "faq")])
+    expect successors(section) == "/b" and successors(whole) == "/a"
+    expect scene.withdraw(admin(), split_id).status() == 200 and successors(whole) == "/guide"
   })
 }

@@ -75,3 +75,7 @@ pub fn pass_days(days: Int) {
 }
 
 pub fn withdraw(client: TestClient, id: Int) -> Reply { client.post("/changes/{id}/withdraw", "") }
+
+pub fn choose(client: TestClient, link: Int, page: Str) -> Reply {
+  client.put("/links/{link}/choice", json.object().text("page", page).finish())
+}
