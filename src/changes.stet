@@ -15,6 +15,7 @@ import server/verbs { Verbs }
 import ./access { Editor, Reader, Role, Writer }
 import ./calendar
 import ./history { Addition }
+import ./names { PageKey, SectionKey }
 import ./steps { Action, Step }
 
 pub fn add_routes(edit router: http.Router<Text>) {
@@ -53,11 +54,20 @@ pub fn Change.day_ahead(self, today: Date) -> Date? {
   if day > today and @status != :withdrawn { day } else { none }
 }
 
-data Filter is http.Query { status: Status? = none }
+data Filter is http.Query {
+  status: Status? = none,
+  page: PageKey? = none,
+  section: SectionKey? = none,
+}
 
 fn list_changes(_: Reader, edit tx: Tx, filter: Filter, paging: owned.Wanted<20>) -> Page<Change> {
   var rows = Change.rows()
   if filter.status is some(status) { rows = rows.where("status = {status}") }
+  if filter.page is not none or filter.section is not none {
+    ids = history.changes_naming(edit tx, filter.page, filter.section)
+    rows = rows.where("id = any({ids})")
+  }
+
   tx.page<Change>(rows, "id", paging.page())
 }
 

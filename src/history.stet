@@ -1,6 +1,6 @@
 // Keeps the steps that are in force. A site can be large, so each request loads only the part that
 // it depends on.
-import json
+import json { Json }
 import sql { Row }
 import time { Date }
 import server/db { Tx }
@@ -24,8 +24,18 @@ StepRow is tables.Shared { name = "step" }
 data HeirRow is Row { change_id: Int, page: PageKey, heir: PageKey }
 HeirRow is tables.Shared { name = "page_heir" }
 
-data StayRow is Row { page: PageKey, address: Address, from_day: Date, until_day: Date? }
+pub data StayRow is Row { page: PageKey, address: Address, from_day: Date, until_day: Date? }
+pub StayRow is Json { writes_null = true }
 StayRow is tables.Shared { name = "page_address" }
+
+pub fn stays() -> sql.Rows<StayRow> { StayRow.rows().read_only() }
+
+// The changes in force that have a step for this page or for this section.
+pub fn changes_naming(edit tx: Tx, page: PageKey?, section: SectionKey?) -> List<Int> {
+  tx.all<Int>(
+    "select distinct change_id from {StepRow.rows()} where page = {page} or section = {section}"
+  )
+}
 
 // The pages and sections whose steps are to be loaded.
 pub type Scope { pages: List<PageKey>, sections: List<SectionKey> }

@@ -1,16 +1,20 @@
-// Answers questions about one address.
+// Answers questions about addresses.
 import time { Date }
-import server/db { Tx }
+import server/db { Page, Tx }
 import server/http
+import server/owned
 import server/verbs { Verbs }
 import ./access { Reader }
 import ./calendar
 import ./follow { Citation }
-import ./history
-import ./names { Address, Anchor }
+import ./history { StayRow }
+import ./names { Address, Anchor, PageKey }
 import ./resolve { Resolution }
 
-pub fn add_routes(edit router: http.Router<Text>) { router.query("GET /resolve", resolve_citation) }
+pub fn add_routes(edit router: http.Router<Text>) {
+  router.query("GET /resolve", resolve_citation)
+  router.query("GET /addresses", list_stays)
+}
 
 data Question is http.Query { address: Address, anchor: Anchor? = none, cited_on: Date }
 
@@ -23,4 +27,14 @@ fn resolve_citation(_: Reader, edit tx: Tx, question: Question) -> Resolution {
   }
 
   resolve.resolve(history.site_for(edit tx, [copy citation]), citation, calendar.today())
+}
+
+data Filter is http.Query { address: Address? = none, page: PageKey? = none }
+
+// Which page has had which address and when, including what's approved for days to come.
+fn list_stays(_: Reader, edit tx: Tx, filter: Filter, paging: owned.Wanted<200>) -> Page<StayRow> {
+  var rows = history.stays()
+  if filter.address is some(address) { rows = rows.where("address = {address}") }
+  if filter.page is some(page) { rows = rows.where("page = {page}") }
+  tx.page<StayRow>(rows, "from_day, page", paging.page())
 }

@@ -57,3 +57,22 @@ test "a question needs a token, a path, and a date that has come" {
     expect admin().get("/resolve?address=/a").status() == 400
   })
 }
+
+test "a writer can see who has had an address, and which changes say so" {
+  with_server(() => {
+    first = record(admin(), [publish(0, "a", "/x"), add_section(0, "tls", "a", "tls")]).int_at("id")
+    second = record(admin(), [rename(5, "a", "/y"), publish(9, "b", "/x")]).int_at("id")
+
+    holders = admin().get("/addresses?address=/x")
+    expect holders.json_at("items.0")
+      == `{"page":"a","address":"/x","from_day":"2020-01-01","until_day":"2020-01-06"}`
+    expect holders.text_at("items.1.page") == "b" and holders.json_at("items.1.until_day") == "null"
+
+    one = admin().get("/addresses?page=a&limit=1")
+    expect admin().get("/addresses?page=a&after={one.text_at("next")}").text_at("items.0.address")
+      == "/y"
+    expect scene.listed("/changes?page=a") == [first, second]
+    expect scene.listed("/changes?page=b") == [second]
+    expect scene.listed("/changes?section=tls") == [first]
+  })
+}

@@ -39,7 +39,7 @@ data Cursor is http.Query { after: Int = 0 }
 
 // The list is complete only once `next` is none. Until then, pass it as `after`.
 data Listing<T> { items: List<T>, next: Int? }
-Listing<T: Json> is Json { writes_null = true }
+Listing<T: Json> is Json
 
 // A request reads links a batch at a time, until it has enough to show or has read too many.
 data Effort { batch_size: Int = 500, batches: Int = 40, enough: Int = 100 }

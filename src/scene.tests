@@ -52,7 +52,7 @@ pub fn cite(target: Str, day: Int) -> Int {
 // The ids in a list that fits in one reply.
 pub fn listed(path: Str) -> List<Int> {
   reply = admin().get(path)
-  expect reply.json_at("next") == "null"
+  expect not reply.body.contains(`"next":`)
   List.filled_by(reply.int_at("items.size"), i => reply.int_at("items.{i}.id"))
 }
 
