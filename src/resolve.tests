@@ -1,3 +1,5 @@
+import random
+import ./model { Model }
 import ./sample {
   add_section, date, merge, move_section, publish, remove_section, rename, retire, split,
 }
@@ -7,11 +9,13 @@ import ./steps { Step }
 // The outcome and the successors' addresses, in a line.
 fn answer(steps: [Step], target: Str, cited: Int, today: Int) -> Text {
   found = resolve(Site.of(steps), sample.citation(target, cited), date(today))
-  places = found.successors.map(home => {
+  ([Text(found.outcome.name)] + places(found)).join(" ")
+}
+
+fn places(found: Resolution) -> List<Text> {
+  found.successors.map(home => {
     if home.anchor is some(anchor) { "{home.address}#{anchor}" } else { "{home.address}" }
   })
-
-  ([Text(found.outcome.name)] + places).join(" ")
 }
 
 test "a reused address leads where its content went, by the day that it was cited" {
@@ -94,4 +98,30 @@ test "a reused anchor means the section that had it then" {
 
 test "an anchor that no section had is followed as its page" {
   expect answer(split_guide(["a", "b"]), "/guide#unheard-of", 0, 99) == "ambiguous /a /b"
+}
+
+test "random histories are accepted and resolved as the model says" (seed: u64) {
+  var rng = random.new(seed), steps = model.opening(0)
+  for _ in 0..30 {
+    tried = steps + model.random_steps(edit rng, rng.below(model.day_count))
+    is_accepted = {
+      _ = Site.of(tried)
+      true
+    } catch _ {
+      false
+    }
+
+    expect is_accepted == (Model.of(tried, 0) is not none)
+    if is_accepted { steps = tried }
+  }
+
+  (site, plain) = (Site.of(steps), Model.of(steps, 0) else panic("each step was accepted"))
+  today = rng.between(model.day_count / 2, model.day_count - 1)
+  for target in model.targets() {
+    for cited in 0..=today {
+      found = resolve(site, sample.citation(target, cited), date(today))
+      expect model.Answer { homes: places(found), condition: found.condition.name }
+        == plain.answer(target, cited, today)
+    }
+  }
 }

@@ -1,0 +1,183 @@
+// A slow, plain model of the rules, which calls none of the code's logic. It keeps a picture of the
+// whole site for each day of a short calendar.
+import random { Rng }
+import ./names { PageKey, SectionKey }
+import ./sample
+import ./steps { Action, Step }
+
+pub const day_count = 8
+
+pub const paths: List<Text> = ["/p", "/q", "/r", "/s", "/t", "/u"]
+const anchors: List<Text> = ["x", "y"]
+const page_keys: List<PageKey> = ["a", "b", "c", "d", "e", "f"]
+const section_keys: List<SectionKey> = ["one", "two", "three", "four"]
+
+data Place { pages: List<PageKey>, anchor: Text }
+
+data Picture {
+  addresses: Map<PageKey, Text> = Map(),
+  sections: Map<SectionKey, Place> = Map(),
+  used_keys: Set<Text> = Set(),
+}
+
+pub data Model { first_day: Int, steps: List<Step>, pictures: List<Picture> }
+
+fn actions_on(steps: [Step], day: Int) -> List<Action> {
+  steps.filter(step => step.on == sample.date(day)).map(step => copy step.action.value)
+}
+
+fn heirs_of(actions: [Action], page: PageKey) -> List<PageKey>? {
+  for action in actions {
+    if action is :merge(merge) and merge.page == page { return [copy merge.into] }
+    if action is :split(split) and split.page == page { return copy split.into }
+    if action is :retire(retire) and retire.page == page { return List<PageKey>() }
+  }
+
+  none
+}
+
+// A section keeps to a page that carries on, where a whole page's content spreads to every part.
+fn passed_on(actions: [Action], pages: [PageKey], is_section: Bool) -> List<PageKey> {
+  Set.of(pages.flat_map(page => {
+    heirs = heirs_of(actions, page) else [copy page]
+    if is_section and heirs.has(page) { [copy page] } else { heirs }
+  }))
+    .keys()
+    .sorted()
+}
+
+// Returns none if the day's actions make no sense, or leave two things in one place.
+fn next_picture(before: Picture, actions: [Action]) -> Picture? {
+  var after = copy before, done = Set<Text>()
+  after.addresses.retain((page, _) => heirs_of(actions, page)?.has(page) else true)
+  for _, edit place in after.sections { place.pages = passed_on(actions, place.pages, true) }
+
+  var needed = List<PageKey>()
+  for action in actions {
+    (what, is_allowed) = match action {
+      :publish(new) => ("address {new.page}", after.used_keys.add("page {new.page}"))
+      :rename(new) =>
+        ("address {new.page}", before.addresses.has(new.page) and after.addresses.has(new.page))
+      :merge(merge) => ("divide {merge.page}", before.addresses.has(merge.page))
+      :split(split) => ("divide {split.page}", before.addresses.has(split.page))
+      :retire(retire) => ("divide {retire.page}", before.addresses.has(retire.page))
+      :add_section(new) => ("place {new.section}", after.used_keys.add("section {new.section}"))
+      :move_section(new) => ("place {new.section}", before.sections.has(new.section))
+      :remove_section(gone) => ("place {gone.section}", before.sections.has(gone.section))
+    }
+
+    if not is_allowed or not done.add(what) { return none }
+
+    match action {
+      :publish(new) | :rename(new) => after.addresses[new.page] = "{new.address}"
+      :merge(merge) => needed.push(merge.into)
+      :split(split) => needed.extend(split.into)
+      :retire(_) => {}
+      :add_section(new) | :move_section(new) => {
+        after.sections[new.section] = Place { pages: [copy new.page], anchor: "{new.anchor}" }
+        needed.push(new.page)
+      }
+      :remove_section(gone) => _ = after.sections.swap_remove(gone.section)
+    }
+  }
+
+  taken = after.addresses.values()
+    + after.sections.values().flat_map(place => place.pages.map(page => "{page}#{place.anchor}"))
+
+  is_sound = needed.all(page => after.addresses.has(page)) and Set.of(taken).size == taken.size
+  if is_sound { after } else { none }
+}
+
+// Returns none if the steps disagree.
+pub fn Model.of(steps: [Step], first_day: Int) -> Model? {
+  var pictures = List<Picture>(), picture = Picture {}
+  for day in first_day..first_day + day_count {
+    picture = try next_picture(picture, actions_on(steps, day))
+    pictures.push(picture)
+  }
+
+  Model { first_day, steps: copy steps, pictures }
+}
+
+fn Picture.find(self, target: Str) -> (PageKey?, SectionKey?) {
+  (path, anchor) = target.cut('#')
+  page = @addresses.keys().first_where(key => @addresses[key] == path) else return (none, none)
+  section = @sections.keys().first_where(key => {
+    @sections[key].pages.has(page) and anchor == @sections[key].anchor
+  })
+
+  (page, section)
+}
+
+pub data Answer { homes: List<Text>, condition: Text }
+
+pub fn Model.answer(self, target: Str, cited: Int, today: Int) -> Answer {
+  (meant, section) = @pictures[cited - @first_day].find(target)
+  var pages: List<PageKey> = [meant else return Answer { homes: [], condition: "unknown" }]
+  for day in cited + 1..=today {
+    actions = actions_on(@steps, day)
+    pages = passed_on(actions, pages, section is not none)
+    for action in actions {
+      if action is :move_section(new) and section == new.section { pages = [copy new.page] }
+      if action is :remove_section(gone) and section == gone.section { pages = [] }
+    }
+  }
+
+  now = @pictures[today - @first_day]
+  homes = pages.map(page => {
+    "{now.addresses[page]}" + if section is some(key) { "#{now.sections[key].anchor}" } else { "" }
+  })
+
+  path = target.cut('#').0
+  condition = if homes.has(if section is none { path } else { target }) {
+    if homes.size == 1 { "intact" } else { "partial" }
+  } else if now.addresses.values().has(path) {
+    "changed"
+  } else {
+    "broken"
+  }
+
+  Answer { homes, condition }
+}
+
+// ## Random histories
+
+pub fn targets() -> List<Text> {
+  paths + paths.flat_map(path => anchors.map(anchor => "{path}#{anchor}"))
+}
+
+fn pick<T: Copy>(edit rng: Rng, items: [T]) -> T { rng.choice(items) else panic("it has items") }
+
+// One or two steps for this day, which may well not fit the history.
+pub fn random_steps(edit rng: Rng, day: Int) -> List<Step> {
+  pages = rng.sample(page_keys, 3)
+  (page, other, third) = (pages[0], pages[1], pages[2])
+  (path, anchor) = (pick(edit rng, paths), pick(edit rng, anchors))
+  section = pick(edit rng, section_keys)
+  match rng.below(12) {
+    0 => [sample.publish(day, page, path)]
+    1 => [sample.rename(day, page, path)]
+    2 => [sample.merge(day, page, other)]
+    3 => [sample.merge(day, page, other), sample.rename(day, other, path)]
+    4 => [sample.split(day, page, [page, other])]
+    5 => [sample.split(day, page, [other, third])]
+    6 => [sample.split(day, page, [other, third]), sample.publish(day, third, path)]
+    7 => [
+      if rng.chance(0.5) { sample.retire(day, page) } else { sample.remove_section(day, section) },
+    ]
+    8 | 9 => [sample.add_section(day, section, page, anchor)]
+    else => [sample.move_section(day, section, page, anchor)]
+  }
+}
+
+// Enough of a site for most random steps to have something to work on.
+pub fn opening(day: Int) -> List<Step> {
+  [
+    sample.publish(day, "a", "/p"),
+    sample.publish(day, "b", "/q"),
+    sample.publish(day, "c", "/r"),
+    sample.publish(day, "d", "/s"),
+    sample.add_section(day, "one", "a", "x"),
+    sample.add_section(day, "two", "b", "y"),
+  ]
+}
