@@ -1,0 +1,158 @@
+#!/usr/bin/env python3
+"""Runs two copies of the built server on one database, with a large site and the largest requests."""
+import http.client
+import json
+import os
+import subprocess
+import time
+from concurrent.futures import ThreadPoolExecutor
+from contextlib import contextmanager
+from datetime import date, timedelta
+
+TOKEN = "a token that only this script uses"
+PORTS = [int(os.environ["PORT"]), int(os.environ["PORT"]) + 1]
+PAGES = int(os.environ.get("PAGES", 2000))
+MAX_STEPS = 1000
+
+
+def call(method, path, body=None, copy=0):
+    connection = http.client.HTTPConnection("127.0.0.1", PORTS[copy], timeout=60)
+    headers = {"Authorization": f"Bearer {TOKEN}", "Content-Type": "application/json"}
+    connection.request(method, path, None if body is None else json.dumps(body), headers)
+    response = connection.getresponse()
+    text = response.read()
+    connection.close()
+    return response.status, json.loads(text) if text.startswith(b"{") else text
+
+
+def ok(method, path, body=None, copy=0):
+    status, reply = call(method, path, body, copy)
+    assert status < 300, (method, path, status, reply)
+    return reply
+
+
+def whole_list(path):
+    items, after = [], 0
+    while after is not None:
+        page = ok("GET", f"{path}?after={after}")
+        items += page["items"]
+        after = page.get("next")
+    return items
+
+
+def step(on, kind, **fields):
+    return {"on": on, "type": kind, **fields}
+
+
+def record(steps):
+    for at in range(0, len(steps), MAX_STEPS):
+        ok("POST", "/records", {"steps": steps[at:at + MAX_STEPS]})
+
+
+@contextmanager
+def timed(what):
+    began = time.monotonic()
+    yield
+    print(f"{time.monotonic() - began:6.2f} s  {what}", flush=True)
+
+
+def wait_until_up(copy):
+    for _ in range(300):
+        try:
+            return ok("GET", "/healthz", copy=copy)
+        except OSError:
+            time.sleep(0.1)
+    raise AssertionError("the server didn't start")
+
+
+def large_site():
+    """Every page has five sections. Each even page is renamed, and a stranger takes its address."""
+    pages, evens = range(PAGES), range(0, PAGES, 2)
+    with timed(f"record {PAGES} pages"):
+        record([step("2020-01-01", "publish", page=f"p{n}", address=f"/p{n}") for n in pages])
+        record([step("2020-01-01", "add_section", section=f"s{n}-{k}", page=f"p{n}", anchor=f"k{k}")
+                for n in pages for k in range(5)])
+        record([step("2021-01-01", "rename", page=f"p{n}", address=f"/moved/p{n}") for n in evens])
+        record([step("2022-01-01", "publish", page=f"new{n}", address=f"/p{n}") for n in evens])
+
+    def cite(n):
+        link = {"source": "a blog", "address": f"/p{n}", "anchor": "k1", "cited_on": "2020-06-01"}
+        return ok("POST", "/links", link, copy=n % 2)["id"]
+
+    with timed("record a link to each"), ThreadPoolExecutor(8) as pool:
+        ids = list(pool.map(cite, pages))
+
+    with timed("report changed meanings"):
+        changed = whole_list("/reports/changed-meaning")
+    assert [link["id"] for link in changed] == sorted(ids[0::2])
+    assert all(link["resolution"]["successors"][0]["address"] == "/moved" + link["address"]
+               for link in changed)
+
+    with timed("report broken links, of which there are none"):
+        assert whole_list("/reports/broken") == []
+
+    odds = range(1, PAGES, 2)[:MAX_STEPS]
+    moves = [{"type": "rename", "page": f"p{n}", "address": f"/next/p{n}"} for n in odds]
+    with timed("propose the largest plan, report on it and approve it"):
+        on = str(date.today() + timedelta(days=30))
+        plan = ok("POST", "/restructurings", {"on": on, "steps": moves})["id"]
+        harmed = whole_list(f"/changes/{plan}/impact")
+        ok("POST", f"/changes/{plan}/approve")
+    assert [link["id"] for link in harmed] == sorted(ids[n] for n in odds)
+
+
+def largest_record():
+    steps = [step("2020-01-01", "publish", page=f"{n:0100}", address=f"/{n:0999}")
+             for n in range(MAX_STEPS + 1)]
+    assert call("POST", "/records", {"steps": steps})[0] == 400
+    with timed("record and withdraw the longest names, and list a full page of such changes"):
+        for _ in range(20):
+            change = ok("POST", "/records", {"steps": steps[:MAX_STEPS]})["id"]
+            ok("POST", f"/changes/{change}/withdraw")
+        listed = ok("GET", "/changes?status=withdrawn")["items"]
+    assert [len(change["steps"]) for change in listed] == [MAX_STEPS] * 20
+
+
+def long_lineage():
+    """One page is merged onward 900 times with 1,000 sections, and then split 100 ways."""
+    days = [str(date(2010, 1, 1) + timedelta(days=n)) for n in range(902)]
+    parts = [f"part{n}" for n in range(100)]
+    with timed("record a long lineage"):
+        record([step(days[0], "publish", page=key, address=f"/{key}")
+                for key in [f"m{n}" for n in range(901)] + parts])
+        record([step(days[0], "add_section", section=f"m{k}", page="m0", anchor=f"k{k}")
+                for k in range(MAX_STEPS)])
+        record([step(days[n + 1], "merge", page=f"m{n}", into=f"m{n + 1}") for n in range(900)])
+        record([step(days[901], "split", page="m900", into=parts)])
+    with timed("resolve through it"):
+        found = ok("GET", f"/resolve?address=/m0&anchor=k7&cited_on={days[0]}")
+    assert [home["page"] for home in found["successors"]] == sorted(parts)
+
+
+def racing_copies():
+    def claim(n):
+        steps = [step("2020-01-01", "publish", page=f"racer{n}", address=f"/prize{n // 8}")]
+        return call("POST", "/records", {"steps": steps}, copy=n % 2)[0]
+
+    with timed("race for addresses"), ThreadPoolExecutor(8) as pool:
+        statuses = list(pool.map(claim, range(80)))
+    for at in range(0, 80, 8):
+        assert sorted(statuses[at:at + 8]) == [201] + [409] * 7, statuses
+
+
+servers = [
+    subprocess.Popen([os.environ["PROGRAM"]], stderr=open(f"server{port}.log", "w"),
+                     env={**os.environ, "PORT": str(port), "ADMIN_TOKEN": TOKEN})
+    for port in PORTS
+]
+try:
+    wait_until_up(0)
+    wait_until_up(1)
+    racing_copies()
+    large_site()
+    largest_record()
+    long_lineage()
+finally:
+    for server in servers:
+        server.terminate()
+        server.wait()
