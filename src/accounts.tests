@@ -14,3 +14,26 @@ test "only an admin hands out tokens, and a new token ends the last one" {
     expect eve.post("/accounts/2/token", "").status() == 401
   })
 }
+
+test "each route refuses strangers, and the role just below the one that it needs" {
+  with_server(() => {
+    (reader, writer) = (join("rae", "reader"), join("wes", "writer"))
+    for (below, routes) in [
+      (
+        none,
+        "GET /resolve, GET /addresses, GET /links, GET /links/1, GET /changes, GET /changes/1",
+      ),
+      (none, "GET /reports/changed-meaning, GET /reports/broken, GET /reports/ambiguous"),
+      (none, "GET /changes/1/impact"),
+      (some(copy reader), "POST /records, POST /restructurings, POST /changes/1/withdraw"),
+      (some(copy reader), "POST /links, DELETE /links/1"),
+      (some(copy writer), "POST /changes/1/approve, PUT /links/1/choice, DELETE /links/1/choice"),
+    ] {
+      for route in routes.split(',') {
+        [method, path] = route.words().list() else panic("a route is a method and a path")
+        expect anonymous().call(method, path, "").status() == 401
+        if below is some(client) { expect client.call(method, path, "").status() == 403 }
+      }
+    }
+  })
+}
