@@ -1,4 +1,5 @@
 // Works out what a citation meant, and which pages have that on a later day.
+import json { Json }
 import time { Date }
 import ./lineage { Lineage, leads_on }
 import ./names { Address, Anchor, PageKey, SectionKey }
@@ -16,6 +17,7 @@ pub data Choice { page: PageKey, on: Date }
 
 // With no section, it's the whole page.
 pub data Content { page: PageKey, section: SectionKey? }
+pub Content is Json { writes_null = true }
 
 // The pages that may have some content, and its anchor there if it's a section.
 pub data Whereabouts { pages: Set<PageKey>, anchor: Anchor? }

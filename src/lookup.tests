@@ -27,7 +27,9 @@ test "an old link is followed through a rename, a merge and a split, after a res
     expect early.text_at("condition") == "changed" and early.text_at("shown.page") == "graphql"
 
     late = rae.get("/resolve?address=/api&cited_on=2020-01-11")
-    expect late.text_at("outcome") == "found" and late.text_at("successors.0.page") == "graphql"
+    expect late.text_at("outcome") == "found"
+    expect late.json_at("meant") == `{"page":"graphql","section":null}`
+    expect late.json_at("successors") == `[{"page":"graphql","address":"/api","anchor":null}]`
   })
 }
 

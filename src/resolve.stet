@@ -13,6 +13,7 @@ pub type Outcome =
   | unknown    // No page had the address when it was cited.
 
 pub data Home { page: PageKey, address: Address, anchor: Anchor? }
+pub Home is Json { writes_null = true }
 
 pub data Resolution {
   outcome: Outcome,
