@@ -7,6 +7,7 @@ The spec is a short brief. These are the readings that were chosen, for the owne
 - **May editors approve their own proposals?** Yes, so that a team with one editor can work.
 - **How fine is a "moment"?** A day, in UTC. A step holds for all of its day, so a link that was cited on the day of a move means what the address held after the move.
 - **What does a link mean if its address was empty when it was cited?** The answer is "unknown". The service doesn't guess at an earlier or a later holder.
+- **What if no section had the link's anchor when it was cited?** Writers may not record every section, so the link is followed and judged as one to the whole page. The answer's `meant.section` is null.
 - **Where is a section that a split doesn't mention?** If its page carries on, it stays there. If its page ends, every part is a possible successor until someone records its move.
 - **Whom does an editor's choice bind?** One recorded link, since two links to a page that was split may mean different parts of it.
 
@@ -16,4 +17,19 @@ The spec is a short brief. These are the readings that were chosen, for the owne
 3. A link to a section follows that section, wherever the rest of its page goes.
 4. When several successors are possible, the answer lists exactly those, and only an editor chooses among them.
 5. A scheduled restructuring changes no answer until an editor has approved it and its day has come.
-6. A link is never called intact if a reader who follows it would find something else, and a planned move's report has every link that it would break.
+6. A link is never called intact if a reader who follows it would find something else, and a planned move's report has every link that it would break on its day.
+
+## Other rules
+- An address is a path, with no host, query, empty segment or dot segment. A trailing slash and the way it's escaped make no difference, but case does. Addresses and anchors have up to 1,000 bytes once escaped.
+- A key is never used again, and a page or a section that has been ended can't come back, unless the change that ended it is withdrawn.
+- A day's steps take effect together, so two pages can swap addresses. In one day a page can have one new address and one merge, split or retirement, and a section can be placed once. A page can't be renamed, merged away, split or retired on the day that it's published.
+- The pages that a merge or a split goes into have to be on the site at the end of that day.
+- A merge or a split is refused if it could put two sections at one anchor. Move or remove one of them in the same change.
+- A retired page's sections are gone, until a step moves them to another page.
+- A successor that has been retired isn't listed, so if only one part of a split is left, the link is found there.
+- A link to a page whose heir has its address is intact, and so is a link to a page that another was merged into.
+- Nothing can be cited, or recorded as having happened, after today in UTC.
+- A proposal reserves nothing, and has to be approved before its day. Once it's approved, any record that would disagree with it is refused.
+- A withdrawn change is kept, but counts as never having happened. It can't be withdrawn while another relies on it, unless a record replaces it.
+- A plan's report compares its day with and without the plan. It lists a link that would stop being intact, would become broken or changed, or would become ambiguous or gone. If another approved change of that day relies on the plan, it's compared with the day before, so the report can have that day's other harm too.
+- An editor's choice is followed onward from the day that it was made. It's ignored if a correction shows that the page wasn't a successor then, or if the link's section is placed again.
