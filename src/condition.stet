@@ -1,6 +1,6 @@
 // What happens to a reader who follows a link as it was written.
 import time { Date }
-import ./follow { Citation }
+import ./follow { Citation, Content, Whereabouts }
 import ./site { Site }
 
 pub type Condition =
@@ -18,10 +18,12 @@ pub fn of(site: Site, citation: Citation, today: Date) -> Condition {
   claim if meaning is some(meant)
       and finding is some(content)
       and follow.whereabouts(site, citation, today) is some(found) {
-    (result is :intact)
-      == ((meant.section is none or content.section == meant.section)
-        and found.pages.has(content.page)
-        and found.pages.size == 1)
+    if shows_a_successor(content, meant, found) {
+      (result is :intact) == (found.pages.size == 1)
+        and (result is :partial) == (found.pages.size > 1)
+    } else {
+      result is :changed
+    }
   }
 
   meant = follow.meaning(site, citation) else return :unknown
@@ -32,6 +34,10 @@ pub fn of(site: Site, citation: Citation, today: Date) -> Condition {
   if meant.section is not none and shown.section != meant.section { return :changed }
   if not pages.has(shown.page) { return :changed }
   if pages.size == 1 { :intact } else { :partial }
+}
+
+spec fn shows_a_successor(shown: Content, meant: Content, found: Whereabouts) -> Bool {
+  found.pages.has(shown.page) and (meant.section is none or shown.section == meant.section)
 }
 
 // The link still works, so nobody is told that it has lost some or all of its meaning.

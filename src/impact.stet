@@ -25,12 +25,17 @@ pub fn forecast(others: [Step], plan: [Step], on: Date) -> Forecast {
 // A link is harmed if its readers would fare worse, or if this service could no longer send them to
 // the right place.
 pub fn is_harmed(without_plan: Resolution, with_plan: Resolution) -> Bool {
-  claim if without_plan.condition is :intact and with_plan.condition is not :intact { result }
-  claim if without_plan.condition is not :broken and with_plan.condition is :broken {
-    result or without_plan.condition is :unknown
-  }
+  spec was = without_plan.condition
+  spec now = with_plan.condition
+  spec stops_being_intact = was is :intact and now is not :intact
+  spec goes_wrong = was is not :unknown and now != was and now is :broken | :changed
+  spec loses_its_home = without_plan.outcome is :found and with_plan.outcome is :ambiguous
+  spec vanishes = without_plan.outcome is :found | :ambiguous and with_plan.outcome is :gone
+  claim result == (stops_being_intact or goes_wrong or loses_its_home or vanishes)
 
-  claim if without_plan.outcome is :found and with_plan.outcome is :gone | :ambiguous { result }
+  // Nobody who finds some of what was meant loses it, or starts to be misled, without a report.
+  claim if was is :intact | :partial and now is :changed | :broken { result }
+  claim if was is :broken and now is :changed { result }
   claim if without_plan == with_plan { not result }
 
   harms_readers(without_plan.condition, with_plan.condition)

@@ -1,6 +1,6 @@
 import keys
 import server/scenarios { anonymous }
-import ./sample { add_section, move_section, publish, rename, retire, split }
+import ./sample { add_section, merge, move_section, publish, rename, retire, split }
 import ./scene { admin, approve, cite, first_day, listed, propose, record, with_server }
 import ./steps { Step }
 
@@ -34,6 +34,18 @@ test "each report has just its own links" {
 
 fn plan(steps: [Step]) -> Int { propose(admin(), steps).int_at("id") }
 
+// Each link in a plan's report, with what it would be without the plan and then with it.
+fn harms(id: Int) -> List<(Int, Text)> {
+  report = admin().get("/changes/{id}/impact")
+  List.filled_by(report.int_at("items.size"), i => {
+    states = ["items.{i}.without_plan", "items.{i}.resolution"].map(path => {
+      report.text_at("{path}.outcome") + " and " + report.text_at("{path}.condition")
+    })
+
+    (report.int_at("items.{i}.id"), states.join(", then "))
+  })
+}
+
 test "a plan's report has the links that it would break, before and after it's approved" {
   with_server(() => {
     expect record(admin(), [
@@ -64,6 +76,30 @@ test "a plan's report has the links that it would break, before and after it's a
     expect report.text_at("items.2.resolution.outcome") == "ambiguous"
     expect listed("/changes/{plan([publish(day, "stranger", "/old")])}/impact") == [dead]
     expect admin().get("/changes/1/impact").text_at("code") == "not_ahead"
+  })
+}
+
+test "a plan's report has the links that are in trouble already, if it would make that worse" {
+  with_server(() => {
+    expect record(admin(), [
+      publish(0, "a", "/old"),
+      publish(0, "b", "/b"),
+      rename(5, "a", "/a"),
+      split(10, "a", ["a", "b"]),
+    ]).status() == 201
+
+    (partial, broken, day) = (cite("/a", 5), cite("/old", 0), first_day + 7)
+    swap = plan([rename(day, "a", "/z"), publish(day, "stranger", "/a")])
+    expect harms(swap) == [(partial, "ambiguous and partial, then ambiguous and changed")]
+
+    reuse = plan([publish(day, "stranger", "/old")])
+    expect harms(reuse) == [(broken, "ambiguous and broken, then ambiguous and changed")]
+    expect harms(plan([retire(day, "a"), retire(day, "b")])) == [
+      (partial, "ambiguous and partial, then gone and broken"),
+      (broken, "ambiguous and broken, then gone and broken"),
+    ]
+
+    expect harms(plan([merge(day, "b", "a")])) == []
   })
 }
 
