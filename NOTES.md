@@ -10,6 +10,7 @@ The spec is a short brief. These are the readings that were chosen, for the owne
 - **What if no section had the link's anchor when it was cited?** Writers may not record every section, so the link is followed and judged as one to the whole page. The answer's `meant.section` is null.
 - **Where is a section that a split doesn't mention?** If its page carries on, it stays there. If its page ends, every part is a possible successor until someone records its move.
 - **Whom does an editor's choice bind?** One recorded link, since two links to a page that was split may mean different parts of it.
+- **What if a chosen page is split on the day of the choice, and carries on?** The link stays with that page. The order of events within a day isn't kept, so the editor is taken to have seen the split, and can choose again.
 
 ## Rules that must always hold
 1. An address belongs to at most one page on any day, and an anchor on a page to at most one section.
@@ -32,4 +33,4 @@ The spec is a short brief. These are the readings that were chosen, for the owne
 - A proposal reserves nothing, and has to be approved before its day. Once it's approved, any record that would disagree with it is refused.
 - A withdrawn change is kept, but counts as never having happened. It can't be withdrawn while another relies on it, unless a record replaces it.
 - A plan's report compares its day with and without the plan. It lists a link that would stop being intact, would become broken or changed, or would become ambiguous or gone. If another approved change of that day relies on the plan, it's compared with the day before, so the report can have that day's other harm too.
-- An editor's choice is followed onward from the day that it was made. It's ignored if a correction shows that the page wasn't a successor then, or if the link's section is placed again.
+- An editor's choice is followed onward from the day that it was made, even if the page is merged away, split up or retired later that day. It's ignored if a correction shows that the page was a successor neither on that day nor on the day before, or if the link's section is placed again on that day or a later one.

@@ -113,8 +113,6 @@ fn Trail.follow(self, site: Site, choice: Choice?, day: Int) -> Set<PageKey> {
   @through(site.endings, choice, day)
 }
 
-// A choice lapses if the history is corrected so that its page wasn't a successor after all, or if
-// the section has been placed since.
 fn Trail.through(self, lineage: Lineage, choice: Choice?, day: Int) -> Set<PageKey> {
   claim every target: PageKey {
     if result.has(target) { lineage.leads_to(@page, @since, day, target) }
@@ -126,23 +124,35 @@ fn Trail.through(self, lineage: Lineage, choice: Choice?, day: Int) -> Set<PageK
     }
   }
 
-  if choice is some(chosen) {
-    chosen_day = chosen.on.day_number()
-    if @since <= chosen_day <= day
-        and lineage.successors(@page, @since, chosen_day).has(chosen.page) {
-      prove every target: PageKey {
-        if lineage.leads_to(chosen.page, chosen_day, day, target) {
-          lineage.leads_to(@page, @since, day, target)
-        }
-      } by {
-        leads_on(lineage, @page, @since, chosen.page, chosen_day, target, day)
+  if choice is some(chosen) and @settled_on(lineage, chosen, day) is some(settled) {
+    prove every target: PageKey {
+      if lineage.leads_to(chosen.page, settled, day, target) {
+        lineage.leads_to(@page, @since, day, target)
       }
-
-      return lineage.successors(chosen.page, chosen_day, day)
+    } by {
+      leads_on(lineage, @page, @since, chosen.page, settled, target, day)
     }
+
+    return lineage.successors(chosen.page, settled, day)
   }
 
   lineage.successors(@page, @since, day)
+}
+
+// The day from which a chosen page is followed. A step holds for all of its day, so a page that's
+// ended just after it was chosen last had the content on the day before.
+//
+// It's none if the choice has lapsed, because the history was corrected so that its page wasn't a
+// successor after all, or because the section has been placed since.
+fn Trail.settled_on(self, lineage: Lineage, choice: Choice, day: Int) -> Int? {
+  on = choice.on.day_number()
+  if on > day { return none }
+  if @reaches(lineage, choice.page, on) { return on }
+  if @reaches(lineage, choice.page, on - 1) { on - 1 } else { none }
+}
+
+fn Trail.reaches(self, lineage: Lineage, page: PageKey, day: Int) -> Bool {
+  @since <= day and lineage.successors(@page, @since, day).has(page)
 }
 
 // The section's latest placement after the day `after`, up to and including `day`.

@@ -1,6 +1,7 @@
 import keys
+import tasks
 import server/scenarios
-import ./sample { add_section, move_section, publish, rename, split }
+import ./sample { add_section, merge, move_section, publish, rename, retire, split }
 import ./scene { admin, cite, first_day, join, listed, record, with_server }
 
 with scenarios, Keys, keys.KeyChecks = scene.test_keys()
@@ -79,6 +80,66 @@ test "a chosen page is followed onward" {
       publish(day, "d", "/d"),
     ])
     expect successors(id) == "/c /d"
+  })
+}
+
+test "a chosen page that ends is followed, even on the day of the choice" {
+  with_server(() => {
+    _ = split_guide()
+    _ = record(admin(), [publish(0, "c", "/c"), publish(0, "d", "/d")])
+    ids = [cite("/guide", 0), cite("/guide#faq", 0)]
+    for id in ids { expect scene.choose(admin(), id, "a").status() == 204 }
+
+    days_later = each(0, 1)
+    scene.pass_days(days_later)
+    day = first_day + days_later
+    for (ending, homes) in [
+      (retire(day, "a"), ""),
+      (merge(day, "a", "c"), "/c"),
+      (split(day, "a", ["c", "d"]), "/c /d"),
+    ] {
+      change = record(admin(), [copy ending]).int_at("id")
+      for id in ids { expect successors(id) == homes }
+
+      expect scene.withdraw(admin(), change).status() == 200
+      for id in ids { expect successors(id) == "/a" }
+    }
+  })
+}
+
+test "a page that carries on after a split on the day of the choice is still the one chosen" {
+  with_server(() => {
+    _ = split_guide()
+    (id, is_chosen_first) = (cite("/guide", 0), each(true, false))
+    if is_chosen_first { expect scene.choose(admin(), id, "a").status() == 204 }
+
+    steps = [split(first_day, "a", ["a", "c"]), publish(first_day, "c", "/c")]
+    expect record(admin(), steps).status() == 201
+    if not is_chosen_first { expect scene.choose(admin(), id, "a").status() == 204 }
+
+    expect successors(id) == "/a"
+    expect scene.choose(admin(), id, "c").status() == 204 and successors(id) == "/c"
+  })
+}
+
+test "a choice that races its page's merge is either refused or followed" {
+  with_server(() => {
+    _ = split_guide()
+    (id, chooser) = (cite("/guide", 0), each(0, 1))
+    steps = [publish(first_day, "c", "/c"), merge(first_day, "a", "c")]
+    statuses = tasks.map_index(2, i => {
+      if i == chooser {
+        scene.choose(admin(), id, "a").status()
+      } else {
+        record(admin(), steps).status()
+      }
+    })
+
+    expect statuses[1 - chooser] == 201
+    expect [(204, "/c"), (409, "/b /c")].any(
+      ((status, homes)) => statuses[chooser] == status and successors(id) == homes
+    )
+    expect scene.choose(admin(), id, "a").text_at("code") == "not_a_successor"
   })
 }
 
