@@ -52,18 +52,28 @@ pub fn whereabouts(site: Site, citation: Citation, today: Date) -> Whereabouts? 
   spec day = today.day_number()
   claim (result is none) == (meaning(site, citation) is none)
   claim if result is some(found) and meaning(site, citation) is some(meant) {
-    every target: PageKey {
-      if found.pages.has(target) { may_have(site, meant, cited, day, target) }
+    found.anchor == anchor_on(site, citation, meant, day) and every target: PageKey {
+      found.pages.has(target) == may_have(site, meant, cited, citation.choice, day, target)
     }
   }
 
-  // Nothing but an editor's choice leaves a possible successor out.
+  // No choice can send a link to a stranger.
+  claim if result is some(found) and meaning(site, citation) is some(meant) {
+    every target: PageKey {
+      if found.pages.has(target) { may_have(site, meant, cited, none, day, target) }
+    }
+  }
+
+  // Once an editor has chosen among a whole page's successors, the link leads there and nowhere
+  // else, if the chosen page has no merge, split or retirement on record.
   claim if result is some(found)
       and meaning(site, citation) is some(meant)
-      and citation.choice is none {
-    every target: PageKey {
-      if may_have(site, meant, cited, day, target) { found.pages.has(target) }
-    }
+      and citation.choice is some(choice)
+      and cited <= choice.on.day_number() <= day
+      and may_have(site, meant, cited, none, choice.on.day_number(), choice.page)
+      and meant.section is none
+      and not site.lineage.handovers.has(choice.page) {
+    every target: PageKey { found.pages.has(target) == (target == choice.page) }
   }
 
   // A section that was moved is where it was put, whatever became of the page that it left.
@@ -86,12 +96,50 @@ pub fn whereabouts(site: Site, citation: Citation, today: Date) -> Whereabouts? 
 }
 
 // Whether `target` is, on `day`, a possible successor of what was meant on the day `cited`.
-spec fn may_have(site: Site, meant: Content, cited: Int, day: Int, target: PageKey) -> Bool {
-  section = meant.section else return site.lineage.leads_to(meant.page, cited, day, target)
+spec fn may_have(
+  site: Site,
+  meant: Content,
+  cited: Int,
+  choice: Choice?,
+  day: Int,
+  target: PageKey,
+) -> Bool {
+  section = meant.section else return is_open(site.lineage, meant.page, cited, choice, day, target)
   moved = last_move(site, section, cited, day)
-    else return site.endings.leads_to(meant.page, cited, day, target)
+    else return is_open(site.endings, meant.page, cited, choice, day, target)
 
-  moved.spot is some(spot) and site.endings.leads_to(spot.page, moved.day, day, target)
+  moved.spot is some(spot) and is_open(site.endings, spot.page, moved.day, choice, day, target)
+}
+
+// Whether `target` is a successor, on `day`, of what `page` had on the day `since`, and one that
+// the choice leaves open. A choice binds if its page was a successor on its day or the day before.
+spec fn is_open(
+  lineage: Lineage,
+  page: PageKey,
+  since: Int,
+  choice: Choice?,
+  day: Int,
+  target: PageKey,
+) -> Bool {
+  if choice is some(chosen) and chosen.on.day_number() <= day {
+    on = chosen.on.day_number()
+    if since <= on and lineage.leads_to(page, since, on, chosen.page) {
+      return lineage.leads_to(chosen.page, on, day, target)
+    }
+
+    if since < on and lineage.leads_to(page, since, on - 1, chosen.page) {
+      return lineage.leads_to(chosen.page, on - 1, day, target)
+    }
+  }
+
+  lineage.leads_to(page, since, day, target)
+}
+
+// A section keeps the anchor that was cited until it's placed again.
+spec fn anchor_on(site: Site, citation: Citation, meant: Content, day: Int) -> Anchor? {
+  section = meant.section else return none
+  moved = last_move(site, section, citation.cited_on.day_number(), day) else return citation.anchor
+  moved.spot?.anchor
 }
 
 // The last page that some content is known to have been on, and when. Only a section has an anchor.
@@ -118,10 +166,8 @@ fn Trail.through(self, lineage: Lineage, choice: Choice?, day: Int) -> Set<PageK
     if result.has(target) { lineage.leads_to(@page, @since, day, target) }
   }
 
-  claim if choice is none or not lineage.handovers.has(@page) {
-    every target: PageKey {
-      result.has(target) == lineage.leads_to(@page, @since, day, target)
-    }
+  claim every target: PageKey {
+    result.has(target) == is_open(lineage, @page, @since, choice, day, target)
   }
 
   if choice is some(chosen) and @settled_on(lineage, chosen, day) is some(settled) {

@@ -28,6 +28,10 @@ pub Resolution is Json { writes_null = true }
 pub fn resolve(site: Site, citation: Citation, today: Date) -> Resolution {
   claim result.meant == follow.meaning(site, citation)
   claim result.condition == condition.of(site, citation, today)
+  claim result.shown
+    == follow.content_at(site, citation.address, citation.anchor, today.day_number())
+  claim (result.outcome is :unknown) == (result.meant is none)
+  claim (result.outcome is :found) == (result.successors.size == 1)
   claim (result.outcome is :ambiguous) == (result.successors.size > 1)
   claim match follow.whereabouts(site, citation, today) {
     some(found) => lists_exactly(result.successors, found)
