@@ -1,6 +1,7 @@
 // A slow, plain model of the rules, which calls none of the code's logic. It keeps a picture of the
 // whole site for each day of a short calendar.
 import random { Rng }
+import ./follow { Choice }
 import ./names { PageKey, SectionKey }
 import ./sample
 import ./steps { Action, Step }
@@ -9,7 +10,7 @@ pub const day_count = 8
 
 pub const paths: List<Text> = ["/p", "/q", "/r", "/s", "/t", "/u"]
 const anchors: List<Text> = ["x", "y"]
-const page_keys: List<PageKey> = ["a", "b", "c", "d", "e", "f"]
+pub const page_keys: List<PageKey> = ["a", "b", "c", "d", "e", "f"]
 const section_keys: List<SectionKey> = ["one", "two", "three", "four"]
 
 data Place { pages: List<PageKey>, anchor: Text }
@@ -111,12 +112,21 @@ fn Picture.find(self, target: Str) -> (PageKey?, SectionKey?) {
 
 pub data Answer { homes: List<Text>, condition: Text }
 
-pub fn Model.answer(self, target: Str, cited: Int, today: Int) -> Answer {
+pub fn Model.answer(self, target: Str, cited: Int, today: Int, choice: Choice? = none) -> Answer {
   (meant, section) = @pictures[cited - @first_day].find(target)
   var pages: List<PageKey> = [meant else return Answer { homes: [], condition: "unknown" }]
   for day in cited + 1..=today {
     actions = actions_on(@steps, day)
-    pages = passed_on(actions, pages, section is not none)
+    earlier = copy pages
+    pages = passed_on(actions, earlier, section is not none)
+    if choice is some(chosen) and chosen.on == sample.date(day) {
+      if pages.has(chosen.page) {
+        pages = [copy chosen.page]
+      } else if earlier.has(chosen.page) {
+        pages = passed_on(actions, [copy chosen.page], section is not none)
+      }
+    }
+
     for action in actions {
       if action is :move_section(new) and section == new.section { pages = [copy new.page] }
       if action is :remove_section(gone) and section == gone.section { pages = [] }

@@ -103,6 +103,29 @@ test "a plan's report has the links that are in trouble already, if it would mak
   })
 }
 
+test "a plan's report goes by the page that an editor chose" {
+  with_server(() => {
+    pages: List<Step> = [publish(0, "a", "/a"), publish(0, "b", "/b"), publish(0, "c", "/c")]
+    expect record(admin(), pages + [split(10, "a", ["a", "b"])]).status() == 201
+
+    (to_a, to_b, undecided, day) = (cite("/a", 0), cite("/a", 0), cite("/a", 0), first_day + 1)
+    expect scene.choose(admin(), to_a, "a").status() == 204
+    expect scene.choose(admin(), to_b, "b").status() == 204
+    expect listed("/reports/changed-meaning") == [to_b, undecided]
+
+    expect harms(plan([retire(day, "b")])) == [(to_b, "found and changed, then gone and changed")]
+    expect harms(plan([retire(day, "a")])) == [
+      (to_a, "found and intact, then gone and broken"),
+      (to_b, "found and changed, then found and broken"),
+      (undecided, "ambiguous and partial, then found and broken"),
+    ]
+
+    expect harms(plan([split(day, "a", ["a", "c"])]))
+      == [(to_a, "found and intact, then ambiguous and partial")]
+    expect harms(plan([merge(day, "b", "c")])) == []
+  })
+}
+
 test "a plan isn't blamed for what another change does" {
   with_server(() => {
     _ = record(admin(), [publish(0, "a", "/a"), publish(0, "b", "/b")])

@@ -1,4 +1,5 @@
-import random
+import random { Rng }
+import ./follow { Choice }
 import ./model { Model }
 import ./sample {
   add_section, date, merge, move_section, publish, remove_section, rename, retire, split,
@@ -100,8 +101,9 @@ test "an anchor that no section had is followed as its page" {
   expect answer(split_guide(["a", "b"]), "/guide#unheard-of", 0, 99) == "ambiguous /a /b"
 }
 
-test "random histories are accepted and resolved as the model says" (seed: u64) {
-  var rng = random.new(seed), steps = model.opening(0)
+// Each step has to be accepted just if the model accepts it.
+fn random_history(edit rng: Rng) -> (Site, Model) {
+  var steps = model.opening(0)
   for _ in 0..30 {
     tried = steps + model.random_steps(edit rng, rng.below(model.day_count))
     is_accepted = {
@@ -115,13 +117,37 @@ test "random histories are accepted and resolved as the model says" (seed: u64) 
     if is_accepted { steps = tried }
   }
 
-  (site, plain) = (Site.of(steps), Model.of(steps, 0) else panic("each step was accepted"))
+  (Site.of(steps), Model.of(steps, 0) else panic("each step was accepted"))
+}
+
+fn as_answer(found: Resolution) -> model.Answer {
+  model.Answer { homes: places(found), condition: found.condition.name }
+}
+
+test "random histories are accepted and resolved as the model says" (seed: u64) {
+  var rng = random.new(seed)
+  (site, plain) = random_history(edit rng)
   today = rng.between(model.day_count / 2, model.day_count - 1)
   for target in model.targets() {
     for cited in 0..=today {
       found = resolve(site, sample.citation(target, cited), date(today))
-      expect model.Answer { homes: places(found), condition: found.condition.name }
-        == plain.answer(target, cited, today)
+      expect as_answer(found) == plain.answer(target, cited, today)
+    }
+  }
+}
+
+// After a correction, a choice may name any page at all.
+test "every choice on every day is followed as the model says" (seed: u64) {
+  var rng = random.new(seed)
+  (site, plain) = random_history(edit rng)
+  today = rng.between(model.day_count / 2, model.day_count - 1)
+  for target in ["/p", "/q", "/r", "/p#x", "/q#y"] {
+    for page in model.page_keys {
+      for day in 0..model.day_count {
+        choice = Choice { page, on: date(day) }
+        found = resolve(site, Citation { ..sample.citation(target, 0), choice }, date(today))
+        expect as_answer(found) == plain.answer(target, 0, today, choice)
+      }
     }
   }
 }
