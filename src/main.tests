@@ -4,24 +4,51 @@ import json
 import keys
 import random { Rng }
 import server/scenarios
+import ./changes { Status }
+import ./follow { Choice }
 import ./model { Model }
+import ./names { PageKey }
+import ./sample
 import ./scene { admin, with_server }
 import ./steps { Step }
 
 with scenarios, Keys, keys.KeyChecks = scene.test_keys()
 
-// The model's calendar ends two days after today.
-const today = scene.first_day
-const start = today + 3 - model.day_count
+// The model's calendar has four days up to a scene's first, and four that are still to come.
+const start = scene.first_day - 3
+const last_day = start + model.day_count - 1
 
-data Cited { id: Int, target: Text, day: Int }
+data Cited { id: Int, target: Text, day: Int, choice: Choice? = none }
+data Entry { status: Status, steps: List<Step>, day: Int }
 
-// The steps of each change that's in force, by its id.
-type InForce = Map<Int, List<Step>>
-
-fn model_of(in_force: InForce) -> Model? {
-  Model.of(in_force.values().flat_map(steps => copy steps), start)
+// What the server should know by now.
+data World {
+  today: Int = scene.first_day,
+  changes: Map<Int, Entry> = Map(),
+  links: List<Cited> = [],
 }
+
+fn World.ids(self, statuses: [Status]) -> List<Int> {
+  @changes.keys().filter(id => statuses.has(@changes[id].status))
+}
+
+fn World.in_force(self, except: [Int] = []) -> List<Step> {
+  @ids([:recorded, :approved])
+    .filter(id => not except.has(id))
+    .flat_map(id => copy @changes[id].steps)
+}
+
+// This is never shown a proposal, or a plan whose day is still to come.
+fn World.as_of_today(self) -> Model {
+  Model.of(@in_force().filter(step => step.on <= sample.date(@today)), start)
+    else panic("each change was accepted")
+}
+
+fn Cited.answer(self, plain: Model, on: Int) -> model.Answer {
+  plain.answer(@target, @day, on, @choice)
+}
+
+fn is_sound(steps: [Step]) -> Bool { Model.of(steps, start) is not none }
 
 fn answer_in(resolution: json.Node) -> model.Answer {
   var homes = List<Text>()
@@ -33,50 +60,86 @@ fn answer_in(resolution: json.Node) -> model.Answer {
   model.Answer { homes, condition: resolution.at("condition").text() }
 }
 
-// Adds, withdraws or replaces a change, which has to be accepted just if the model accepts it.
-fn revise_at_random(edit rng: Rng, edit in_force: InForce, links: [Cited]) {
-  day = start + rng.below(model.day_count)
-  steps = model.random_steps(edit rng, day)
-  removed = if day <= today and rng.chance(0.25) { rng.sample(in_force.keys(), 1) } else { [] }
-  var tried = copy in_force
-  tried.retain((id, _) => not removed.has(id))
-
-  if not removed.is_empty() and rng.chance(0.5) {
-    is_sound = model_of(tried) is not none
-    expect scene.withdraw(admin(), removed[0]).status() == if is_sound { 200 } else { 409 }
-    if is_sound { in_force = tried }
-    return
-  }
-
-  tried[0] = copy steps
-  reply = if day <= today {
-    scene.record(admin(), steps, removed)
+// Records the steps, or proposes them if their day is still to come.
+fn World.send(edit self, steps: [Step], day: Int, replaces: [Int] = []) {
+  reply = if day <= @today {
+    scene.record(admin(), steps, replaces)
   } else {
     scene.propose(admin(), steps)
   }
 
-  planned = model_of(tried) else {
-    expect reply.status() == 409
-    return
-  }
+  is_allowed = is_sound(@in_force(except: replaces) + steps)
+  expect reply.status() == if is_allowed { 201 } else { 409 }
+  if not is_allowed { return }
 
+  for id in replaces { @changes[id].status = :withdrawn }
+  status: Status = if day <= @today { :recorded } else { :proposed }
   id = reply.int_at("id")
-  if day > today {
-    harmed = harmed_links(model_of(in_force) else panic("it was accepted"), planned, links, day)
-    expect scene.listed("/changes/{id}/impact") == harmed
-    expect scene.approve(admin(), id).status() == 200
-    expect scene.listed("/changes/{id}/impact") == harmed
-  }
+  @changes[id] = Entry { status, steps: copy steps, day }
+  @check_impact(id)
+}
 
-  _ = tried.swap_remove(0)
-  tried[id] = steps
-  in_force = tried
+fn World.approve(edit self, id: Int) {
+  change = @changes[id]
+  is_allowed =
+    change.status == :proposed and change.day > @today and is_sound(@in_force() + change.steps)
+  expect scene.approve(admin(), id).status() == if is_allowed { 200 } else { 409 }
+  if is_allowed { @changes[id].status = :approved }
+  @check_impact(id)
+}
+
+fn World.withdraw(edit self, id: Int) {
+  is_allowed = @changes[id].status != :withdrawn and is_sound(@in_force(except: [id]))
+  expect scene.withdraw(admin(), id).status() == if is_allowed { 200 } else { 409 }
+  if is_allowed { @changes[id].status = :withdrawn }
+}
+
+fn World.choose(edit self, at: Int, page: PageKey) {
+  (link, plain) = (@links[at], @as_of_today())
+  homes = plain.answer(link.target, link.day, @today).homes
+  is_allowed = homes.size > 1 and homes.any(home => plain.page_at(home, @today) == page)
+  expect scene.choose(admin(), link.id, Text(page)).status() == if is_allowed { 204 } else { 409 }
+  if is_allowed { @links[at].choice = Choice { page, on: sample.date(@today) } }
+}
+
+fn World.clear_choice(edit self, at: Int) {
+  expect admin().delete("/links/{@links[at].id}/choice").status() == 204
+  @links[at].choice = none
+}
+
+// Most tries go to the links that have something to choose between.
+fn World.choose_at_random(edit self, edit rng: Rng) {
+  plain = @as_of_today()
+  for at in 0..@links.size {
+    if @links[at].choice is not none and rng.chance(0.1) { @clear_choice(at) }
+    if @links[at].answer(plain, @today).homes.size > 1 or rng.chance(0.1) {
+      @choose(at, model.pick(edit rng, model.page_keys))
+    }
+  }
+}
+
+fn World.act_at_random(edit self, edit rng: Rng) {
+  match rng.below(12) {
+    0 | 1 => for id in rng.sample(@ids([:proposed]), 2) { @approve(id) }
+    2 => @approve(model.pick(edit rng, @changes.keys()))
+    3 => @withdraw(model.pick(edit rng, @changes.keys()))
+    4 | 5 => @choose_at_random(edit rng)
+    else => {
+      day = if rng.chance(0.2) { @today } else { rng.between(start, last_day) }
+      replaces = if day <= @today and rng.chance(0.15) {
+        rng.sample(@ids([:recorded, :approved]), 1)
+      } else {
+        []
+      }
+
+      @send(model.random_steps(edit rng, day), day, replaces)
+    }
+  }
 }
 
 fn harmed_links(before: Model, after: Model, links: [Cited], day: Int) -> List<Int> {
   harmed = links.filter(link => {
-    (was, now) =
-      (before.answer(link.target, link.day, day), after.answer(link.target, link.day, day))
+    (was, now) = (link.answer(before, day), link.answer(after, day))
     is_worse = now.condition != was.condition
       and (was.condition == "intact" or now.condition == "changed" or now.condition == "broken")
 
@@ -88,34 +151,92 @@ fn harmed_links(before: Model, after: Model, links: [Cited], day: Int) -> List<I
   harmed.map(link => link.id)
 }
 
+fn World.check_impact(self, id: Int) {
+  (change, others, path) = (@changes[id], @in_force(except: [id]), "/changes/{id}/impact")
+  is_ahead = change.status != :withdrawn and change.day > @today
+  if not is_ahead or not is_sound(others + change.steps) {
+    expect admin().get(path).status() == 409
+    return
+  }
+
+  after = Model.of(others + change.steps, start) else panic("it's sound")
+  on = sample.date(change.day)
+  if Model.of(others.filter(step => step.on <= on), start) is some(before) {
+    expect scene.listed(path) == harmed_links(before, after, @links, change.day)
+    return
+  }
+
+  // Another change of that day relies on this one, so the report may have any of that day's harm.
+  eve = Model.of(others.filter(step => step.on < on), start) else panic("those were accepted")
+  harmed = harmed_links(eve, after, @links, change.day)
+  expect scene.listed(path).all(link => harmed.has(link))
+}
+
+fn World.check_links(self) {
+  plain = @as_of_today()
+  for link in @links {
+    shown = json.parse(admin().get("/links/{link.id}").body)
+    expect answer_in(shown.at("resolution")) == link.answer(plain, @today)
+
+    // A choice binds only its own link, and not a question about the same citation.
+    query = "address={link.target.replace("#", "&anchor=")}&cited_on={sample.date(link.day)}"
+    resolved = json.parse(admin().get("/resolve?{query}").body)
+    expect answer_in(resolved.root()) == plain.answer(link.target, link.day, @today)
+  }
+
+  expect scene.listed("/reports/changed-meaning")
+    == @links_where(answer => answer.condition == "changed" or answer.condition == "partial")
+  expect scene.listed("/reports/broken") == @links_where(answer => answer.condition == "broken")
+  expect scene.listed("/reports/ambiguous") == @links_where(answer => answer.homes.size > 1)
+}
+
+fn World.links_where(self, is_wanted: fn(model.Answer) -> Bool) -> List<Int> {
+  plain = @as_of_today()
+  @links.filter(link => is_wanted(link.answer(plain, @today))).map(link => link.id)
+}
+
+fn World.check_changes(self) {
+  for status in Status.all {
+    first_page = admin().get("/changes?status={status.name}")
+    expect scene.ids_in(first_page) == @ids([status]).first_items(20)
+  }
+
+  for id in @ids([:proposed, :approved]) { @check_impact(id) }
+}
+
+fn World.live_a_day(edit self, edit rng: Rng, actions: Int) {
+  for _ in 0..actions { @act_at_random(edit rng) }
+  @check_links()
+  @check_changes()
+}
+
 type Seed = Int where 0 <= it < 1_000_000
 
-test "the server agrees with the model" (seed: Seed) {
+test "the server agrees with the model, as the days go by" (seed: Seed) {
   set_time_limit(5m)
   with_server(() => {
-    var rng = random.new(u64(seed)), in_force: InForce = Map()
-    for step in model.opening(start) {
-      in_force[scene.record(admin(), [copy step]).int_at("id")] = [copy step]
-    }
+    var rng = random.new(u64(seed)), world = World {}
+    for step in model.opening(start) { world.send([copy step], start) }
 
-    links = model.targets().map(target => {
-      day = rng.between(start, today)
+    world.links = model.targets().map(target => {
+      day = rng.between(start, scene.first_day)
       Cited { id: scene.cite(target, day), target, day }
     })
 
-    for _ in 0..40 { revise_at_random(edit rng, edit in_force, links) }
+    world.live_a_day(edit rng, actions: 60)
+    while world.today < last_day {
+      scene.pass_days(1)
+      world.today += 1
+      world.check_links()
 
-    plain = model_of(in_force) else panic("each change was accepted")
-    var misleading = List<Int>()
-    for link in links {
-      expected = plain.answer(link.target, link.day, today)
-      shown = json.parse(admin().get("/links/{link.id}").body)
-      expect answer_in(shown.at("resolution")) == expected
-      if expected.condition == "changed" or expected.condition == "partial" {
-        misleading.push(link.id)
+      // It's too late to approve a plan on its day, but not to withdraw it.
+      for id in world.ids([:proposed, :approved])
+          .filter(id => world.changes[id].day == world.today) {
+        world.approve(id)
+        if rng.chance(0.3) { world.withdraw(id) }
       }
-    }
 
-    expect scene.listed("/reports/changed-meaning") == misleading
+      world.live_a_day(edit rng, actions: 15)
+    }
   })
 }

@@ -110,6 +110,10 @@ fn Picture.find(self, target: Str) -> (PageKey?, SectionKey?) {
   (page, section)
 }
 
+pub fn Model.page_at(self, target: Str, day: Int) -> PageKey? {
+  @pictures[day - @first_day].find(target).0
+}
+
 pub data Answer { homes: List<Text>, condition: Text }
 
 pub fn Model.answer(self, target: Str, cited: Int, today: Int, choice: Choice? = none) -> Answer {
@@ -156,7 +160,9 @@ pub fn targets() -> List<Text> {
   paths + paths.flat_map(path => anchors.map(anchor => "{path}#{anchor}"))
 }
 
-fn pick<T: Copy>(edit rng: Rng, items: [T]) -> T { rng.choice(items) else panic("it has items") }
+pub fn pick<T: Copy>(edit rng: Rng, items: [T]) -> T {
+  rng.choice(items) else panic("it has items")
+}
 
 // One or two steps for this day, which may well not fit the history.
 pub fn random_steps(edit rng: Rng, day: Int) -> List<Step> {

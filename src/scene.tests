@@ -53,6 +53,10 @@ pub fn cite(target: Str, day: Int) -> Int {
 pub fn listed(path: Str) -> List<Int> {
   reply = admin().get(path)
   expect not reply.body.contains(`"next":`)
+  ids_in(reply)
+}
+
+pub fn ids_in(reply: Reply) -> List<Int> {
   List.filled_by(reply.int_at("items.size"), i => reply.int_at("items.{i}.id"))
 }
 
