@@ -50,6 +50,10 @@ pub fn find(edit tx: Tx, id: Int) -> Change { error.found(tx.find<Change>(Change
 // The day of a restructuring that has yet to happen. Once that has come, links may have been cited
 // without it, so putting it in force would change what they meant.
 pub fn Change.day_ahead(self, today: Date) -> Date? {
+  claim every ahead: Date {
+    (result == ahead) == (@scheduled_on == ahead and ahead > today and @status is not :withdrawn)
+  }
+
   day = try @scheduled_on
   if day > today and @status != :withdrawn { day } else { none }
 }
@@ -95,6 +99,15 @@ fn add_record(writer: Writer, edit tx: Tx, new: NewRecord) -> Created<Saved> {
 
 // A proposal reserves nothing, so it's checked again when it's approved.
 fn propose(writer: Writer, edit tx: Tx, new: NewRestructuring) -> Created<Saved> {
+  claim history.revise never called
+
+  // Approval goes by the day that's saved here, so no step may be for another.
+  claim before insert(_, _, scheduled_on, _, saved) {
+    scheduled_on == new.on
+      and (every step in saved { step.on == new.on })
+      and any calendar.today() returned today { new.on > today }
+  }
+
   if new.on <= calendar.today() {
     fail error.bad_request("a restructuring has to be for a day after today", code: "not_ahead")
   }
@@ -116,6 +129,17 @@ fn insert(edit tx: Tx, writer: Writer, scheduled_on: Date?, note: Str, steps: Li
 }
 
 fn approve(editor: Editor, edit tx: Tx, id: Int) -> Saved {
+  // A proposal whose day is still to come is never turned away before its steps are tried.
+  claim after find(_, _) returned found {
+    found.status is not :proposed
+      or history.revise called
+      or any calendar.today() returned today { found.day_ahead(today) is none }
+  }
+
+  claim if succeeds {
+    any history.revise(_, _, added) returned _ { added?.change_id == id }
+  }
+
   change = find(edit tx, id)
   if change.status != :proposed {
     fail error.conflict("only a proposal can be approved", code: "not_proposed")
@@ -125,16 +149,23 @@ fn approve(editor: Editor, edit tx: Tx, id: Int) -> Saved {
     fail error.conflict("its day has come, so propose it for another", code: "not_ahead")
   }
 
+  mark_approved(edit tx, editor, id)
   history.revise(edit tx, added: Addition { change_id: id, steps: change.steps.value })
+  Saved { id, status: :approved }
+}
+
+fn mark_approved(edit tx: Tx, editor: Editor, id: Int) {
   tx.must_change("""
     update {Change.rows()} set status = 'approved', approved_by = {access.account_id(editor.caller)}
     where id = {id}
     """)
-
-  Saved { id, status: :approved }
 }
 
 fn withdraw(writer: Writer, edit tx: Tx, id: Int) -> Saved {
+  claim if succeeds {
+    any history.revise(_, removed, _) returned _ { removed.has(id) }
+  }
+
   mark_withdrawn(edit tx, writer, id)
   history.revise(edit tx, removed: [id])
   Saved { id, status: :withdrawn }

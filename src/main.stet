@@ -10,12 +10,40 @@ import server/db { Db, Tx }
 import server/http
 import ./access { Role }
 import ./accounts
+import ./calendar
 import ./changes
 import ./database
+import ./history { Addition }
 import ./links
 import ./lookup
 import ./refusals
 import ./reports
+
+// Whichever route it is, steps go into force only if they've already happened, or if an editor is
+// approving them ahead of their day.
+claim before history.revise(_, _, added) inside db.change {
+  if added is some(addition) { has_happened(addition) or is_approved_in_time(addition) }
+}
+
+claim never uses history.save_steps except [history.revise]
+claim never uses history.save_stays except [history.revise]
+
+spec fn has_happened(addition: Addition) -> Bool {
+  every step in addition.steps {
+    any calendar.today() returned today { step.on <= today }
+  }
+}
+
+// `mark_approved` takes an Editor, so nobody else can call it.
+spec fn is_approved_in_time(addition: Addition) -> Bool {
+  changes.mark_approved(id: addition.change_id) returned _
+    and any changes.find(_, id) returned change {
+      id == addition.change_id
+        and change.status is :proposed
+        and change.steps.value == addition.steps
+        and any calendar.today() returned today { change.scheduled_on is some(day) and day > today }
+    }
+}
 
 fn add_routes(edit router: http.Router<Text>) {
   accounts.add_routes(edit router)
