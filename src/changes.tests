@@ -116,6 +116,58 @@ test "a restructuring takes effect on its day, and only if an editor approved it
   })
 }
 
+test "the database itself keeps a change in force just while it's recorded or approved" {
+  with_server(() => {
+    expect record(admin(), [publish(0, "a", "/x")]).int_at("id") == 1
+    expect scene.propose(admin(), [retire(first_day + 1, "a")]).int_at("id") == 2
+    with db.Pool = db.new_pool(), db.Db = test_db.of_scene() {
+      expect db.execute(
+        "insert into step (change_id, page, body) select id, 'a', steps -> 0 from change where id = 2"
+      ) fails error.Error { status: 500, .. }
+      expect db.execute("update change set status = 'withdrawn' where id = 1") fails error.Error {
+        status: 500,
+        ..,
+      }
+
+      expect db.execute("delete from step") fails error.Error { status: 500, .. }
+      expect db.execute(
+        "update change set status = 'approved', scheduled_on = '2040-01-01' where id = 1"
+      ) fails error.Error { status: 400, .. }
+      expect db.execute("update change set status = 'withdrawn' where id = 2") == 1
+    }
+  })
+}
+
+test "a plan's day begins at midnight in UTC, on a server that stays up" {
+  with_server(() => {
+    _ = record(admin(), [publish(0, "a", "/x")])
+    in_time = scene.propose(admin(), [rename(first_day + 1, "a", "/y")]).int_at("id")
+    too_late = scene.propose(admin(), [publish(first_day + 1, "b", "/z")]).int_at("id")
+
+    scenarios.move_clock(sample.date(first_day + 1).start_of_day() - Clock.now() - 10s)
+    expect scene.approve(admin(), in_time).status() == 200 and home_of_x() == "/x"
+
+    scenarios.wait(11s)
+    expect home_of_x() == "/y"
+    expect scene.approve(admin(), too_late).text_at("code") == "not_ahead"
+  })
+}
+
+test "only an editor can undo a plan whose day has come" {
+  with_server(() => {
+    (wes, eve, day) = (join("wes", "writer"), join("eve", "editor"), first_day + 1)
+    _ = record(wes, [publish(0, "a", "/x")])
+    plan = scene.propose(wes, [rename(day, "a", "/y")]).int_at("id")
+    expect scene.approve(eve, plan).status() == 200
+
+    pass_days(each(1, 2))
+    expect scene.withdraw(wes, plan).status() == 403
+    expect record(wes, [rename(day, "a", "/z")], replaces: [plan]).status() == 403
+    expect home_of_x() == "/y"
+    expect scene.withdraw(eve, plan).status() == 200 and home_of_x() == "/x"
+  })
+}
+
 test "a proposal has to be for a later day, and to fit the history" {
   with_server(() => {
     step = publish(first_day + 1, "a", "/x")

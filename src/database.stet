@@ -1,5 +1,6 @@
 // The tables.
 import server/db
+import server/db_rules
 import server/idempotency_sql
 
 pub type Migrations {}
@@ -111,6 +112,25 @@ pub Migrations is db.Schema {
           add column chosen_on date,
           add column chosen_by bigint references account,
           add constraint choice_is_whole check (num_nulls(chosen_page, chosen_on, chosen_by) in (0, 3))
+        """,
+    ),
+
+    // A proof can't see what a statement does, so the database checks these itself.
+    db.step(
+      "check_statuses",
+      """
+        alter table change add constraint plan_needs_approval check (case status
+          when 'recorded' then scheduled_on is null and approved_by is null
+          when 'proposed' then scheduled_on is not null and approved_by is null
+          when 'approved' then scheduled_on is not null and approved_by is not null
+          else status = 'withdrawn' end)
+        """,
+    ),
+    db_rules.always(
+      "has_steps_just_when_in_force",
+      "change",
+      """
+        (status in ('recorded', 'approved')) = exists (select 1 from step where change_id = change.id)
         """,
     ),
   ]
