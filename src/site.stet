@@ -1,6 +1,9 @@
 // A site's whole past and its approved future, worked out from steps. A Site can only be made from
 // steps that agree with each other.
+part site_specs
+
 import time { Date }
+import ./effects
 import ./lineage { Handover, Lineage }
 import ./names { Address, Anchor, PageKey, SectionKey }
 import ./register { Register, Tenure, no_end }
@@ -45,10 +48,22 @@ pub type Site {
 // The steps may be in any order. Those of one day take effect together, so two pages can swap
 // addresses, and a page can be split into pages that are published that day.
 pub fn Site.of(steps: [Step]) -> Site {
+  claim if succeeds {
+    result.has_placements_of(steps) and result.has_placements_in_order(no_end)
+  }
+
   var site = Site {}
-  for step in steps.sorted_by(step => (step.day(), turn_in_day(step.action.value))) {
+  ordered = steps.sorted_by(step => (step.day(), turn_in_day(step.action.value)))
+  for at, step in ordered {
+    invariant site.has_placements_in_order(
+      if at < ordered.size { ordered[at].day() } else { no_end }
+    )
+    invariant site.has_placements_of(ordered[..at])
+
     site.apply(step)
   }
+
+  prove site.has_placements_of(steps)
 
   for step in steps {
     for heir in step.action.value.heirs() else continue { site.check_live(heir, step.on) }
@@ -81,6 +96,16 @@ fn turn_in_day(action: Action) -> Int {
 }
 
 fn Site.apply(edit self, step: Step) {
+  proved require @has_placements_in_order(step.day())
+  claim if succeeds { @has_placements_in_order(step.day()) }
+  claim if succeeds {
+    every section: SectionKey, placement: Placement {
+      @has_placement(section, placement)
+        == ((old self).has_placement(section, placement)
+          or effects.places(step, section, placement))
+    }
+  }
+
   match step.action.value {
     :publish(new) => @publish(new.page, new.address, step.on)
     :rename(new) => @rename(new.page, new.address, step.on)
