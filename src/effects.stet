@@ -1,6 +1,7 @@
 // What each step means, for the claims about a Site. None of this runs, and it calls none of the
 // code that builds a Site.
 import ./names { Address, PageKey, SectionKey }
+import ./register { no_end }
 import ./site { Placement, Spot }
 import ./steps { Step }
 
@@ -13,4 +14,46 @@ pub spec fn places(step: Step, section: SectionKey, placement: Placement) -> Boo
     :remove_section(removed) => removed.section == section and placement.spot is none
     :publish(_) | :rename(_) | :merge(_) | :split(_) | :retire(_) => false
   }
+}
+
+pub spec fn gives_address(step: Step, page: PageKey, address: Address) -> Bool {
+  step.action.value is :publish(new) | :rename(new) and new.page == page and new.address == address
+}
+
+pub spec fn ends(step: Step, page: PageKey) -> Bool {
+  match step.action.value {
+    :merge(merge) => merge.page == page
+    :split(split) => split.page == page and not split.into.has(page)
+    :retire(retire) => retire.page == page
+    :publish(_) | :rename(_) | :add_section(_) | :move_section(_) | :remove_section(_) => false
+  }
+}
+
+// Whether the step gives the page an address, or leaves it with none.
+pub spec fn moves(step: Step, page: PageKey) -> Bool {
+  ends(step, page) or (step.action.value is :publish(new) | :rename(new) and new.page == page)
+}
+
+// A page is at an address from the day that it's given it until it's next moved.
+pub spec fn is_at(steps: [Step], page: PageKey, address: Address, day: Int) -> Bool {
+  day < no_end and any step in steps {
+    gives_address(step, page, address) and day_of(step) <= day and every other in steps {
+      not (moves(other, page) and day_of(step) < day_of(other) <= day)
+    }
+  }
+}
+
+// How the next step changes where a page is.
+pub proof fn is_at_after(steps: [Step], at: Int, page: PageKey, address: Address, day: Int) {
+  require 0 <= at < steps.size
+  require every earlier in steps[..at] {
+    if moves(steps[at], page) and moves(earlier, page) { day_of(earlier) < day_of(steps[at]) }
+  }
+
+  claim is_at(steps[..at + 1], page, address, day)
+    == if moves(steps[at], page) and day_of(steps[at]) <= day {
+      day < no_end and gives_address(steps[at], page, address)
+    } else {
+      is_at(steps[..at], page, address, day)
+    }
 }

@@ -48,22 +48,30 @@ pub type Site {
 // The steps may be in any order. Those of one day take effect together, so two pages can swap
 // addresses, and a page can be split into pages that are published that day.
 pub fn Site.of(steps: [Step]) -> Site {
-  claim if succeeds {
-    result.has_placements_of(steps) and result.has_placements_in_order(no_end)
-  }
+  claim if succeeds { result.is_in_order(no_end) }
+  claim if succeeds { result.has_placements_of(steps) }
+  claim if succeeds { result.has_stays_of(steps) }
+  claim if succeeds { result.registers_its_stays() }
 
   var site = Site {}
   ordered = steps.sorted_by(step => (step.day(), turn_in_day(step.action.value)))
   for at, step in ordered {
-    invariant site.has_placements_in_order(
-      if at < ordered.size { ordered[at].day() } else { no_end }
-    )
+    spec latest = if at < ordered.size { effects.day_of(ordered[at]) } else { no_end }
+
+    invariant site.is_in_order(latest)
     invariant site.has_placements_of(ordered[..at])
+    invariant site.has_stays_of(ordered[..at]) and site.has_moved_for(ordered[..at])
 
     site.apply(step)
+    prove every page: PageKey, address: Address, day: Int {
+      site.has_stay(page, address, day) == effects.is_at(ordered[..at + 1], page, address, day)
+    } by {
+      effects.is_at_after(ordered, at, page, address, day)
+    }
   }
 
   prove site.has_placements_of(steps)
+  prove site.has_stays_of(steps)
 
   for step in steps {
     for heir in step.action.value.heirs() else continue { site.check_live(heir, step.on) }
@@ -75,6 +83,13 @@ pub fn Site.of(steps: [Step]) -> Site {
 }
 
 pub fn Site.address_of(self, page: PageKey, day: Int) -> Address? {
+  claim if result is some(found) { @has_stay(page, found, day) }
+  claim if @has_stays_in_order(no_end) {
+    every address: Address {
+      if @has_stay(page, address, day) { result == address }
+    }
+  }
+
   @stays.get(page)?.first_where(stay => stay.from <= day < stay.until)?.address
 }
 
@@ -96,14 +111,11 @@ fn turn_in_day(action: Action) -> Int {
 }
 
 fn Site.apply(edit self, step: Step) {
-  proved require @has_placements_in_order(step.day())
-  claim if succeeds { @has_placements_in_order(step.day()) }
+  proved require @is_in_order(step.day())
+  claim if succeeds { @is_in_order(step.day()) }
+  claim if succeeds { @has_placements_after(old self, step) }
   claim if succeeds {
-    every section: SectionKey, placement: Placement {
-      @has_placement(section, placement)
-        == ((old self).has_placement(section, placement)
-          or effects.places(step, section, placement))
-    }
+    @has_stays_after(old self, step) and @moves_pages_once(old self, step)
   }
 
   match step.action.value {
@@ -194,8 +206,28 @@ fn Site.spot_for(self, new: SectionAt, on: Date) -> Spot {
 }
 
 fn Site.register_addresses(edit self) {
+  claim if succeeds {
+    every holder: PageKey, address: Address, day: Int {
+      @addresses.holds(address, holder, day)
+        == ((old @addresses).holds(address, holder, day) or @has_stay(holder, address, day))
+    }
+  }
+
   for page, stays in @stays {
-    for stay in stays {
+    invariant every holder: PageKey, address: Address, day: Int {
+      @addresses.holds(address, holder, day)
+        == ((old @addresses).holds(address, holder, day)
+          or (not _rest.has(holder) and @has_stay(holder, address, day)))
+    }
+
+    spec before = @addresses
+    for at, stay in stays {
+      invariant every holder: PageKey, address: Address, day: Int {
+        @addresses.holds(address, holder, day)
+          == (before.holds(address, holder, day)
+            or (holder == page and covers(stays[..at], address, day)))
+      }
+
       tenure = Tenure { holder: copy page, from: stay.from, until: stay.until }
       if @addresses.add(stay.address, tenure) is some(rival) {
         fail Conflict {

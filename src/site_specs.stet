@@ -1,6 +1,10 @@
 // The terms that the claims in site.stet use.
 part of site
 
+pub spec fn Site.is_in_order(self, latest: Int) -> Bool {
+  @has_placements_in_order(latest) and @has_stays_in_order(latest)
+}
+
 // ## Placements
 
 pub spec fn Site.has_placement(self, section: SectionKey, placement: Placement) -> Bool {
@@ -20,6 +24,86 @@ pub spec fn Site.has_placements_in_order(self, latest: Int) -> Bool {
   every _, placements in @placements {
     every j in 0..placements.size {
       placements[j].day <= latest and every i in 0..j { placements[i].day < placements[j].day }
+    }
+  }
+}
+
+spec fn Site.has_placements_after(self, before: Site, step: Step) -> Bool {
+  every section: SectionKey, placement: Placement {
+    @has_placement(section, placement)
+      == (before.has_placement(section, placement) or effects.places(step, section, placement))
+  }
+}
+
+// ## Addresses
+
+pub spec fn Site.has_stay(self, page: PageKey, address: Address, day: Int) -> Bool {
+  @stays.get(page) is some(stays) and covers(stays, address, day)
+}
+
+spec fn covers(stays: [Stay], address: Address, day: Int) -> Bool {
+  any stay in stays { stay.address == address and stay.from <= day < stay.until }
+}
+
+pub spec fn Site.has_stays_of(self, steps: [Step]) -> Bool {
+  every page: PageKey, address: Address, day: Int {
+    @has_stay(page, address, day) == effects.is_at(steps, page, address, day)
+  }
+}
+
+// The register, which says what a link meant, agrees with the stays, which say where that is now.
+pub spec fn Site.registers_its_stays(self) -> Bool {
+  every page: PageKey, address: Address, day: Int {
+    @addresses.holds(address, page, day) == @has_stay(page, address, day)
+  }
+}
+
+// Each of a page's stays is over before the next begins, and none begins or ends after `latest`.
+pub spec fn Site.has_stays_in_order(self, latest: Int) -> Bool {
+  every _, stays in @stays {
+    stays.size > 0 and every j in 0..stays.size {
+      stays[j].from < stays[j].until
+        and stays[j].last_change() <= latest
+        and every i in 0..j { stays[i].until <= stays[j].from }
+    }
+  }
+}
+
+spec fn Stay.last_change(self) -> Int {
+  if @until == no_end { @from } else { @until }
+}
+
+// Whether the page has been given an address, or ended, on this day or a later one.
+spec fn Site.has_moved_since(self, page: PageKey, day: Int) -> Bool {
+  @stays.get(page) is some(stays) and stays.last() is some(last) and day <= last.last_change()
+}
+
+spec fn Site.has_moved_for(self, steps: [Step]) -> Bool {
+  every page: PageKey {
+    every step in steps {
+      if effects.moves(step, page) { @has_moved_since(page, effects.day_of(step)) }
+    }
+  }
+}
+
+spec fn Site.has_stays_after(self, before: Site, step: Step) -> Bool {
+  every page: PageKey, address: Address, day: Int {
+    @has_stay(page, address, day)
+      == if effects.moves(step, page) and step.day() <= day {
+        day < no_end and effects.gives_address(step, page, address)
+      } else {
+        before.has_stay(page, address, day)
+      }
+  }
+}
+
+// The step moves no page that has already been moved that day.
+spec fn Site.moves_pages_once(self, before: Site, step: Step) -> Bool {
+  every page: PageKey {
+    if effects.moves(step, page) {
+      @has_moved_since(page, step.day()) and not before.has_moved_since(page, step.day())
+    } else {
+      @stays.get(page) == before.stays.get(page)
     }
   }
 }
