@@ -1,5 +1,6 @@
 // What each step means, for the claims about a Site. None of this runs, and it calls none of the
 // code that builds a Site.
+import ./lineage { Handover }
 import ./names { Address, PageKey, SectionKey }
 import ./register { no_end }
 import ./site { Placement, Spot }
@@ -13,6 +14,15 @@ pub spec fn places(step: Step, section: SectionKey, placement: Placement) -> Boo
       and placement.spot == Spot { page: new.page, anchor: new.anchor }
     :remove_section(removed) => removed.section == section and placement.spot is none
     :publish(_) | :rename(_) | :merge(_) | :split(_) | :retire(_) => false
+  }
+}
+
+pub spec fn hands_over(step: Step, page: PageKey, handover: Handover) -> Bool {
+  handover.day == day_of(step) and match step.action.value {
+    :merge(merge) => merge.page == page and handover.heirs == [merge.into]
+    :split(split) => split.page == page and handover.heirs == split.into
+    :retire(retire) => retire.page == page and handover.heirs.is_empty()
+    :publish(_) | :rename(_) | :add_section(_) | :move_section(_) | :remove_section(_) => false
   }
 }
 

@@ -8,6 +8,19 @@ pub data Handover { day: Int, heirs: List<PageKey> }
 
 pub data Lineage { handovers: Map<PageKey, List<Handover>> = Map() }
 
+pub spec fn Lineage.has(self, page: PageKey, handover: Handover) -> Bool {
+  @handovers.get(page) is some(handovers) and handovers.has(handover)
+}
+
+// Each page's handovers are on different days, in order, and none is after `latest`.
+pub spec fn Lineage.is_in_order(self, latest: Int) -> Bool {
+  every _, handovers in @handovers {
+    every j in 0..handovers.size {
+      handovers[j].day <= latest and every i in 0..j { handovers[i].day < handovers[j].day }
+    }
+  }
+}
+
 // Whether some of what `page` had on the day `from` is in `target` on the day `to`. This goes a day
 // at a time, and says what `successors` has to find.
 pub spec fn Lineage.leads_to(self, page: PageKey, from: Int, to: Int, target: PageKey) -> Bool {

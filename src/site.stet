@@ -50,6 +50,7 @@ pub type Site {
 pub fn Site.of(steps: [Step]) -> Site {
   claim if succeeds { result.is_in_order(no_end) }
   claim if succeeds { result.has_placements_of(steps) }
+  claim if succeeds { result.has_lineage_of(steps) and result.has_its_endings() }
   claim if succeeds { result.has_stays_of(steps) }
   claim if succeeds { result.registers_its_stays() }
 
@@ -60,6 +61,7 @@ pub fn Site.of(steps: [Step]) -> Site {
 
     invariant site.is_in_order(latest)
     invariant site.has_placements_of(ordered[..at])
+    invariant site.has_lineage_of(ordered[..at]) and site.has_its_endings()
     invariant site.has_stays_of(ordered[..at]) and site.has_moved_for(ordered[..at])
 
     site.apply(step)
@@ -71,6 +73,7 @@ pub fn Site.of(steps: [Step]) -> Site {
   }
 
   prove site.has_placements_of(steps)
+  prove site.has_lineage_of(steps)
   prove site.has_stays_of(steps)
 
   for step in steps {
@@ -111,8 +114,9 @@ fn turn_in_day(action: Action) -> Int {
 }
 
 fn Site.apply(edit self, step: Step) {
-  proved require @is_in_order(step.day())
+  proved require @is_in_order(step.day()) and @has_its_endings()
   claim if succeeds { @is_in_order(step.day()) }
+  claim if succeeds { @has_lineage_after(old self, step) and @has_its_endings() }
   claim if succeeds { @has_placements_after(old self, step) }
   claim if succeeds {
     @has_stays_after(old self, step) and @moves_pages_once(old self, step)

@@ -2,7 +2,11 @@
 part of site
 
 pub spec fn Site.is_in_order(self, latest: Int) -> Bool {
-  @has_placements_in_order(latest) and @has_stays_in_order(latest)
+  @has_placements_in_order(latest)
+    and @has_stays_in_order(latest)
+    and @lineage.is_in_order(latest)
+    and @endings.is_in_order(latest)
+    and @keeps_ended_pages_off()
 }
 
 // ## Placements
@@ -32,6 +36,34 @@ spec fn Site.has_placements_after(self, before: Site, step: Step) -> Bool {
   every section: SectionKey, placement: Placement {
     @has_placement(section, placement)
       == (before.has_placement(section, placement) or effects.places(step, section, placement))
+  }
+}
+
+// ## Handovers
+
+// Each merge, split and retirement is in the lineage, and nothing else is.
+pub spec fn Site.has_lineage_of(self, steps: [Step]) -> Bool {
+  every page: PageKey, handover: Handover {
+    @lineage.has(page, handover) == any step in steps { effects.hands_over(step, page, handover) }
+  }
+}
+
+pub spec fn Site.has_its_endings(self) -> Bool {
+  every page: PageKey, handover: Handover {
+    @endings.has(page, handover) == (@lineage.has(page, handover) and not handover.heirs.has(page))
+  }
+}
+
+spec fn Site.has_lineage_after(self, before: Site, step: Step) -> Bool {
+  every page: PageKey, handover: Handover {
+    @lineage.has(page, handover)
+      == (before.lineage.has(page, handover) or effects.hands_over(step, page, handover))
+  }
+}
+
+spec fn Site.keeps_ended_pages_off(self) -> Bool {
+  every page, _ in @endings.handovers {
+    @stays.get(page) is some(stays) and stays.last() is some(last) and last.until != no_end
   }
 }
 
