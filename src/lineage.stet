@@ -152,3 +152,67 @@ pub proof fn leads_on(
     }
   }
 }
+
+// From `day` on, following `pages` is the same as following what `page` had on the day `from`.
+pub spec fn Lineage.passes_through(
+  self,
+  page: PageKey,
+  from: Int,
+  pages: Set<PageKey>,
+  day: Int,
+) -> Bool {
+  every to: Int, target: PageKey {
+    if day <= to {
+      @leads_to(page, from, to, target) == any each in pages { @leads_to(each, day, to, target) }
+    }
+  }
+}
+
+// Those pages are the successors until the next of them hands over, and then their heirs are.
+pub proof fn passes_on(
+  lineage: Lineage,
+  page: PageKey,
+  from: Int,
+  pages: Set<PageKey>,
+  day: Int,
+  heirs: Set<PageKey>,
+  next: Int,
+) {
+  require lineage.passes_through(page, from, pages, day)
+  require day < next, every each in pages { lineage.is_quiet(each, day, next) }
+  require every heir: PageKey {
+    heirs.has(heir) == any each in pages { lineage.heirs(each, next).has(heir) }
+  }
+
+  claim every to: Int, target: PageKey {
+    if day <= to < next {
+      lineage.leads_to(page, from, to, target) == pages.has(target)
+    }
+  }
+
+  claim lineage.passes_through(page, from, heirs, next)
+
+  prove every to: Int, target: PageKey {
+    every each in pages {
+      if day <= to {
+        lineage.leads_to(each, day, to, target)
+          == lineage.leads_to(each, min(next - 1, to), to, target)
+      }
+    }
+  } by {
+    skips_quiet_days(lineage, each, day, min(next - 1, to), to, target)
+  }
+
+  prove every to: Int, target: PageKey {
+    every each in pages {
+      if next <= to {
+        lineage.leads_to(each, day, to, target)
+          == any heir in lineage.heirs(each, next) { lineage.leads_to(heir, next, to, target) }
+      }
+    }
+  }
+
+  prove every each in pages {
+    every heir in lineage.heirs(each, next) { heirs.has(heir) }
+  }
+}

@@ -53,6 +53,7 @@ pub fn Site.of(steps: [Step]) -> Site {
   claim if succeeds { result.has_lineage_of(steps) and result.has_its_endings() }
   claim if succeeds { result.has_stays_of(steps) }
   claim if succeeds { result.registers_its_stays() }
+  claim if succeeds { result.registers_its_sections() }
 
   var site = Site {}
   ordered = steps.sorted_by(step => (step.day(), turn_in_day(step.action.value)))
@@ -245,8 +246,31 @@ fn Site.register_addresses(edit self) {
 }
 
 fn Site.register_anchors(edit self) {
+  proved require @has_placements_in_order(no_end)
+  claim if succeeds {
+    every holder: SectionKey, place: Spot, day: Int {
+      @anchors.holds(place, holder, day)
+        == ((old @anchors).holds(place, holder, day) or @may_be_at(holder, place, day))
+    }
+  }
+
   for section, placements in @placements {
+    invariant every holder: SectionKey, place: Spot, day: Int {
+      @anchors.holds(place, holder, day)
+        == ((old @anchors).holds(place, holder, day)
+          or (not _rest.has(holder) and @may_be_at(holder, place, day)))
+    }
+
+    spec before = @anchors
     for at, placement in placements {
+      invariant every holder: SectionKey, place: Spot, day: Int {
+        @anchors.holds(place, holder, day)
+          == (before.holds(place, holder, day)
+            or (holder == section and any done in placements[..at] {
+              is_latest(placements, done, day) and carries(@endings, done, place, day)
+            }))
+      }
+
       spot = placement.spot else continue
       until = placements.get(at + 1)?.day else no_end
       tenure = Tenure { holder: copy section, from: placement.day, until }
@@ -263,10 +287,31 @@ fn register_carried(
   spot: Spot,
   whole: Tenure<SectionKey>,
 ) {
+  claim if succeeds {
+    has_carried(anchors, old anchors, endings, spot, whole, whole.until)
+  }
+
   var pages = Set.of([copy spot.page]), from = whole.from
   while from < whole.until {
+    invariant whole.from <= from <= max(whole.from, whole.until)
+    invariant endings.passes_through(spot.page, whole.from, pages, from)
+    invariant has_carried(anchors, old anchors, endings, spot, whole, from)
+
     until = min(endings.next_handover(pages, from), whole.until)
+    heirs = endings.hand_over(pages, until)
+    proof lineage.passes_on(endings, spot.page, whole.from, pages, from, heirs, until)
+    spec before = anchors
     for page in pages {
+      invariant every holder: SectionKey, place: Spot, day: Int {
+        anchors.holds(place, holder, day)
+          == (before.holds(place, holder, day)
+            or (holder == whole.holder
+              and place.anchor == spot.anchor
+              and from <= day < until
+              and pages.has(place.page)
+              and not _rest.has(place.page)))
+      }
+
       tenure = Tenure { holder: copy whole.holder, from, until }
       if anchors.add(Spot { page, anchor: spot.anchor }, tenure) is some(rival) {
         fail Conflict {
@@ -277,7 +322,7 @@ fn register_carried(
       }
     }
 
-    pages = endings.hand_over(pages, until)
+    pages = heirs
     from = until
   }
 }

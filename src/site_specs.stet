@@ -139,3 +139,48 @@ spec fn Site.moves_pages_once(self, before: Site, step: Step) -> Bool {
     }
   }
 }
+
+// ## Anchors
+
+// A section has the anchor of its latest placement, on each page that it may have been carried to.
+pub spec fn Site.registers_its_sections(self) -> Bool {
+  every section: SectionKey, spot: Spot, day: Int {
+    @anchors.holds(spot, section, day) == @may_be_at(section, spot, day)
+  }
+}
+
+pub spec fn Site.may_be_at(self, section: SectionKey, spot: Spot, day: Int) -> Bool {
+  @placements.get(section) is some(placements) and any placement in placements {
+    is_latest(placements, placement, day) and carries(@endings, placement, spot, day)
+  }
+}
+
+spec fn is_latest(placements: [Placement], placement: Placement, day: Int) -> Bool {
+  placement.day <= day < no_end
+    and every other in placements { not (placement.day < other.day <= day) }
+}
+
+spec fn carries(endings: Lineage, placement: Placement, spot: Spot, day: Int) -> Bool {
+  placement.spot is some(put)
+    and put.anchor == spot.anchor
+    and endings.leads_to(put.page, placement.day, day, spot.page)
+}
+
+// What `register_carried` has added to a register, for the days before `until`.
+spec fn has_carried(
+  anchors: Register<Spot, SectionKey>,
+  before: Register<Spot, SectionKey>,
+  endings: Lineage,
+  put: Spot,
+  whole: Tenure<SectionKey>,
+  until: Int,
+) -> Bool {
+  every holder: SectionKey, spot: Spot, day: Int {
+    anchors.holds(spot, holder, day)
+      == (before.holds(spot, holder, day)
+        or (holder == whole.holder
+          and spot.anchor == put.anchor
+          and whole.from <= day < until
+          and endings.leads_to(put.page, whole.from, day, spot.page)))
+  }
+}
