@@ -202,7 +202,7 @@ fn Trail.reaches(self, lineage: Lineage, page: PageKey, day: Int) -> Bool {
 }
 
 // The section's latest placement after the day `after`, up to and including `day`.
-fn last_move(site: Site, section: SectionKey, after: Int, day: Int) -> Placement? {
+pub fn last_move(site: Site, section: SectionKey, after: Int, day: Int) -> Placement? {
   claim site.placements.has(section) or result is none
   claim if site.placements.get(section) is some(placements) {
     (if result is some(last) { placements.has(last) and after < last.day <= day })

@@ -72,7 +72,7 @@ pub fn Lineage.successors(self, page: PageKey, from: Int, to: Int) -> Set<PageKe
   }
 }
 
-spec fn Lineage.is_quiet(self, page: PageKey, after: Int, before: Int) -> Bool {
+pub spec fn Lineage.is_quiet(self, page: PageKey, after: Int, before: Int) -> Bool {
   @handovers.get(page) is not some(_)
     or every handover in @handovers[page] { not (after < handover.day < before) }
 }
@@ -108,7 +108,7 @@ pub fn Lineage.hand_over(self, pages: Set<PageKey>, day: Int) -> Set<PageKey> {
   heirs
 }
 
-proof fn skips_quiet_days(
+pub proof fn skips_quiet_days(
   lineage: Lineage,
   page: PageKey,
   from: Int,

@@ -33,6 +33,10 @@ pub fn resolve(site: Site, citation: Citation, today: Date) -> Resolution {
   claim (result.outcome is :unknown) == (result.meant is none)
   claim (result.outcome is :found) == (result.successors.size == 1)
   claim (result.outcome is :ambiguous) == (result.successors.size > 1)
+  claim every home in result.successors {
+    site.has_stay(home.page, home.address, today.day_number())
+  }
+
   claim match follow.whereabouts(site, citation, today) {
     some(found) => lists_exactly(result.successors, found)
     none => result.successors.is_empty()
@@ -66,6 +70,7 @@ table outcome_of(successors: Size) -> Outcome {
 
 fn homes(site: Site, found: Whereabouts, day: Int) -> List<Home> {
   claim lists_exactly(result, found)
+  claim every home in result { site.has_stay(home.page, home.address, day) }
 
   found.pages.keys().sorted().map(page => {
     address = site.address_of(page, day) else panic("a page only ends by handing over to live ones")

@@ -48,12 +48,7 @@ pub type Site {
 // The steps may be in any order. Those of one day take effect together, so two pages can swap
 // addresses, and a page can be split into pages that are published that day.
 pub fn Site.of(steps: [Step]) -> Site {
-  claim if succeeds { result.is_in_order(no_end) }
-  claim if succeeds { result.has_placements_of(steps) }
-  claim if succeeds { result.has_lineage_of(steps) and result.has_its_endings() }
-  claim if succeeds { result.has_stays_of(steps) }
-  claim if succeeds { result.registers_its_stays() }
-  claim if succeeds { result.registers_its_sections() }
+  claim if succeeds { result.is_built_from(steps) }
 
   var site = Site {}
   ordered = steps.sorted_by(step => (step.day(), turn_in_day(step.action.value)))

@@ -1,6 +1,17 @@
 // The terms that the claims in site.stet use.
 part of site
 
+// The site says all that the steps say, and nothing else.
+pub spec fn Site.is_built_from(self, steps: [Step]) -> Bool {
+  @is_in_order(no_end)
+    and @has_placements_of(steps)
+    and @has_lineage_of(steps)
+    and @has_its_endings()
+    and @has_stays_of(steps)
+    and @registers_its_stays()
+    and @registers_its_sections()
+}
+
 pub spec fn Site.is_in_order(self, latest: Int) -> Bool {
   @has_placements_in_order(latest)
     and @has_stays_in_order(latest)

@@ -1,0 +1,126 @@
+// The rules in NOTES.md, from the steps that writers send to the answer that a reader gets. Site.of
+// claims the `is_built_from` that each requires. Loading the steps from the database is only
+// tested.
+import time { Date }
+import ./effects { day_of, is_at }
+import ./follow { Citation }
+import ./lineage
+import ./names { Address, PageKey, SectionKey }
+import ./resolve { resolve }
+import ./site { Placement, Site, Spot }
+import ./steps { Step }
+
+// Rule 1: steps that would put two pages at one address on any day are refused.
+pub proof fn no_address_is_shared(
+  site: Site,
+  steps: [Step],
+  address: Address,
+  day: Int,
+  a: PageKey,
+  b: PageKey,
+) {
+  require site.is_built_from(steps)
+  claim if is_at(steps, a, address, day) and is_at(steps, b, address, day) { a == b }
+
+  prove every page: PageKey {
+    site.addresses.holds(address, page, day) == is_at(steps, page, address, day)
+  }
+}
+
+// Rule 2: a link means the page that the steps put at its address when it was cited, and each
+// successor is listed at the address that they give it today.
+pub proof fn addresses_are_as_recorded(site: Site, steps: [Step], citation: Citation, today: Date) {
+  require site.is_built_from(steps)
+  claim if resolve(site, citation, today) returns answer {
+    every page: PageKey {
+      (answer.meant?.page == page)
+        == is_at(steps, page, citation.address, citation.cited_on.day_number())
+    }
+  }
+
+  claim if resolve(site, citation, today) returns answer {
+    every home in answer.successors { is_at(steps, home.page, home.address, today.day_number()) }
+  }
+}
+
+// Rule 3: a link to a section that has since been moved leads just where the latest step put it,
+// unless that page has ended since. No split of another page, and no choice, makes a difference.
+pub proof fn a_section_is_followed(
+  site: Site,
+  steps: [Step],
+  citation: Citation,
+  today: Date,
+  section: SectionKey,
+  spot: Spot,
+  moved_on: Int,
+) {
+  require site.is_built_from(steps)
+
+  spec day = today.day_number()
+
+  require citation.cited_on.day_number() < moved_on <= day
+  require any step in steps {
+    effects.places(step, section, Placement { day: moved_on, spot })
+  }
+
+  require every step in steps {
+    if moved_on < day_of(step) <= day {
+      not effects.ends(step, spot.page)
+        and every later: Placement { not effects.places(step, section, later) }
+    }
+  }
+
+  claim if resolve(site, citation, today) returns answer and answer.meant?.section == section {
+    answer.outcome is :found
+      and every home in answer.successors { home.page == spot.page and home.anchor == spot.anchor }
+  } by {
+    prove site.has_placement(section, Placement { day: moved_on, spot })
+    prove every later: Placement {
+      if site.has_placement(section, later) { not (moved_on < later.day <= day) }
+    }
+
+    prove follow.last_move(site, section, citation.cited_on.day_number(), day)
+      == Placement { day: moved_on, spot }
+    prove every ending: lineage.Handover {
+      if site.endings.has(spot.page, ending) { not (moved_on < ending.day <= day) }
+    }
+
+    prove site.endings.is_quiet(spot.page, moved_on, day + 1)
+    prove every from: Int, to: Int, target: PageKey {
+      if moved_on <= from <= to <= day {
+        site.endings.leads_to(spot.page, from, to, target) == (target == spot.page)
+      }
+    } by {
+      lineage.skips_quiet_days(site.endings, spot.page, from, to, to, target)
+    }
+
+    prove follow.whereabouts(site, citation, today) is some(found)
+      and found.anchor == spot.anchor
+      and every target: PageKey { found.pages.has(target) == (target == spot.page) }
+    if follow.whereabouts(site, citation, today) is some(found) {
+      has_one_page(found.pages, spot.page)
+    }
+  }
+}
+
+proof fn has_one_page(pages: Set<PageKey>, page: PageKey) {
+  require every other: PageKey { pages.has(other) == (other == page) }
+  claim pages.size == 1
+
+  prove pages.has(page)
+  prove if pages.size > 1 { pages.keys()[0] == page and pages.keys()[1] == page }
+}
+
+// Rule 6: an intact link has one successor, which is at the very address that was cited.
+pub proof fn an_intact_link_needs_no_mending(
+  site: Site,
+  steps: [Step],
+  citation: Citation,
+  today: Date,
+) {
+  require site.is_built_from(steps)
+  claim if resolve(site, citation, today) returns answer and answer.condition is :intact {
+    answer.outcome is :found
+      and every home in answer.successors { home.address == citation.address }
+  }
+}
