@@ -54,7 +54,7 @@ pub fn resolve(site: Site, citation: Citation, today: Date) -> Resolution {
   }
 }
 
-spec fn lists_exactly(homes: [Home], found: Whereabouts) -> Bool {
+pub spec fn lists_exactly(homes: [Home], found: Whereabouts) -> Bool {
   homes.size == found.pages.size
     and (every home in homes { found.pages.has(home.page) and home.anchor == found.anchor })
     and every page in found.pages {

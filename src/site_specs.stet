@@ -3,11 +3,13 @@ part of site
 
 // The site says all that the steps say, and nothing else.
 pub spec fn Site.is_built_from(self, steps: [Step]) -> Bool {
+  @is_consistent() and @has_placements_of(steps) and @has_lineage_of(steps) and @has_stays_of(steps)
+}
+
+// The endings and the two registers follow from the rest.
+pub spec fn Site.is_consistent(self) -> Bool {
   @is_in_order(no_end)
-    and @has_placements_of(steps)
-    and @has_lineage_of(steps)
     and @has_its_endings()
-    and @has_stays_of(steps)
     and @registers_its_stays()
     and @registers_its_sections()
 }
