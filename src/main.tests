@@ -168,8 +168,15 @@ fn World.check_impact(self, id: Int) {
 
   // Another change of that day relies on this one, so the report may have any of that day's harm.
   eve = Model.of(others.filter(step => step.on < on), start) else panic("those were accepted")
-  harmed = harmed_links(eve, after, @links, change.day)
-  expect scene.listed(path).all(link => harmed.has(link))
+  (harmed, listed) = (harmed_links(eve, after, @links, change.day), scene.listed(path))
+  expect listed.all(link => harmed.has(link))
+
+  // It has to have the harm to the plan's own pages.
+  own_pages = change.steps.filter_map(step => step.action.value.page())
+  for link in @links {
+    page = eve.page_at(link.target, change.day) else continue
+    if own_pages.has(page) { expect listed.has(link.id) == harmed.has(link.id) }
+  }
 }
 
 fn World.check_links(self) {

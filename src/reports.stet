@@ -78,6 +78,11 @@ fn list_harmed(_: Reader, edit tx: Tx, id: Int, cursor: Cursor) -> Listing<Harme
 }
 
 fn harm_to(link: Link, forecast: impact.Forecast, on: Date) -> Harmed? {
+  claim (result is not none) == impact.is_harmed(
+    resolve.resolve(forecast.without_plan, link.citation(), on),
+    resolve.resolve(forecast.with_plan, link.citation(), on),
+  )
+
   view = link.view(forecast.with_plan, on)
   without_plan = link.view(forecast.without_plan, on).resolution
   if not impact.is_harmed(without_plan, view.resolution) { return none }
