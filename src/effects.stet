@@ -52,18 +52,3 @@ pub spec fn is_at(steps: [Step], page: PageKey, address: Address, day: Int) -> B
     }
   }
 }
-
-// How the next step changes where a page is.
-pub proof fn is_at_after(steps: [Step], at: Int, page: PageKey, address: Address, day: Int) {
-  require 0 <= at < steps.size
-  require every earlier in steps[..at] {
-    if moves(steps[at], page) and moves(earlier, page) { day_of(earlier) < day_of(steps[at]) }
-  }
-
-  claim is_at(steps[..at + 1], page, address, day)
-    == if moves(steps[at], page) and day_of(steps[at]) <= day {
-      day < no_end and gives_address(steps[at], page, address)
-    } else {
-      is_at(steps[..at], page, address, day)
-    }
-}

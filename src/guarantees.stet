@@ -85,7 +85,6 @@ pub proof fn a_section_is_followed(
       if site.endings.has(spot.page, ending) { not (moved_on < ending.day <= day) }
     }
 
-    prove site.endings.is_quiet(spot.page, moved_on, day + 1)
     prove every from: Int, to: Int, target: PageKey {
       if moved_on <= from <= to <= day {
         site.endings.leads_to(spot.page, from, to, target) == (target == spot.page)
@@ -94,9 +93,6 @@ pub proof fn a_section_is_followed(
       lineage.skips_quiet_days(site.endings, spot.page, from, to, to, target)
     }
 
-    prove follow.whereabouts(site, citation, today) is some(found)
-      and found.anchor == spot.anchor
-      and every target: PageKey { found.pages.has(target) == (target == spot.page) }
     if follow.whereabouts(site, citation, today) is some(found) {
       has_one_page(found.pages, spot.page)
     }
@@ -106,9 +102,6 @@ pub proof fn a_section_is_followed(
 proof fn has_one_page(pages: Set<PageKey>, page: PageKey) {
   require every other: PageKey { pages.has(other) == (other == page) }
   claim pages.size == 1
-
-  prove pages.has(page)
-  prove if pages.size > 1 { pages.keys()[0] == page and pages.keys()[1] == page }
 }
 
 // Rule 6: an intact link has one successor, which is at the very address that was cited.

@@ -63,8 +63,6 @@ pub fn Site.of(steps: [Step]) -> Site {
     site.apply(step)
     prove every page: PageKey, address: Address, day: Int {
       site.has_stay(page, address, day) == effects.is_at(ordered[..at + 1], page, address, day)
-    } by {
-      effects.is_at_after(ordered, at, page, address, day)
     }
   }
 
@@ -289,8 +287,10 @@ fn register_carried(
   var pages = Set.of([copy spot.page]), from = whole.from
   while from < whole.until {
     invariant whole.from <= from <= max(whole.from, whole.until)
+
+    // `pages` is where the section may be on the day `from`, and the days before that are done.
     invariant endings.passes_through(spot.page, whole.from, pages, from)
-    invariant has_carried(anchors, old anchors, endings, spot, whole, from)
+      and has_carried(anchors, old anchors, endings, spot, whole, from)
 
     until = min(endings.next_handover(pages, from), whole.until)
     heirs = endings.hand_over(pages, until)

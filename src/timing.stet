@@ -101,8 +101,6 @@ proof fn sites_agree(steps: [Step], plan: [Step], a: Site, b: Site, last: Int) {
       is_at(steps, page, address, day) == is_at(steps + plan, page, address, day)
     }
   }
-
-  prove have_same_handovers(a.lineage, b.lineage, last)
 }
 
 proof fn successors_agree(a: Lineage, b: Lineage, last: Int, from: Int, to: Int) {
