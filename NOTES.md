@@ -30,7 +30,7 @@ The spec is a short brief. These are the readings that were chosen, for the owne
 - A successor that has been retired isn't listed, so if only one part of a split is left, the link is found there.
 - A link to a page whose heir has its address is intact, and so is a link to a page that another was merged into.
 - Nothing can be cited, or recorded as having happened, after today in UTC.
-- A proposal reserves nothing, and has to be approved before its day. Once it's approved, any record that would disagree with it is refused.
+- A proposal reserves nothing, and has to be approved before its day. Once it's approved, any record that would disagree with it is refused, and the list of addresses shows the ones that it will give.
 - A withdrawn change is kept, but counts as never having happened. It can't be withdrawn while another relies on it, unless a record replaces it.
 - A plan's report compares its day with and without the plan. It lists a link that would stop being intact, would become broken or changed, or would become ambiguous or gone. If another approved change of that day relies on the plan, it's compared with the day before, so the report can have that day's other harm too.
 - An editor's choice is followed onward from the day that it was made, even if the page is merged away, split up or retired later that day. It's ignored if a correction shows that the page was a successor neither on that day nor on the day before, or if the link's section is placed again on that day or a later one.

@@ -87,17 +87,28 @@ A list has `items`, and `next` if there may be more. Pass that as `after`, and g
 | `unknown` | No page had the address then | `unknown` | Can't be judged |
 
 ## What's proved and what's tested
-The proofs are about a site's timeline in memory. Loading that from the database, and building it from the steps, are only tested. Given the timeline, it's proved that:
-- No address has two pages on one day, and no anchor on a page has two sections.
-- A link means the page and the section that held its address and anchor on the day that it was cited.
-- The pages in an answer are exactly those that following the meant content one day at a time would reach, each listed once, and the answer is ambiguous just when there are several. An editor's choice can only leave some out. Which ones it leaves, and looking up each page's address, are only tested.
-- A section that has been moved since it was cited is found at just the page and anchor where it was last put, if that page has no ending on record. Otherwise the line above covers its pages, and its anchor is only tested.
-- A link is intact just when its address shows its only successor, with the same section if it meant one.
-- A link that a plan would stop being intact counts as harmed, and one whose resolution it doesn't alter doesn't. Finding the links to examine is only tested.
+The numbers are those of the rules in NOTES.md.
 
-Postgres also refuses a second page at an address by itself, with an exclusion constraint.
+**Proved, for any steps that the service accepts.** The timeline that's built from them has exactly their addresses, merges, splits, retirements and section moves. From that:
+1. No address has two pages on one day, and no anchor on a page has two sections.
+2. A link means the page and the section that the steps put at its address and anchor on the day that it was cited. Each successor is listed at the address that they give it today, and no choice can send a link to a stranger.
+3. A section that has been moved since it was cited is found at just the page and anchor where the latest step put it, unless that page has ended since. If it has, the section keeps that anchor, and the next line covers its pages.
+4. The pages in an answer are exactly those that following the meant content one day at a time would reach, each listed once, and the answer is ambiguous just when there are several. After an editor's choice they're exactly the chosen page's successors, unless the choice has lapsed as NOTES.md describes.
+5. Steps that are dated after today don't change a link's meaning, successors, outcome or condition, or what it shows.
+6. A link is intact just when its address shows its only successor, with the same section if it meant one. It's partial just when that's one of several, changed just when it shows anything else, and broken just when it meant something and shows no page. Given the site with and without a plan, a link counts as harmed in exactly the cases that NOTES.md lists.
 
-Everything else is tested, including roles, approval and its timing, and the reports. Random histories are compared with a plain day-by-day model, both in memory and through the whole server. test/large_site.py races two copies of the built program, and sends them a large site and the largest requests.
+**Proved, for every route (rule 5).** Steps are put in force only if they're dated today or earlier, or if they're those of a proposal that the same transaction has read, found to be ahead of its day, and marked as approved. Proposing puts nothing in force, and dates every step for the plan's day. These proofs see which functions are called, and not what their SQL does.
+
+**Checked by Postgres on every write.** It refuses a second page at an address, an approved plan with no approver, and a change that has steps in force without being recorded or approved, or the other way round.
+
+**Only tested:**
+- That valid steps are accepted, and that a successor always has an address. The proofs don't rule out a refusal or a panic.
+- Saving steps and choices, and loading the part of the history that a request needs.
+- Roles, including that only an editor approves or chooses, and that a choice has to be one of several successors when it's made.
+- That each route goes by today's date in UTC, and that a withdrawal undoes a change.
+- Which links a report examines and lists, and which steps a plan is compared with.
+
+Random histories and choices are compared with a plain day-by-day model, both in memory and through the whole server. There the days go by, while plans are approved, left waiting, come due and are withdrawn. test/large_site.py races two copies of the built program, and sends them a large site and the largest requests.
 
 ## The source
 | Files in src/ | |
@@ -107,3 +118,5 @@ Everything else is tested, including roles, approval and its timing, and the rep
 | follow, condition, resolve, impact | What a link meant, where that went, and what a plan would do to it |
 | history, database | Storing the steps, and loading the part that a request needs |
 | changes, links, lookup, reports, accounts | The routes |
+| effects, site_specs | What the claims mean by a step, and by a timeline that's built from steps |
+| guarantees, timing | Proofs of the rules, from the steps to an answer |
