@@ -95,7 +95,7 @@ The numbers are those of the rules in NOTES.md.
 3. A section that has been moved since it was cited is found at just the page and anchor where the latest step put it, unless that page has ended since. If it has, the section keeps that anchor, and the next line covers its pages.
 4. The pages in an answer are exactly those that following the meant content one day at a time would reach, each listed once, and the answer is ambiguous just when there are several. After an editor's choice they're exactly the chosen page's successors, unless the choice has lapsed as NOTES.md describes.
 5. Steps that are dated after today don't change a link's meaning, successors, outcome or condition, or what it shows.
-6. A link is intact just when its address shows its only successor, with the same section if it meant one. It's partial just when that's one of several, changed just when it shows anything else, and broken just when it meant something and shows no page. Given the site with and without a plan, a link counts as harmed in exactly the cases that NOTES.md lists.
+6. A link is intact just when its address shows its only successor, with the same section if it meant one. It's partial just when that's one of several, changed just when it shows anything else, and broken just when it meant something and shows no page. Given the site with and without a plan, a link that meant something counts as harmed just when it would stop being intact, become broken or changed, go from found to ambiguous, or become gone.
 
 **Proved, for every route (rule 5).** Steps are put in force only if they're dated today or earlier, or if they're those of a proposal that the same transaction has read, found to be ahead of its day, and marked as approved. Proposing puts nothing in force, and dates every step for the plan's day. These proofs see which functions are called, and not what their SQL does.
 
