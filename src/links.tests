@@ -107,6 +107,27 @@ test "a chosen page that ends is followed, even on the day of the choice" {
   })
 }
 
+test "a chosen page's ending is followed, even if it's only recorded after the choice" {
+  with_server(() => {
+    _ = split_guide()
+    _ = record(admin(), [publish(0, "c", "/c"), publish(0, "d", "/d")])
+    ids = [cite("/guide", 0), cite("/guide#faq", 0)]
+    for id in ids { expect scene.choose(admin(), id, "a").status() == 204 }
+
+    day = each(11, first_day - 1)
+    for (ending, homes) in [
+      (retire(day, "a"), ""),
+      (merge(day, "a", "c"), "/c"),
+      (split(day, "a", ["c", "d"]), "/c /d"),
+    ] {
+      change = record(admin(), [copy ending]).int_at("id")
+      for id in ids { expect successors(id) == homes }
+
+      expect scene.withdraw(admin(), change).status() == 200
+    }
+  })
+}
+
 test "a page that carries on after a split on the day of the choice is still the one chosen" {
   with_server(() => {
     _ = split_guide()
