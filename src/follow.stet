@@ -170,6 +170,20 @@ fn Trail.through(self, lineage: Lineage, choice: Choice?, day: Int) -> Set<PageK
     result.has(target) == is_open(lineage, @page, @since, choice, day, target)
   }
 
+  // Unless the chosen page never had the content, the link goes only where that page's content
+  // went, and not to a page that the editor turned down.
+  claim if choice is some(chosen) and chosen.on.day_number() <= day {
+    every held: Int, target: PageKey {
+      if @since <= held <= chosen.on.day_number()
+          and lineage.leads_to(@page, @since, held, chosen.page)
+          and result.has(target) {
+        any from: Int {
+          held <= from <= day and lineage.leads_to(chosen.page, from, day, target)
+        }
+      }
+    }
+  }
+
   if choice is some(chosen) and @settled_on(lineage, chosen, day) is some(settled) {
     prove every target: PageKey {
       if lineage.leads_to(chosen.page, settled, day, target) {

@@ -119,22 +119,26 @@ pub data Answer { homes: List<Text>, condition: Text }
 pub fn Model.answer(self, target: Str, cited: Int, today: Int, choice: Choice? = none) -> Answer {
   (meant, section) = @pictures[cited - @first_day].find(target)
   var pages: List<PageKey> = [meant else return Answer { homes: [], condition: "unknown" }]
+
+  // `kept` is where the content has gone since it was last on the chosen page.
+  var kept: List<PageKey>? = if choice?.page == pages[0] { copy pages } else { none }
   for day in cited + 1..=today {
     actions = actions_on(@steps, day)
-    earlier = copy pages
-    pages = passed_on(actions, earlier, section is not none)
-    if choice is some(chosen) and chosen.on == sample.date(day) {
-      if pages.has(chosen.page) {
-        pages = [copy chosen.page]
-      } else if earlier.has(chosen.page) {
-        pages = passed_on(actions, [copy chosen.page], section is not none)
+    pages = passed_on(actions, pages, section is not none)
+    kept = kept.map(earlier => passed_on(actions, earlier, section is not none))
+    for action in actions {
+      match action {
+        :move_section(new) if section == new.section => pages = [copy new.page]
+        :remove_section(gone) if section == gone.section => pages = []
+        else => continue
       }
+
+      kept = none
     }
 
-    for action in actions {
-      if action is :move_section(new) and section == new.section { pages = [copy new.page] }
-      if action is :remove_section(gone) and section == gone.section { pages = [] }
-    }
+    chosen = choice else continue
+    if pages.has(chosen.page) { kept = [copy chosen.page] }
+    if chosen.on == sample.date(day) and kept is some(left) { pages = left }
   }
 
   now = @pictures[today - @first_day]
