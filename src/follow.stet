@@ -112,7 +112,7 @@ spec fn may_have(
 }
 
 // Whether `target` is a successor, on `day`, of what `page` had on the day `since`, and one that
-// the choice leaves open. A choice binds if its page was a successor on its day or the day before.
+// the choice leaves open. A choice binds if its page had been a successor by the day it was made.
 spec fn is_open(
   lineage: Lineage,
   page: PageKey,
@@ -121,15 +121,10 @@ spec fn is_open(
   day: Int,
   target: PageKey,
 ) -> Bool {
-  if choice is some(chosen) and chosen.on.day_number() <= day {
-    on = chosen.on.day_number()
-    if since <= on and lineage.leads_to(page, since, on, chosen.page) {
-      return lineage.leads_to(chosen.page, on, day, target)
-    }
-
-    if since < on and lineage.leads_to(page, since, on - 1, chosen.page) {
-      return lineage.leads_to(chosen.page, on - 1, day, target)
-    }
+  if choice is some(chosen)
+      and chosen.on.day_number() <= day
+      and lineage.last_leads_to(page, since, chosen.on.day_number(), chosen.page) is some(last) {
+    return lineage.leads_to(chosen.page, last, day, target)
   }
 
   lineage.leads_to(page, since, day, target)
@@ -199,20 +194,15 @@ fn Trail.through(self, lineage: Lineage, choice: Choice?, day: Int) -> Set<PageK
   lineage.successors(@page, @since, day)
 }
 
-// The day from which a chosen page is followed. A step holds for all of its day, so a page that's
-// ended just after it was chosen last had the content on the day before.
+// The day from which a chosen page is followed. That's before the day of the choice if the page
+// turns out to have ended by then, since an ending can be recorded late.
 //
-// It's none if the choice has lapsed, because the history was corrected so that its page wasn't a
-// successor after all, or because the section has been placed since.
+// It's none if the choice has lapsed, because the history was corrected so that its page was never
+// a successor, or because the section has been placed since.
 fn Trail.settled_on(self, lineage: Lineage, choice: Choice, day: Int) -> Int? {
   on = choice.on.day_number()
   if on > day { return none }
-  if @reaches(lineage, choice.page, on) { return on }
-  if @reaches(lineage, choice.page, on - 1) { on - 1 } else { none }
-}
-
-fn Trail.reaches(self, lineage: Lineage, page: PageKey, day: Int) -> Bool {
-  @since <= day and lineage.successors(@page, @since, day).has(page)
+  lineage.last_day_as_successor(@page, @since, on, choice.page)
 }
 
 // The section's latest placement after the day `after`, up to and including `day`.

@@ -72,6 +72,61 @@ pub fn Lineage.successors(self, page: PageKey, from: Int, to: Int) -> Set<PageKe
   }
 }
 
+// The last of the days `from` to `to` on which `page` leads to `target`.
+pub spec fn Lineage.last_leads_to(
+  self,
+  page: PageKey,
+  from: Int,
+  to: Int,
+  target: PageKey,
+) -> Int? {
+  claim if result is some(last) { from <= last <= to and @leads_to(page, from, last, target) }
+  claim every day: Int {
+    if from <= day <= to and @leads_to(page, from, day, target) {
+      result is some(last) and day <= last
+    }
+  }
+
+  decreases to - from + 1
+
+  if to < from { return none }
+  if @leads_to(page, from, to, target) { to } else { @last_leads_to(page, from, to - 1, target) }
+}
+
+// A page only stops being a successor by ending, so that day is `to` or the eve of its ending.
+pub fn Lineage.last_day_as_successor(
+  self,
+  page: PageKey,
+  from: Int,
+  to: Int,
+  target: PageKey,
+) -> Int? {
+  require to < no_end
+  claim result == @last_leads_to(page, from, to, target)
+
+  proof stays_until_it_ends(self, page, from, to, target)
+  if from <= to and @successors(page, from, to).has(target) { return to }
+
+  handovers = try @handovers.get(target)
+  endings = handovers.filter(each => from < each.day <= to and not each.heirs.has(target))
+  endings
+    .map(ending => ending.day - 1)
+    .filter(eve => @successors(page, from, eve).has(target))
+    .max()
+}
+
+proof fn stays_until_it_ends(lineage: Lineage, page: PageKey, from: Int, to: Int, target: PageKey) {
+  claim if lineage.last_leads_to(page, from, to, target) is some(last) and last < to {
+    lineage.handovers.get(target) is some(handovers)
+      and any ending in handovers { ending.day == last + 1 and not ending.heirs.has(target) }
+  }
+
+  if lineage.last_leads_to(page, from, to, target) is some(last) and last < to {
+    leads_on(lineage, page, from, target, last, target, last + 1)
+    prove not lineage.leads_to(target, last, last + 1, target)
+  }
+}
+
 pub spec fn Lineage.is_quiet(self, page: PageKey, after: Int, before: Int) -> Bool {
   @handovers.get(page) is not some(_)
     or every handover in @handovers[page] { not (after < handover.day < before) }
