@@ -152,6 +152,24 @@ test "a plan has a report even if another relies on it, but not once it no longe
   })
 }
 
+test "approving a change that relies on a plan doesn't change which harm is put down to the plan" {
+  with_server(() => {
+    pages: List<Step> = [publish(0, "a", "/a"), publish(0, "b", "/b"), publish(0, "c", "/c")]
+    expect record(admin(), pages + [split(10, "a", ["a", "b"])]).status() == 201
+
+    // Another change of that day mends the first link, and breaks the second.
+    (mended, _, day) = (cite("/a", 0), cite("/c", 0), first_day + 7)
+    expect approve(admin(), plan([merge(day, "b", "a"), retire(day, "c")])).status() == 200
+
+    id = plan([publish(day, "new", "/new"), split(day, "a", ["a", "new"])])
+    expect approve(admin(), id).status() == 200
+    expect listed("/changes/{id}/impact") == [mended]
+
+    expect approve(admin(), plan([add_section(day, "intro", "new", "intro")])).status() == 200
+    expect listed("/changes/{id}/impact") == [mended]
+  })
+}
+
 type Few = Int where 1 <= it <= 4
 
 test "following `next` finds each wanted link once" (
