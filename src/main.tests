@@ -160,23 +160,34 @@ fn World.check_impact(self, id: Int) {
   }
 
   after = Model.of(others + change.steps, start) else panic("it's sound")
-  on = sample.date(change.day)
-  if Model.of(others.filter(step => step.on <= on), start) is some(before) {
-    expect scene.listed(path) == harmed_links(before, after, @links, change.day)
-    return
+  reports = @ways_without(id).map(before => harmed_links(before, after, @links, change.day))
+  expect reports.has(scene.listed(path))
+}
+
+// The site up to a plan's day, with these changes left out, if it can do without them.
+fn World.without(self, left_out: [Int], day: Int) -> Model? {
+  Model.of(@in_force(except: left_out).filter(step => step.on <= sample.date(day)), start)
+}
+
+// Each way to do without a plan that leaves out no change of its day that could be put back.
+// There's nearly always just one.
+fn World.ways_without(self, id: Int) -> List<Model> {
+  day = @changes[id].day
+  if @without([id], day) is some(plain) { return [plain] }
+
+  var subsets: List<List<Int>> = [[]]
+  for other in @ids([:approved]).filter(each => each != id and @changes[each].day == day) {
+    subsets += subsets.map(subset => subset + [other])
   }
 
-  // Another change of that day relies on this one, so the report may have any of that day's harm.
-  eve = Model.of(others.filter(step => step.on < on), start) else panic("those were accepted")
-  (harmed, listed) = (harmed_links(eve, after, @links, change.day), scene.listed(path))
-  expect listed.all(link => harmed.has(link))
+  subsets.filter_map(subset => {
+    plain = try @without(subset + [id], day)
+    has_spare = subset.any(spare => {
+      @without(subset.filter(each => each != spare) + [id], day) is not none
+    })
 
-  // It has to have the harm to the plan's own pages.
-  own_pages = change.steps.filter_map(step => step.action.value.page())
-  for link in @links {
-    page = eve.page_at(link.target, change.day) else continue
-    if own_pages.has(page) { expect listed.has(link.id) == harmed.has(link.id) }
-  }
+    if has_spare { none } else { plain }
+  })
 }
 
 fn World.check_links(self) {
@@ -245,5 +256,23 @@ test "the server agrees with the model, as the days go by" (seed: Seed) {
 
       world.live_a_day(edit rng, actions: 15)
     }
+  })
+}
+
+test "each plan's report agrees with the model, when many plans are close together" (seed: Seed) {
+  set_time_limit(5m)
+  with_server(() => {
+    var rng = random.new(u64(seed)), world = World {}
+    world.send(model.opening(start), start)
+    world.links =
+      model.targets().map(target => Cited { id: scene.cite(target, start), target, day: start })
+
+    for _ in 0..25 {
+      day = world.today + rng.between(1, 2)
+      world.send(model.random_steps(edit rng, day), day)
+      for id in world.ids([:proposed]) { world.approve(id) }
+    }
+
+    world.check_changes()
   })
 }
