@@ -32,5 +32,5 @@ The spec is a short brief. These are the readings that were chosen, for the owne
 - Nothing can be cited, or recorded as having happened, after today in UTC.
 - A proposal reserves nothing, and has to be approved before its day. Once it's approved, any record that would disagree with it is refused, and the list of addresses shows the ones that it will give.
 - A withdrawn change is kept, but counts as never having happened. It can't be withdrawn while another relies on it, unless a record replaces it.
-- A plan's report compares its day with and without the plan. It lists a link that would stop being intact, would become broken or changed, or would become ambiguous or gone. If another approved change of that day relies on the plan, it's compared with the day before, so the report can have that day's other harm too.
+- A plan's report compares its day with and without the plan. It lists a link that would stop being intact, would become broken or changed, or would become ambiguous or gone. Approved changes of that day that rely on the plan count as part of it. They're those that couldn't be approved again, one at a time, without it.
 - A chosen page is followed onward from the day of the choice. If it's merged away, split up or retired, the link follows that, however the step is dated. The choice is ignored, though the link still shows it, if a correction shows that the page had never been a successor by that day, or if the link's section has been placed again since the page had it.

@@ -58,6 +58,16 @@ pub fn Change.day_ahead(self, today: Date) -> Date? {
   if day > today and @status != :withdrawn { day } else { none }
 }
 
+pub fn approved_for(edit tx: Tx, day: Date) -> List<Int> {
+  tx.all<Int>(
+    "select id from {Change.rows()} where status = 'approved' and scheduled_on = {day} order by id"
+  )
+}
+
+pub fn approved_for_after(edit tx: Tx, day: Date) -> List<Int> {
+  tx.all<Int>("select id from {Change.rows()} where status = 'approved' and scheduled_on > {day}")
+}
+
 data Filter is http.Query {
   status: Status? = none,
   page: PageKey? = none,

@@ -58,6 +58,35 @@ pub fn site_with(edit tx: Tx, scope: Scope, steps: [Step], except: [Int] = []) -
   Site.of(others + steps) catch conflict { fail refusals.of_conflict(conflict) }
 }
 
+// Which of its day's other changes, `peers`, rely on an approved plan, as by taking an address that
+// it frees. They're the ones that couldn't be approved again, one at a time, without it. The
+// changes of later days are set aside.
+pub fn reliant_on(edit tx: Tx, plan: Int, peers: [Int], later: [Int]) -> List<Int> {
+  aside = later + [plan]
+  affected = affected_by(edit tx, steps_of(edit tx, [plan]))
+  if would_agree(edit tx, affected, [], except: aside) { return [] }
+
+  var waiting = copy peers
+  loop {
+    tried = copy waiting
+    for peer in tried {
+      steps = steps_of(edit tx, [peer])
+      scope = affected_by(edit tx, steps)
+      if would_agree(edit tx, scope, steps, except: copy aside + copy waiting) {
+        waiting.retain(id => id != peer)
+      }
+    }
+
+    if waiting == tried { return waiting }
+  }
+}
+
+fn would_agree(edit tx: Tx, scope: Scope, steps: [Step], except: [Int]) -> Bool {
+  others = load(edit tx, scope, except)
+  _ = Site.of(others + steps) catch _ { return false }
+  true
+}
+
 pub data Addition { change_id: Int, steps: List<Step> }
 
 // Takes some changes out of force and puts another in, or fails with 409 if the history would then
@@ -74,7 +103,7 @@ pub fn revise(edit tx: Tx, removed: [Int] = [], added: Addition? = none) {
   save_stays(edit tx, site, pages_named(touched))
 }
 
-fn steps_of(edit tx: Tx, changes: [Int]) -> List<Step> {
+pub fn steps_of(edit tx: Tx, changes: [Int]) -> List<Step> {
   tx.all<json.AsText<Step>>("select body from {StepRow.rows()} where change_id = any({changes})")
     .map(body => copy body.value)
 }
@@ -146,7 +175,7 @@ pub fn affected_by(edit tx: Tx, steps: [Step]) -> Scope {
 // All the steps of the scope's sections, of its pages and the sections' pages, and of their heirs.
 // Nothing that those steps refer to is left out, so they make a Site by themselves, unless `except`
 // names changes to leave out.
-pub fn load(edit tx: Tx, scope: Scope, except: [Int] = []) -> List<Step> {
+fn load(edit tx: Tx, scope: Scope, except: [Int] = []) -> List<Step> {
   family = with_descendants(edit tx, scope.pages + pages_of(edit tx, scope.sections))
   bodies = tx.all<json.AsText<Step>>("""
     select body from {StepRow.rows()}

@@ -1,26 +1,6 @@
 // What a planned restructuring would do to links.
-import time { Date }
 import ./condition { Condition }
 import ./resolve { Outcome, Resolution }
-import ./site { Site }
-import ./steps { Step }
-
-// The site on a plan's day, with every other change that's in force by then.
-pub data Forecast { without_plan: Site, with_plan: Site }
-
-// `others` are the steps in force, apart from the plan's own. Fails if the plan disagrees with
-// them.
-pub fn forecast(others: [Step], plan: [Step], on: Date) -> Forecast {
-  with_plan = Site.of(others + plan)
-
-  // Another change of that day may rely on an approved plan, as by taking an address that it frees.
-  // They then can't be told apart, so they're compared with the day before.
-  without_plan = Site.of(others.filter(step => step.on <= on)) catch _ {
-    Site.of(others.filter(step => step.on < on))
-  }
-
-  Forecast { without_plan, with_plan }
-}
 
 // A link is harmed if its readers would fare worse, or if this service could no longer send them to
 // the right place.

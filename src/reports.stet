@@ -12,8 +12,8 @@ import ./changes
 import ./history
 import ./impact
 import ./links { Link, LinkView }
-import ./refusals
 import ./resolve { Resolution }
+import ./site { Site }
 
 pub fn add_routes(edit router: http.Router<Text>) {
   router.query("GET /links", (_: Reader, edit tx: Tx, cursor: Cursor) => {
@@ -56,6 +56,8 @@ fn list_links(edit tx: Tx, cursor: Cursor, is_wanted: fn(Resolution) -> Bool) ->
   })
 }
 
+data Forecast { without_plan: Site, with_plan: Site }
+
 // The link's own resolution is for the plan's day, with the plan in force.
 data Harmed { link: Flat<LinkView>, without_plan: Resolution }
 Harmed is Json { writes_null = true }
@@ -65,19 +67,27 @@ fn list_harmed(_: Reader, edit tx: Tx, id: Int, cursor: Cursor) -> Listing<Harme
   on = change.day_ahead(calendar.today())
     else fail error.conflict("this change isn't planned for a day to come", code: "not_ahead")
 
+  // An approved plan can't be taken away from the changes that rely on it, so they go with it.
+  later = changes.approved_for_after(edit tx, on)
+  peers = changes.approved_for(edit tx, on).filter(peer => peer != id)
+  reliant = history.reliant_on(edit tx, id, peers, later)
+
   plan = change.steps.value
-  affected = history.affected_by(edit tx, plan)
+  affected = history.affected_by(edit tx, plan + history.steps_of(edit tx, reliant))
   addresses = history.site_with(edit tx, affected, plan, except: [id]).all_addresses()
   scan(cursor, Effort {}, (after, count) => {
     batch = links.after_among(edit tx, addresses, after, count)
     scope = affected.joined(history.cited_by(edit tx, batch.map(link => link.citation())))
-    others = history.load(edit tx, scope, except: [id])
-    forecast = impact.forecast(others, plan, on) catch e { fail refusals.of_conflict(e) }
+    forecast = Forecast {
+      without_plan: history.site_with(edit tx, scope, [], except: later + reliant + [id]),
+      with_plan: history.site_with(edit tx, scope, plan, except: [id]),
+    }
+
     batch.map(link => Examined { id: link.id, item: harm_to(link, forecast, on) })
   })
 }
 
-fn harm_to(link: Link, forecast: impact.Forecast, on: Date) -> Harmed? {
+fn harm_to(link: Link, forecast: Forecast, on: Date) -> Harmed? {
   claim (result is not none) == impact.is_harmed(
     resolve.resolve(forecast.without_plan, link.citation(), on),
     resolve.resolve(forecast.with_plan, link.citation(), on),
