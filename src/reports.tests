@@ -170,6 +170,25 @@ test "approving a change that relies on a plan doesn't change which harm is put 
   })
 }
 
+test "a proposal's report has the links that it would put in the way of a later, approved plan" {
+  with_server(() => {
+    _ = record(admin(), [publish(0, "a", "/a"), publish(0, "b", "/b")])
+    (link, day) = (cite("/a", 0), first_day + 7)
+    retirement = plan([retire(day + 1, "b")])
+    expect listed("/changes/{retirement}/impact") == []
+    expect approve(admin(), retirement).status() == 200
+
+    id = plan([merge(day, "a", "b"), rename(day, "b", "/a")])
+    expect harms(id) == [(link, "found and intact, then gone and broken")]
+    expect admin().get("/changes/{id}/impact").text_at("items.0.on") == "{sample.date(day + 1)}"
+
+    // Once both are approved, it's in the report of the plan on whose day it breaks.
+    expect approve(admin(), id).status() == 200
+    expect listed("/changes/{id}/impact") == []
+    expect listed("/changes/{retirement}/impact") == [link]
+  })
+}
+
 type Few = Int where 1 <= it <= 4
 
 test "following `next` finds each wanted link once" (
