@@ -160,6 +160,17 @@ fn World.check_impact(self, id: Int) {
   }
 
   after = Model.of(others + change.steps, start) else panic("it's sound")
+
+  // An editor is told of all the harm that an approval would do, on whichever day that comes.
+  if change.status == :proposed {
+    plain = Model.of(others, start) else panic("those were accepted")
+    var harmed = Set<Int>()
+    for day in @today..=last_day { harmed.extend(harmed_links(plain, after, @links, day)) }
+
+    expect scene.listed(path) == harmed.keys().sorted()
+    return
+  }
+
   reports = @ways_without(id).map(before => harmed_links(before, after, @links, change.day))
   expect reports.has(scene.listed(path))
 }
@@ -259,20 +270,48 @@ test "the server agrees with the model, as the days go by" (seed: Seed) {
   })
 }
 
+// The opening site, with a link to each target from its first day.
+fn World.with_old_links() -> World {
+  var world = World {}
+  world.send(model.opening(start), start)
+  world.links =
+    model.targets().map(target => { Cited { id: scene.cite(target, start), target, day: start } })
+
+  world
+}
+
+fn World.schedule_at_random(edit self, edit rng: Rng, day: Int) {
+  @send(model.random_steps(edit rng, day), day)
+  for id in @ids([:proposed]) { @approve(id) }
+}
+
 test "each plan's report agrees with the model, when many plans are close together" (seed: Seed) {
   set_time_limit(5m)
   with_server(() => {
-    var rng = random.new(u64(seed)), world = World {}
-    world.send(model.opening(start), start)
-    world.links =
-      model.targets().map(target => Cited { id: scene.cite(target, start), target, day: start })
-
+    var rng = random.new(u64(seed)), world = World.with_old_links()
     for _ in 0..25 {
       day = world.today + rng.between(1, 2)
-      world.send(model.random_steps(edit rng, day), day)
-      for id in world.ids([:proposed]) { world.approve(id) }
+      world.schedule_at_random(edit rng, day)
     }
 
     world.check_changes()
+  })
+}
+
+test "each proposal's report agrees with the model, when later plans are approved" (seed: Seed) {
+  set_time_limit(5m)
+  with_server(() => {
+    var rng = random.new(u64(seed)), world = World.with_old_links()
+
+    // Links that are already broken aren't harmed by a mere move, so any harm comes later.
+    today = world.today
+    world.send([sample.rename(today, "a", "/t"), sample.rename(today, "b", "/u")], today)
+    for day in today + 2..=last_day {
+      for _ in 0..2 { world.schedule_at_random(edit rng, day) }
+    }
+
+    for _ in 0..20 {
+      world.send(model.random_steps(edit rng, today + 1), today + 1)
+    }
   })
 }
