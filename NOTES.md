@@ -18,7 +18,7 @@ The spec is a short brief. These are the readings that were chosen, for the owne
 3. A link to a section follows that section, wherever the rest of its page goes.
 4. When several successors are possible, the answer lists exactly those, and only an editor chooses among them.
 5. A scheduled restructuring changes no answer until an editor has approved it and its day has come.
-6. A link is never called intact if a reader who follows it would find something else, and a planned move's report has every link that it would break on its day.
+6. A link is never called intact if a reader who follows it would find something else, and a planned move's report has every link that approving it would break, on its day or later.
 
 ## Other rules
 - An address is a path, with no host, query, empty segment or dot segment. A trailing slash and the way it's escaped make no difference, but case does. Addresses and anchors have up to 1,000 bytes once escaped.
@@ -32,5 +32,5 @@ The spec is a short brief. These are the readings that were chosen, for the owne
 - Nothing can be cited, or recorded as having happened, after today in UTC.
 - A proposal reserves nothing, and has to be approved before its day. Once it's approved, any record that would disagree with it is refused, and the list of addresses shows the ones that it will give.
 - A withdrawn change is kept, but counts as never having happened. It can't be withdrawn while another relies on it, unless a record replaces it.
-- A plan's report compares its day with and without the plan. It lists a link that would stop being intact, would become broken or changed, or would become ambiguous or gone. Approved changes of that day that rely on the plan count as part of it. They're those that couldn't be approved again, one at a time, without it.
+- A plan's report compares the site with and without the plan. For a proposal that's on its day and every later one, and for an approved plan it's on its own day. Other proposals don't count. It lists a link that would stop being intact, would become broken or changed, or would become ambiguous or gone. Approved changes of that day that rely on the plan count as part of it. They're those that couldn't be approved again, one at a time, without it.
 - A chosen page is followed onward from the day of the choice. If it's merged away, split up or retired, the link follows that, however the step is dated. The choice is ignored, though the link still shows it, if a correction shows that the page had never been a successor by that day, or if the link's section has been placed again since the page had it.

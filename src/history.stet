@@ -58,6 +58,11 @@ pub fn site_with(edit tx: Tx, scope: Scope, steps: [Step], except: [Int] = []) -
   Site.of(others + steps) catch conflict { fail refusals.of_conflict(conflict) }
 }
 
+// The days after this one on which anything happens in the scope, in order.
+pub fn days_after(edit tx: Tx, scope: Scope, day: Date) -> List<Date> {
+  Set.of(load(edit tx, scope).map(step => step.on).filter(on => on > day)).keys().sorted()
+}
+
 // Which of its day's other changes, `peers`, rely on an approved plan, as by taking an address that
 // it frees. They're the ones that couldn't be approved again, one at a time, without it. The
 // changes of later days are set aside.

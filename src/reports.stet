@@ -56,10 +56,12 @@ fn list_links(edit tx: Tx, cursor: Cursor, is_wanted: fn(Resolution) -> Bool) ->
   })
 }
 
-data Forecast { without_plan: Site, with_plan: Site }
+// The two sites are compared on each of the days, in order.
+data Forecast { without_plan: Site, with_plan: Site, days: List<Date> }
 
-// The link's own resolution is for the plan's day, with the plan in force.
-data Harmed { link: Flat<LinkView>, without_plan: Resolution }
+// `on` is the first day of the harm. The link's own resolution is for that day, with the plan in
+// force.
+data Harmed { link: Flat<LinkView>, on: Date, without_plan: Resolution }
 Harmed is Json { writes_null = true }
 
 fn list_harmed(_: Reader, edit tx: Tx, id: Int, cursor: Cursor) -> Listing<Harmed> {
@@ -67,10 +69,14 @@ fn list_harmed(_: Reader, edit tx: Tx, id: Int, cursor: Cursor) -> Listing<Harme
   on = change.day_ahead(calendar.today())
     else fail error.conflict("this change isn't planned for a day to come", code: "not_ahead")
 
-  // An approved plan can't be taken away from the changes that rely on it, so they go with it.
-  later = changes.approved_for_after(edit tx, on)
-  peers = changes.approved_for(edit tx, on).filter(peer => peer != id)
-  reliant = history.reliant_on(edit tx, id, peers, later)
+  // An approved plan can't be taken away from the changes that rely on it, so those of its day go
+  // with it. Those of later days have reports of their own, which take it into account.
+  var later = List<Int>(), reliant = List<Int>()
+  if change.status == :approved {
+    later = changes.approved_for_after(edit tx, on)
+    peers = changes.approved_for(edit tx, on).filter(peer => peer != id)
+    reliant = history.reliant_on(edit tx, id, peers, later)
+  }
 
   plan = change.steps.value
   affected = history.affected_by(edit tx, plan + history.steps_of(edit tx, reliant))
@@ -78,25 +84,44 @@ fn list_harmed(_: Reader, edit tx: Tx, id: Int, cursor: Cursor) -> Listing<Harme
   scan(cursor, Effort {}, (after, count) => {
     batch = links.after_among(edit tx, addresses, after, count)
     scope = affected.joined(history.cited_by(edit tx, batch.map(link => link.citation())))
+
+    // A proposal can put a link in the way of a later plan, which no editor will look at again.
+    later_days = if change.status == :proposed {
+      history.days_after(edit tx, scope, on)
+    } else {
+      []
+    }
+
     forecast = Forecast {
       without_plan: history.site_with(edit tx, scope, [], except: later + reliant + [id]),
       with_plan: history.site_with(edit tx, scope, plan, except: [id]),
+      days: [on] + later_days,
     }
 
-    batch.map(link => Examined { id: link.id, item: harm_to(link, forecast, on) })
+    batch.map(link => Examined { id: link.id, item: harm_to(link, forecast) })
   })
 }
 
-fn harm_to(link: Link, forecast: Forecast, on: Date) -> Harmed? {
-  claim (result is not none) == impact.is_harmed(
+fn harm_to(link: Link, forecast: Forecast) -> Harmed? {
+  claim (result is not none) == any on in forecast.days { is_harmed_on(link, forecast, on) }
+  claim if result is some(harmed) { is_harmed_on(link, forecast, harmed.on) }
+
+  for on in forecast.days {
+    view = link.view(forecast.with_plan, on)
+    without_plan = link.view(forecast.without_plan, on).resolution
+    if impact.is_harmed(without_plan, view.resolution) {
+      return Harmed { link: Flat(view), on, without_plan }
+    }
+  }
+
+  none
+}
+
+spec fn is_harmed_on(link: Link, forecast: Forecast, on: Date) -> Bool {
+  impact.is_harmed(
     resolve.resolve(forecast.without_plan, link.citation(), on),
     resolve.resolve(forecast.with_plan, link.citation(), on),
   )
-
-  view = link.view(forecast.with_plan, on)
-  without_plan = link.view(forecast.without_plan, on).resolution
-  if not impact.is_harmed(without_plan, view.resolution) { return none }
-  Harmed { link: Flat(view), without_plan }
 }
 
 data Examined<T> { id: Int, item: T? }
