@@ -235,3 +235,16 @@ test "a plan that's approved and withdrawn at once doesn't stay in force" {
     expect test_db.rows("select body from step").is_empty()
   })
 }
+
+test "an editor can find the proposals for a page, and the merges into it" {
+  with_server(() => {
+    first = record(admin(), [publish(0, "a", "/a"), publish(0, "b", "/b")]).int_at("id")
+    added = record(admin(), [add_section(0, "tls", "b", "tls")]).int_at("id")
+    merged = record(admin(), [merge(5, "a", "b")]).int_at("id")
+    proposal = scene.propose(admin(), [retire(first_day + 1, "b")]).int_at("id")
+
+    expect scene.listed("/changes?status=proposed&page=b") == [proposal]
+    expect scene.listed("/changes?page=b") == [first, added, merged, proposal]
+    expect scene.listed("/changes?page=b&section=tls") == [added]
+  })
+}
