@@ -233,10 +233,31 @@ fn World.check_changes(self) {
   for id in @ids([:proposed, :approved]) { @check_impact(id) }
 }
 
+// Any mix of filters lists just the changes that fit them all.
+fn World.check_filter(self, edit rng: Rng) {
+  var query = List<Text>(), ids = @changes.keys()
+  if rng.chance(0.5) {
+    status = model.pick(edit rng, Status.all)
+    query.push("status={status.name}")
+    ids = @ids([status])
+  }
+
+  page = Text(model.pick(edit rng, model.page_keys))
+  section = Text(model.pick(edit rng, model.section_keys))
+  for (field, key) in [("page", page), ("section", section)] {
+    if rng.chance(0.5) { continue }
+    query.push("{field}={key}")
+    ids.retain(id => json.encode(@changes[id].steps).contains(json.quote(key)))
+  }
+
+  expect scene.ids_in(admin().get("/changes?{query.join("&")}")) == ids.first_items(20)
+}
+
 fn World.live_a_day(edit self, edit rng: Rng, actions: Int) {
   for _ in 0..actions { @act_at_random(edit rng) }
   @check_links()
   @check_changes()
+  @check_filter(edit rng)
 }
 
 type Seed = Int where 0 <= it < 1_000_000

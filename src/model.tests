@@ -11,7 +11,7 @@ pub const day_count = 8
 pub const paths: List<Text> = ["/p", "/q", "/r", "/s", "/t", "/u"]
 const anchors: List<Text> = ["x", "y"]
 pub const page_keys: List<PageKey> = ["a", "b", "c", "d", "e", "f"]
-const section_keys: List<SectionKey> = ["one", "two", "three", "four"]
+pub const section_keys: List<SectionKey> = ["one", "two", "three", "four"]
 
 data Place { pages: List<PageKey>, anchor: Text }
 
