@@ -52,7 +52,7 @@ Every route but /healthz needs a bearer token. The roles are reader, writer, edi
 | `GET /addresses?address=&page=` | reader | Lists which page has had which address, and when |
 | `POST /records` `{steps, note?, replaces?}` | writer | Records steps dated up to today, all or none. `replaces` lists changes to withdraw at the same time |
 | `POST /restructurings` `{on, steps, note?}` | writer | Proposes steps for one day after today |
-| `GET /changes?status=&page=&section=`, `GET /changes/:id` | reader | Shows records and restructurings. A status is recorded, proposed, approved or withdrawn |
+| `GET /changes?status=&page=&section=`, `GET /changes/:id` | reader | Shows records and restructurings, or those that fit every filter. A status is recorded, proposed, approved or withdrawn |
 | `GET /changes/:id/impact` | reader | Lists the links that a restructuring would break, each with the day that it breaks `on`, its `resolution` then, and what it would be `without_plan` |
 | `POST /changes/:id/approve` | editor | Approves a restructuring, which then takes effect on its day |
 | `POST /changes/:id/withdraw` | writer | Takes a change back. If it's approved, or someone else's, that takes an editor |

@@ -77,13 +77,24 @@ data Filter is http.Query {
 fn list_changes(_: Reader, edit tx: Tx, filter: Filter, paging: owned.Wanted<20>) -> Page<Change> {
   var rows = Change.rows()
   if filter.status is some(status) { rows = rows.where("status = {status}") }
-  if filter.page is not none or filter.section is not none {
-    ids = history.changes_naming(edit tx, filter.page, filter.section)
-    rows = rows.where("id = any({ids})")
+  if filter.page is some(page) {
+    named = step_with("page", json.encode(page))
+    merged_into = step_with("into", json.encode(page))
+    split_into = step_with("into", "[{json.encode(page)}]")
+    rows = rows.where(
+      "(steps @> {named}::jsonb or steps @> {merged_into}::jsonb or steps @> {split_into}::jsonb)"
+    )
+  }
+
+  if filter.section is some(section) {
+    rows = rows.where("steps @> {step_with("section", json.encode(section))}::jsonb")
   }
 
   tx.page<Change>(rows, "id", paging.page())
 }
+
+// A pattern for Postgres's @>, which matches a list of steps if one has this JSON in this field.
+fn step_with(field: Str, value: Str) -> Text { "[\{{json.quote(field)}:{value}}]" }
 
 const max_steps = 1_000
 

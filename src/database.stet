@@ -133,5 +133,9 @@ pub Migrations is db.Schema {
         (status in ('recorded', 'approved')) = exists (select 1 from step where change_id = change.id)
         """,
     ),
+    db.step(
+      "index_change_by_steps",
+      "create index concurrently if not exists change_by_steps on change using gin (steps jsonb_path_ops)",
+    ),
   ]
 }

@@ -30,13 +30,6 @@ StayRow is tables.Shared { name = "page_address" }
 
 pub fn stays() -> sql.Rows<StayRow> { StayRow.rows().read_only() }
 
-// The changes in force that have a step for this page or for this section.
-pub fn changes_naming(edit tx: Tx, page: PageKey?, section: SectionKey?) -> List<Int> {
-  tx.all<Int>(
-    "select distinct change_id from {StepRow.rows()} where page = {page} or section = {section}"
-  )
-}
-
 // The pages and sections whose steps are to be loaded.
 pub type Scope { pages: List<PageKey>, sections: List<SectionKey> }
 
