@@ -15,6 +15,13 @@ test "only an admin hands out tokens, and a new token ends the last one" {
   })
 }
 
+test "the first admin's token is a setting, so the API doesn't pretend to replace it" {
+  with_server(() => {
+    refused = admin().post("/accounts/1/token", "")
+    expect refused.status() == 409 and refused.text_at("code") == "set_at_startup"
+  })
+}
+
 test "each route refuses strangers, and the role just below the one that it needs" {
   with_server(() => {
     (reader, writer) = (join("rae", "reader"), join("wes", "writer"))
