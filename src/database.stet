@@ -137,5 +137,14 @@ pub Migrations is db.Schema {
       "index_change_by_steps",
       "create index concurrently if not exists change_by_steps on change using gin (steps jsonb_path_ops)",
     ),
+
+    // The first admin's only token is ADMIN_TOKEN, so that changing it shuts out whoever had it.
+    db.step(
+      "check_first_admin",
+      """
+        update account set token_hash = null where id = 1;
+        alter table account add constraint first_admin_has_one_token check (id <> 1 or token_hash is null)
+        """,
+    ),
   ]
 }
