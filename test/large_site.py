@@ -129,6 +129,20 @@ def long_lineage():
     assert [home["page"] for home in found["successors"]] == sorted(parts)
 
 
+def dwindling_parts():
+    """A page with 1,000 sections is split 100 ways, and the parts are retired on different days."""
+    parts = [f"shard{n}" for n in range(100)]
+    with timed("retire a large split's parts one by one"):
+        record([step("2010-01-01", "publish", page=key, address=f"/{key}") for key in ["whole"] + parts])
+        record([step("2010-01-01", "add_section", section=f"whole{k}", page="whole", anchor=f"k{k}")
+                for k in range(MAX_STEPS)])
+        record([step("2011-01-01", "split", page="whole", into=parts)])
+        record([step(str(date(2012, 1, 1) + timedelta(days=n)), "retire", page=parts[n])
+                for n in range(99)])
+    found = ok("GET", "/resolve?address=/whole&anchor=k7&cited_on=2010-01-01")
+    assert found["successors"] == [{"page": "shard99", "address": "/shard99", "anchor": "k7"}]
+
+
 def racing_copies():
     def claim(n):
         steps = [step("2020-01-01", "publish", page=f"racer{n}", address=f"/prize{n // 8}")]
@@ -152,6 +166,7 @@ try:
     large_site()
     largest_record()
     long_lineage()
+    dwindling_parts()
 finally:
     for server in servers:
         server.terminate()
