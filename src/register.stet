@@ -16,6 +16,15 @@ pub type Register<Name: Key + Copy + Owned, Holder: Equal + Copy + Owned> {
     }
   }
 
+  // A holder who just carries on takes no more room, however many pieces that's added in.
+  claim every _, tenures in @tenures {
+    every at in 1..tenures.size { not runs_into(tenures[at - 1], tenures[at]) }
+  }
+
+fn runs_into<Holder: Equal>(a: Tenure<Holder>, b: Tenure<Holder>) -> Bool {
+  a.holder == b.holder and a.from < a.until and a.until == b.from and b.from < b.until
+}
+
 fn overlap<Holder>(a: Tenure<Holder>, b: Tenure<Holder>) -> Bool {
   max(a.from, b.from) < min(a.until, b.until)
 }
