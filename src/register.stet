@@ -68,7 +68,13 @@ pub fn Register.add(edit self, name: Name, new: Tenure<Holder>) -> Tenure<Holder
     if rival is not none { return rival }
   }
 
-  @tenures.get_or_insert(name, []).push(new)
+  edit kept = @tenures.get_or_insert(name, [])
+  if kept.last() is some(last) and runs_into(last, new) {
+    kept[kept.size - 1].until = new.until
+  } else {
+    kept.push(new)
+  }
+
   none
 }
 
