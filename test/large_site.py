@@ -31,10 +31,10 @@ def ok(method, path, body=None, copy=0):
     return reply
 
 
-def whole_list(path):
+def whole_list(path, query=""):
     items, after = [], 0
     while after is not None:
-        page = ok("GET", f"{path}?after={after}")
+        page = ok("GET", f"{path}?after={after}{query}")
         items += page["items"]
         after = page.get("next")
     return items
@@ -143,6 +143,21 @@ def dwindling_parts():
     assert found["successors"] == [{"page": "shard99", "address": "/shard99", "anchor": "k7"}]
 
 
+def largest_answers():
+    """500 links each have 298 successors with the longest names, which is too much for one reply."""
+    parts, anchor = [f"wide{n:096}" for n in range(300)], "k" * 1000
+    record([step("2010-01-01", "publish", page=key, address=f"/{key:x<999}") for key in parts] + [
+        step("2010-01-01", "publish", page="wide", address="/wide"),
+        step("2010-01-01", "add_section", section="wide", page="wide", anchor=anchor),
+        step("2011-01-01", "split", page="wide", into=parts[:100]),
+        step("2012-01-01", "split", page=parts[0], into=parts[100:200]),
+        step("2012-01-01", "split", page=parts[1], into=parts[200:])])
+    link = {"source": "a blog", "address": "/wide", "anchor": anchor, "cited_on": "2010-01-01"}
+    ids = [ok("POST", "/links", link)["id"] for _ in range(500)]
+    with timed("report the largest answers, a few at a time"):
+        assert [link["id"] for link in whole_list("/reports/ambiguous", "&limit=50")] == ids
+
+
 def racing_copies():
     def claim(n):
         steps = [step("2020-01-01", "publish", page=f"racer{n}", address=f"/prize{n // 8}")]
@@ -167,6 +182,7 @@ try:
     largest_record()
     long_lineage()
     dwindling_parts()
+    largest_answers()
 finally:
     for server in servers:
         server.terminate()
