@@ -189,6 +189,37 @@ test "a proposal's report has the links that it would put in the way of a later,
   })
 }
 
+test "every list of links keeps to its limit, and loses nothing by it" {
+  with_server(() => {
+    pages: List<Step> = [publish(0, "a", "/a"), publish(0, "b", "/b"), publish(0, "c", "/c")]
+    _ = record(admin(), pages + [split(10, "a", ["a", "b"]), retire(10, "c")])
+    for _ in 0..3 { _ = (cite("/a", 0), cite("/b", 0), cite("/c", 0)) }
+
+    impact_path = "/changes/{plan([retire(first_day + 1, "b")])}/impact"
+    paths: List<Text> = [
+      "/links",
+      "/reports/changed-meaning",
+      "/reports/broken",
+      "/reports/ambiguous",
+      impact_path,
+    ]
+    for path in paths {
+      expect admin().get("{path}?limit=0").status() == 400
+      for limit in [1, 2, 9] {
+        var found = List<Int>(), next: Int? = 0
+        while next is some(after) {
+          reply = admin().get("{path}?limit={limit}&after={after}")
+          expect reply.int_at("items.size") <= limit
+          found += scene.ids_in(reply)
+          next = json.parse(reply.body).at("next").opt_int()
+        }
+
+        expect found == listed(path) and found.size >= 3
+      }
+    }
+  })
+}
+
 type Few = Int where 1 <= it <= 4
 
 test "following `next` finds each wanted link once" (
