@@ -63,7 +63,7 @@ Every route but /healthz needs a bearer token. The roles are reader, writer, edi
 | `GET /reports/broken`, `GET /reports/ambiguous` | reader | Lists links to an empty address, or those that wait for an editor's choice |
 | `POST /accounts` `{name, role}`, `POST /accounts/:id/token` | admin | Adds an account, or gives it a new token in place of its last. Account 1's token is ADMIN_TOKEN, which only a restart changes |
 
-A list has `items`, and `next` if there may be more. Pass that as `after`, and go on until there's no `next`, even past an empty page. A refusal has an `error`, and often a `code`. Steps that disagree with the history get 409, with the day and the reason.
+A list has `items`, and `next` if there may be more. Pass that as `after`, and go on until there's no `next`, even past an empty page. If a reply would be too large or too slow, pass a smaller `limit`. For links that's how many to examine, up to 500. A refusal has an `error`, and often a `code`. Steps that disagree with the history get 409, with the day and the reason.
 
 **Steps.** Writers choose a lasting key for each page and section, of a-z, 0-9, - and _. A change has up to 1,000 steps in up to 2 MiB, and a split up to 100 parts.
 

@@ -35,18 +35,26 @@ pub fn add_routes(edit router: http.Router<Text>) {
   router.query("GET /changes/:id/impact", list_harmed)
 }
 
-data Cursor is http.Query { after: Int = 0 }
+const max_batch = 500
+
+type Limit = Int where 1 <= it <= max_batch
+
+data Cursor is http.Query { after: Int = 0, limit: Limit? = none }
 
 // The list is complete only once `next` is none. Until then, pass it as `after`.
 data Listing<T> { items: List<T>, next: Int? }
 Listing<T: Json> is Json
 
 // A request reads links a batch at a time, until it has enough to show or has read too many.
-data Effort { batch_size: Int = 500, batches: Int = 40, enough: Int = 100 }
+data Effort { batch_size: Int = max_batch, batches: Int = 40, enough: Int = 100 }
+
+fn Cursor.effort(self) -> Effort {
+  if @limit is some(limit) { Effort { batch_size: limit, batches: 1 } } else { Effort {} }
+}
 
 fn list_links(edit tx: Tx, cursor: Cursor, is_wanted: fn(Resolution) -> Bool) -> Listing<LinkView> {
   today = calendar.today()
-  scan(cursor, Effort {}, (after, count) => {
+  scan(cursor, cursor.effort(), (after, count) => {
     batch = links.after(edit tx, after, count)
     site = history.site_for(edit tx, batch.map(link => link.citation()))
     batch.map(link => {
@@ -81,7 +89,7 @@ fn list_harmed(_: Reader, edit tx: Tx, id: Int, cursor: Cursor) -> Listing<Harme
   plan = change.steps.value
   affected = history.affected_by(edit tx, plan + history.steps_of(edit tx, reliant))
   addresses = history.site_with(edit tx, affected, plan, except: [id]).all_addresses()
-  scan(cursor, Effort {}, (after, count) => {
+  scan(cursor, cursor.effort(), (after, count) => {
     batch = links.after_among(edit tx, addresses, after, count)
     scope = affected.joined(history.cited_by(edit tx, batch.map(link => link.citation())))
 
