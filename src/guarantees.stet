@@ -43,6 +43,22 @@ pub proof fn addresses_are_as_recorded(site: Site, steps: [Step], citation: Cita
   }
 }
 
+// Rule 2: a link means the section that was at its anchor on that page when it was cited.
+pub proof fn anchors_are_as_recorded(site: Site, steps: [Step], citation: Citation, today: Date) {
+  require site.is_built_from(steps)
+  claim if resolve(site, citation, today) returns answer and answer.meant is some(meant) {
+    every section: SectionKey {
+      (meant.section == section)
+        == (citation.anchor is some(anchor)
+          and site.may_be_at(
+            section,
+            Spot { page: meant.page, anchor },
+            citation.cited_on.day_number(),
+          ))
+    }
+  }
+}
+
 // Rule 3: a link to a section that has since been moved leads just where the latest step put it,
 // unless that page has ended since. No split of another page, and no choice, makes a difference.
 pub proof fn a_section_is_followed(
