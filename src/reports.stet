@@ -89,21 +89,20 @@ fn list_harmed(_: Reader, edit tx: Tx, id: Int, cursor: Cursor) -> Listing<Harme
   plan = change.steps.value
   affected = history.affected_by(edit tx, plan + history.steps_of(edit tx, reliant))
   addresses = history.site_with(edit tx, affected, plan, except: [id]).all_addresses()
-  scan(cursor, cursor.effort(), (after, count) => {
+
+  // A proposal can put a link in the way of a later plan, which no editor will look at again.
+  var days: List<Date> = [on]
+  if change.status == :proposed { days += history.days_after(edit tx, affected, on) }
+
+  var effort = cursor.effort()
+  effort.batches = effort.batches.ceil_div(days.size)
+  scan(cursor, effort, (after, count) => {
     batch = links.after_among(edit tx, addresses, after, count)
     scope = affected.joined(history.cited_by(edit tx, batch.map(link => link.citation())))
-
-    // A proposal can put a link in the way of a later plan, which no editor will look at again.
-    later_days = if change.status == :proposed {
-      history.days_after(edit tx, scope, on)
-    } else {
-      []
-    }
-
     forecast = Forecast {
       without_plan: history.site_with(edit tx, scope, [], except: later + reliant + [id]),
       with_plan: history.site_with(edit tx, scope, plan, except: [id]),
-      days: [on] + later_days,
+      days,
     }
 
     batch.map(link => Examined { id: link.id, item: harm_to(link, forecast) })
