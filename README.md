@@ -65,7 +65,7 @@ Every route but /healthz needs a bearer token. The roles are reader, writer, edi
 
 A list has `items`, and `next` if there may be more. Pass that as `after`, and go on until there's no `next`, even past an empty page. If a reply would be too large or too slow, pass a smaller `limit`. For links that's how many to examine, up to 500. A refusal has an `error`, and often a `code`. Steps that disagree with the history get 409, with the day and the reason.
 
-**Steps.** Writers choose a lasting key for each page and section, of a-z, 0-9, - and _. A change has up to 1,000 steps in up to 2 MiB, and a split up to 100 parts.
+**Steps.** Writers choose a lasting key for each page and section, of a-z, 0-9, - and _. A change has up to 1,000 steps in up to 2 MiB, and a split up to 100 parts. A record can replace up to 100 changes. The history that a change touches has to fit in a request's 256 MiB, or it gets 500 and nothing is saved. Replacing 100 changes of the largest size doesn't fit.
 
 | `type` | Fields | |
 |-|-|-|
@@ -93,7 +93,7 @@ The numbers are those of the rules in NOTES.md.
 1. No address has two pages on one day, and no anchor on a page has two sections.
 2. A link means the page and the section that the steps put at its address and anchor on the day that it was cited. Each successor is listed at the address that they give it today, and no choice can send a link to a stranger.
 3. A section that has been moved since it was cited is found at just the page and anchor where the latest step put it, unless that page has ended since. If it has, the section keeps that anchor, and the next line covers its pages.
-4. The pages in an answer are exactly those that following the meant content one day at a time would reach, each listed once, and the answer is ambiguous just when there are several. After an editor's choice they're exactly the chosen page's successors, unless the choice has lapsed as NOTES.md describes.
+4. The pages in an answer are exactly those that following the meant content one day at a time would reach, each listed once, and the answer is ambiguous just when there are several. After an editor's choice they're exactly the chosen page's successors, from the last day up to the choice on which that page had the content, unless the choice has lapsed as NOTES.md describes.
 5. Steps that are dated after today don't change a link's meaning, successors, outcome or condition, or what it shows.
 6. A link is intact just when its address shows its only successor, with the same section if it meant one. It's partial just when that's one of several, changed just when it shows anything else, and broken just when it meant something and shows no page. Given the site with and without a plan, a link that meant something counts as harmed just when it would stop being intact, become broken or changed, go from found to ambiguous, or become gone.
 
@@ -106,7 +106,8 @@ The numbers are those of the rules in NOTES.md.
 - Saving steps and choices, and loading the part of the history that a request needs.
 - Roles, including that only an editor approves or chooses, and that a choice has to be one of several successors when it's made.
 - That each route goes by today's date in UTC, and that a withdrawal undoes a change.
-- Which links a report examines and lists, and which steps a plan is compared with.
+- Which links a report examines and lists, which steps a plan is compared with, and on which days.
+- The filters and limits on lists.
 
 Random histories and choices are compared with a plain day-by-day model, both in memory and through the whole server. There the days go by, while plans are approved, left waiting, come due and are withdrawn. test/large_site.py races two copies of the built program, and sends them a large site and the largest requests.
 
