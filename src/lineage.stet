@@ -123,7 +123,6 @@ proof fn stays_until_it_ends(lineage: Lineage, page: PageKey, from: Int, to: Int
 
   if lineage.last_leads_to(page, from, to, target) is some(last) and last < to {
     leads_on(lineage, page, from, target, last, target, last + 1)
-    prove not lineage.leads_to(target, last, last + 1, target)
   }
 }
 
