@@ -3,16 +3,8 @@
 ## Open questions
 The spec is a short brief. These are the readings that were chosen, for the owner to confirm.
 
-- **Does a merge or a split that has already happened need approval?** No. A writer records anything dated today or earlier. Only a restructuring, which is dated after today, waits for an editor.
-- **May editors approve their own proposals?** Yes, so that a team with one editor can work.
-- **How fine is a "moment"?** A day, in UTC. A step holds for all of its day, so a link that was cited on the day of a move means what the address held after the move.
 - **What does a link mean if its address was empty when it was cited?** The answer is "unknown". The service doesn't guess at an earlier or a later holder. So a link that's older than its page's recorded history is in no report, even if a plan would empty its address. Such links could have a report of their own.
 - **What if no section had the link's anchor when it was cited?** Writers may not record every section, so the link is followed and judged as one to the whole page. The answer's `meant.section` is null. It stays intact even if a new section takes that anchor later, which could count as changed instead.
-- **Where is a section that a split doesn't mention?** If its page carries on, it stays there. If its page ends, every part is a possible successor until someone records its move. A link that's cited to it on one of those parts is taken at its word, and is intact, though only one part can really have it.
-- **Whom does an editor's choice bind?** One recorded link, since two links to a page that was split may mean different parts of it.
-- **What if a split of a chosen page is recorded after the choice, but dated no later, and the page carries on?** The link stays with that page. The editor is taken to have seen the split, and can choose again. Asking them again would mean saving which pages they were offered.
-- **Should a link be found at the last part of a split, once the others are retired?** It is, with no editor's choice, and it's intact if that part has its address. What it meant may have been in a retired part, so it could wait for an editor instead.
-- **Does a link to a whole page follow its sections?** No, only its merges and splits. It's intact even if every section has moved away, and gone if the page is then retired.
 - **May a writer delete anyone's link?** Yes, along with any editor's choice for it, and no copy is kept. It could need its author or an editor, as withdrawing a change does.
 
 ## Rules that must always hold
@@ -26,15 +18,22 @@ The spec is a short brief. These are the readings that were chosen, for the owne
 ## Other rules
 - An address is a path, with no host, query, empty segment or dot segment. A trailing slash and the way it's escaped make no difference, but case does. Addresses and anchors have up to 1,000 bytes once escaped.
 - A key is never used again, and a page or a section that has been ended can't come back, unless the change that ended it is withdrawn.
+- Time goes in whole days, in UTC. A step holds for all of its day, so a link that was cited on the day of a move means what the address held after the move.
 - A day's steps take effect together, so two pages can swap addresses. In one day a page can have one new address and one merge, split or retirement, and a section can be placed once. A page can't be renamed, merged away, split or retired on the day that it's published.
 - The pages that a merge or a split goes into have to be on the site at the end of that day.
 - A merge or a split is refused if it could put two sections at one anchor. Move or remove one of them in the same change.
 - A retired page's sections are gone, until a step moves them to another page.
-- A successor that has been retired isn't listed, so if only one part of a split is left, the link is found there.
+- A section that a split doesn't mention stays on its page, if that carries on. If the page ends, every part is a possible successor until someone records the section's move. A link that's cited to it on one of those parts is taken at its word, and is intact.
+- A successor that has been retired isn't listed. So if only one part of a split is left, the link is found there with no editor's choice, and it's intact if that part has its address.
+- A link to a whole page follows that page's merges and splits, and not its sections. It's intact even if every section has moved away, and gone if the page is then retired.
 - A link to a page whose heir has its address is intact, and so is a link to a page that another was merged into.
 - Nothing can be cited, or recorded as having happened, after today in UTC.
+- What has already happened needs no approval, even a merge or a split. Only a restructuring, which is dated after today, waits for an editor.
+- Editors may approve their own proposals.
 - A proposal reserves nothing, and has to be approved before its day. Once it's approved, any record that would disagree with it is refused, and the list of addresses shows the ones that it will give.
 - An account can't be removed or given another role. To shut someone out, replace their token.
 - A withdrawn change is kept, but counts as never having happened. It can't be withdrawn while another relies on it, unless a record replaces it.
 - A plan's report compares the site with and without the plan. For a proposal that's on its day and every later one, and for an approved plan it's on its own day. Other proposals don't count. It lists a link that would stop being intact, would become broken or changed, or would become ambiguous or gone. Approved changes of that day that rely on the plan count as part of it. They're those that couldn't be approved again, one at a time, without it.
+- An editor's choice binds one recorded link, and not others with the same citation.
 - A chosen page is followed onward from the day of the choice. If it's merged away, split up or retired, the link follows that, however the step is dated. The choice is ignored, though the link still shows it, if a correction shows that the page had never been a successor by that day, or if the link's section has been placed again since the page had it.
+- If a split of a chosen page is recorded after the choice, but dated no later, and the page carries on, the link stays with that page. An editor can choose again.

@@ -44,7 +44,7 @@ Record two links. The first has changed meaning. A planned split would break the
     api /changes/2/approve '{}'
 
 ## The API
-Every route but /healthz needs a bearer token. The roles are reader, writer, editor and admin, and each may do all that those before it may. A write that's repeated with the same `Idempotency-Key` header is done once.
+Every route but /healthz needs a bearer token. The roles are reader, writer, editor and admin, and each may do all that those before it may. A write that's repeated with the same `Idempotency-Key` header is done once. There are no quotas or rate limits.
 
 | Route | Role | What it does |
 |-|-|-|
