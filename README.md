@@ -61,6 +61,7 @@ Every route but /healthz needs a bearer token. The roles are reader, writer, edi
 | `PUT /links/:id/choice` `{page}`, `DELETE /links/:id/choice` | editor | Chooses one of a link's successors, or clears that choice |
 | `GET /reports/changed-meaning` | reader | Lists links that still work, but whose condition is changed or partial |
 | `GET /reports/broken`, `GET /reports/ambiguous` | reader | Lists links to an empty address, or those that wait for an editor's choice |
+| `GET /reports/unknown` | reader | Lists links whose condition is unknown |
 | `POST /accounts` `{name, role}`, `POST /accounts/:id/token` | admin | Adds an account, or gives it a new token in place of its last. Account 1's token is ADMIN_TOKEN, which only a restart changes |
 
 A list has `items`, and `next` if there may be more. Pass that as `after`, and go on until there's no `next`, even past an empty page. If a reply would be too large or too slow, pass a smaller `limit`. For links that's how many to examine, up to 500. A refusal has an `error`, and often a `code`. Steps that disagree with the history get 409, with the day and the reason.

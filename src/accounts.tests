@@ -31,7 +31,7 @@ test "each route refuses strangers, and the role just below the one that it need
         "GET /resolve, GET /addresses, GET /links, GET /links/1, GET /changes, GET /changes/1",
       ),
       (none, "GET /reports/changed-meaning, GET /reports/broken, GET /reports/ambiguous"),
-      (none, "GET /changes/1/impact"),
+      (none, "GET /reports/unknown, GET /changes/1/impact"),
       (some(copy reader), "POST /records, POST /restructurings, POST /changes/1/withdraw"),
       (some(copy reader), "POST /links, DELETE /links/1"),
       (some(copy writer), "POST /changes/1/approve, PUT /links/1/choice, DELETE /links/1/choice"),

@@ -216,6 +216,7 @@ fn World.check_links(self) {
   expect scene.listed("/reports/changed-meaning")
     == @links_where(answer => answer.condition == "changed" or answer.condition == "partial")
   expect scene.listed("/reports/broken") == @links_where(answer => answer.condition == "broken")
+  expect scene.listed("/reports/unknown") == @links_where(answer => answer.condition == "unknown")
   expect scene.listed("/reports/ambiguous") == @links_where(answer => answer.homes.size > 1)
 }
 

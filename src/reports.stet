@@ -28,6 +28,10 @@ pub fn add_routes(edit router: http.Router<Text>) {
     list_links(edit tx, cursor, found => found.condition is :broken)
   })
 
+  router.query("GET /reports/unknown", (_: Reader, edit tx: Tx, cursor: Cursor) => {
+    list_links(edit tx, cursor, found => found.condition is :unknown)
+  })
+
   router.query("GET /reports/ambiguous", (_: Reader, edit tx: Tx, cursor: Cursor) => {
     list_links(edit tx, cursor, found => found.outcome is :ambiguous)
   })

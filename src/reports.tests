@@ -23,11 +23,13 @@ test "each report has just its own links" {
 
     (reused, fresh, whole) = (cite("/api", 9), cite("/api", 10), cite("/guide", 0))
     (moved, dead, unknown) = (cite("/guide#tls", 0), cite("/beta", 0), cite("/nowhere", 0))
+    early = cite("/guide", -1)
     expect listed("/reports/changed-meaning") == [reused, whole, moved]
     expect listed("/reports/broken") == [dead]
+    expect listed("/reports/unknown") == [unknown, early]
     expect listed("/reports/ambiguous") == [whole]
-    expect listed("/links") == [reused, fresh, whole, moved, dead, unknown]
-    expect listed("/links?after={moved}") == [dead, unknown]
+    expect listed("/links") == [reused, fresh, whole, moved, dead, unknown, early]
+    expect listed("/links?after={moved}") == [dead, unknown, early]
     expect anonymous().get("/reports/changed-meaning").status() == 401
   })
 }
@@ -193,13 +195,16 @@ test "every list of links keeps to its limit, and loses nothing by it" {
   with_server(() => {
     pages: List<Step> = [publish(0, "a", "/a"), publish(0, "b", "/b"), publish(0, "c", "/c")]
     _ = record(admin(), pages + [split(10, "a", ["a", "b"]), retire(10, "c")])
-    for _ in 0..3 { _ = (cite("/a", 0), cite("/b", 0), cite("/c", 0)) }
+    for _ in 0..3 {
+      _ = (cite("/a", 0), cite("/b", 0), cite("/c", 0), cite("/a", -1))
+    }
 
     impact_path = "/changes/{plan([retire(first_day + 1, "b")])}/impact"
     paths: List<Text> = [
       "/links",
       "/reports/changed-meaning",
       "/reports/broken",
+      "/reports/unknown",
       "/reports/ambiguous",
       impact_path,
     ]
