@@ -1,6 +1,6 @@
 import keys
 import server/scenarios { anonymous }
-import ./sample { add_section, merge, move_section, publish, rename, retire, split }
+import ./sample { add_section, day_of, merge, move_section, publish, rename, retire, split }
 import ./scene { admin, approve, cite, first_day, listed, propose, record, with_server }
 import ./steps { Step }
 
@@ -188,6 +188,48 @@ test "a proposal's report has the links that it would put in the way of a later,
     expect approve(admin(), id).status() == 200
     expect listed("/changes/{id}/impact") == []
     expect listed("/changes/{retirement}/impact") == [link]
+  })
+}
+
+// The reports under /reports in which a reader finds this link.
+fn reports_with(link: Int) -> List<Text> {
+  rae = scene.join("rae", "reader")
+  names: List<Text> = ["changed-meaning", "broken", "unknown", "ambiguous"]
+  names.filter(name => scene.ids_in(rae.get("/reports/{name}")).has(link))
+}
+
+test "a link that was dead when it was cited is reported as broken" {
+  with_server(() => {
+    _ = record(admin(), [publish(0, "a", "/a"), rename(day_of("2022-05-01"), "a", "/a2")])
+    link = cite("/a", day_of("2022-05-02"))
+    answer = `{"outcome":"unknown","meant":null,"successors":[],"condition":"broken","shown":null}`
+    expect admin().get("/links/{link}").json_at("resolution") == answer
+    expect admin().get("/resolve?address=/a&cited_on=2022-05-02").body == answer
+    expect reports_with(link) == ["broken"]
+  })
+}
+
+test "a link that's older than its page is in the report of a plan that changes what it shows" {
+  with_server(() => {
+    _ = record(admin(), [publish(0, "b", "/b"), publish(0, "c", "/c")])
+    (link, day) = (cite("/b", day_of("2019-06-01")), day_of("2040-01-01"))
+    found = admin().get("/links/{link}")
+    expect found.text_at("resolution.outcome") == "unknown"
+    expect found.text_at("resolution.condition") == "unknown"
+    expect found.text_at("resolution.shown.page") == "b"
+    expect reports_with(link) == ["unknown"]
+
+    empties = plan([rename(day, "b", "/b2")])
+    expect harms(empties) == [(link, "unknown and unknown, then unknown and broken")]
+    expect admin().get("/changes/{empties}/impact").text_at("items.0.on") == "2040-01-01"
+
+    swap = plan([rename(day, "b", "/c"), rename(day, "c", "/b")])
+    expect harms(swap) == [(link, "unknown and unknown, then unknown and unknown")]
+    report = admin().get("/changes/{swap}/impact")
+    expect report.text_at("items.0.without_plan.shown.page") == "b"
+    expect report.text_at("items.0.resolution.shown.page") == "c"
+
+    expect harms(plan([merge(day, "c", "b")])) == []
   })
 }
 

@@ -9,6 +9,11 @@ pub fn date(day: Int) -> Date {
   Date { year: 2020, month: 1, day: 1 }.plus_days(day) else panic("a test's day is a date")
 }
 
+pub fn day_of(text: Str) -> Int {
+  parsed = Date.parse(text) else panic("a test's date is valid")
+  parsed.day_number() - date(0).day_number()
+}
+
 pub fn address(path: Str) -> Address { Address.read(path) else panic("a test's path is valid") }
 
 pub fn anchor(text: Str) -> Anchor { Anchor.read(text) else panic("a test's anchor is valid") }
