@@ -4,6 +4,7 @@
 import time { Date }
 import ./effects { day_of, is_at }
 import ./follow { Citation }
+import ./impact
 import ./lineage
 import ./names { Address, PageKey, SectionKey }
 import ./resolve { resolve }
@@ -132,4 +133,34 @@ pub proof fn an_intact_link_needs_no_mending(
     answer.outcome is :found
       and every home in answer.successors { home.address == citation.address }
   }
+}
+
+// Rule 7: whenever a link was cited, it's broken just when the steps put no page at its address.
+pub proof fn a_dead_link_is_broken(site: Site, steps: [Step], citation: Citation, today: Date) {
+  require site.is_built_from(steps)
+  claim if resolve(site, citation, today) returns answer {
+    (answer.condition is :broken) == not opens_a_page(steps, citation.address, today.day_number())
+  }
+}
+
+// Rule 8: whenever a link was cited, a plan harms it by leaving no page at its address.
+pub proof fn killing_a_link_harms_it(
+  plain: Site,
+  without_plan: [Step],
+  planned: Site,
+  with_plan: [Step],
+  citation: Citation,
+  on: Date,
+) {
+  require plain.is_built_from(without_plan), planned.is_built_from(with_plan)
+  require opens_a_page(without_plan, citation.address, on.day_number())
+  require not opens_a_page(with_plan, citation.address, on.day_number())
+
+  claim if resolve(plain, citation, on) returns was and resolve(planned, citation, on) returns now {
+    impact.is_harmed(was, now)
+  }
+}
+
+spec fn opens_a_page(steps: [Step], address: Address, day: Int) -> Bool {
+  any page: PageKey { is_at(steps, page, address, day) }
 }

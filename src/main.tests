@@ -5,7 +5,7 @@ import keys
 import random { Rng }
 import server/scenarios
 import ./changes { Status }
-import ./follow { Choice }
+import ./follow { Choice, Content }
 import ./model { Model }
 import ./names { PageKey }
 import ./sample
@@ -57,7 +57,8 @@ fn answer_in(resolution: json.Node) -> model.Answer {
     homes.push("{home.at("address").text()}{anchor}")
   }
 
-  model.Answer { homes, condition: resolution.at("condition").text() }
+  shown = resolution.at("shown").decode<Content?>()
+  model.Answer { homes, condition: resolution.at("condition").text(), shown }
 }
 
 // Records the steps, or proposes them if their day is still to come.
@@ -97,7 +98,7 @@ fn World.withdraw(edit self, id: Int) {
 fn World.choose(edit self, at: Int, page: PageKey) {
   (link, plain) = (@links[at], @as_of_today())
   homes = plain.answer(link.target, link.day, @today).homes
-  is_allowed = homes.size > 1 and homes.any(home => plain.page_at(home, @today) == page)
+  is_allowed = homes.size > 1 and homes.any(home => plain.content_at(home, @today)?.page == page)
   expect scene.choose(admin(), link.id, Text(page)).status() == if is_allowed { 204 } else { 409 }
   if is_allowed { @links[at].choice = Choice { page, on: sample.date(@today) } }
 }
@@ -143,7 +144,10 @@ fn harmed_links(before: Model, after: Model, links: [Cited], day: Int) -> List<I
     is_worse = now.condition != was.condition
       and (was.condition == "intact" or now.condition == "changed" or now.condition == "broken")
 
+    is_unknown = was.condition == "unknown" or now.condition == "unknown"
+
     is_worse
+      or (is_unknown and was.shown != now.shown)
       or (was.homes.size == 1 and now.homes.size > 1)
       or (was.homes.size > 0 and now.homes.is_empty())
   })
@@ -270,7 +274,7 @@ test "the server agrees with the model, as the days go by" (seed: Seed) {
     for step in model.opening(start) { world.send([copy step], start) }
 
     world.links = model.targets().map(target => {
-      day = rng.between(start, scene.first_day)
+      day = rng.between(start - 1, scene.first_day)
       Cited { id: scene.cite(target, day), target, day }
     })
 
@@ -292,12 +296,13 @@ test "the server agrees with the model, as the days go by" (seed: Seed) {
   })
 }
 
-// The opening site, with a link to each target from its first day.
+// The opening site, with links to each target from its first day, and from before its history.
 fn World.with_old_links() -> World {
   var world = World {}
   world.send(model.opening(start), start)
-  world.links =
-    model.targets().map(target => { Cited { id: scene.cite(target, start), target, day: start } })
+  for day in [start, start - 1] {
+    world.links += model.targets().map(target => Cited { id: scene.cite(target, day), target, day })
+  }
 
   world
 }

@@ -1,7 +1,7 @@
 // A slow, plain model of the rules, which calls none of the code's logic. It keeps a picture of the
 // whole site for each day of a short calendar.
 import random { Rng }
-import ./follow { Choice }
+import ./follow { Choice, Content }
 import ./names { PageKey, SectionKey }
 import ./sample
 import ./steps { Action, Step }
@@ -100,25 +100,32 @@ pub fn Model.of(steps: [Step], first_day: Int) -> Model? {
   Model { first_day, steps: copy steps, pictures }
 }
 
-fn Picture.find(self, target: Str) -> (PageKey?, SectionKey?) {
+fn Picture.find(self, target: Str) -> Content? {
   (path, anchor) = target.cut('#')
-  page = @addresses.keys().first_where(key => @addresses[key] == path) else return (none, none)
+  page = try @addresses.keys().first_where(key => @addresses[key] == path)
   section = @sections.keys().first_where(key => {
     @sections[key].pages.has(page) and anchor == @sections[key].anchor
   })
 
-  (page, section)
+  Content { page, section }
 }
 
-pub fn Model.page_at(self, target: Str, day: Int) -> PageKey? {
-  @pictures[day - @first_day].find(target).0
+pub fn Model.content_at(self, target: Str, day: Int) -> Content? {
+  if day < @first_day { none } else { @pictures[day - @first_day].find(target) }
 }
 
-pub data Answer { homes: List<Text>, condition: Text }
+pub data Answer { homes: List<Text>, condition: Text, shown: Content? }
 
 pub fn Model.answer(self, target: Str, cited: Int, today: Int, choice: Choice? = none) -> Answer {
-  (meant, section) = @pictures[cited - @first_day].find(target)
-  var pages: List<PageKey> = [meant else return Answer { homes: [], condition: "unknown" }]
+  shown = @content_at(target, today)
+  meant = @content_at(target, cited) else return Answer {
+    homes: [],
+    condition: if shown is none { "broken" } else { "unknown" },
+    shown,
+  }
+
+  section = meant.section
+  var pages: List<PageKey> = [copy meant.page]
 
   // `kept` is where the content has gone since it was last on the chosen page.
   var kept: List<PageKey>? = if choice?.page == pages[0] { copy pages } else { none }
@@ -155,7 +162,7 @@ pub fn Model.answer(self, target: Str, cited: Int, today: Int, choice: Choice? =
     "broken"
   }
 
-  Answer { homes, condition }
+  Answer { homes, condition, shown }
 }
 
 // ## Random histories

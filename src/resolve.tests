@@ -121,7 +121,7 @@ fn random_history(edit rng: Rng) -> (Site, Model) {
 }
 
 fn as_answer(found: Resolution) -> model.Answer {
-  model.Answer { homes: places(found), condition: found.condition.name }
+  model.Answer { homes: places(found), condition: found.condition.name, shown: found.shown }
 }
 
 test "random histories are accepted and resolved as the model says" (seed: u64) {
@@ -129,7 +129,7 @@ test "random histories are accepted and resolved as the model says" (seed: u64) 
   (site, plain) = random_history(edit rng)
   today = rng.between(model.day_count / 2, model.day_count - 1)
   for target in model.targets() {
-    for cited in 0..=today {
+    for cited in -1..=today {
       found = resolve(site, sample.citation(target, cited), date(today))
       expect as_answer(found) == plain.answer(target, cited, today)
     }
