@@ -3,7 +3,6 @@
 ## Open questions
 The spec is a short brief. These are the readings that were chosen, for the owner to confirm.
 
-- **What does a link mean if its address was empty when it was cited?** The answer is "unknown". The service doesn't guess at an earlier or a later holder. So a link that's older than its page's recorded history is in no report, even if a plan would empty its address. Such links could have a report of their own.
 - **What if no section had the link's anchor when it was cited?** Writers may not record every section, so the link is followed and judged as one to the whole page. The answer's `meant.section` is null. It stays intact even if a new section takes that anchor later, which could count as changed instead.
 - **May a writer delete anyone's link?** Yes, along with any editor's choice for it, and no copy is kept. It could need its author or an editor, as withdrawing a change does.
 
@@ -14,6 +13,8 @@ The spec is a short brief. These are the readings that were chosen, for the owne
 4. When several successors are possible, the answer lists exactly those, and only an editor chooses among them.
 5. A scheduled restructuring changes no answer until an editor has approved it and its day has come.
 6. A link is never called intact if a reader who follows it would find something else, and a planned move's report has every link that approving it would break, on its day or later.
+7. A link is broken just when no page has its address, and every recorded link that isn't intact is in exactly one of the reports changed-meaning, broken and unknown.
+8. A plan's report has every link that would open a page without the plan and none with it, whenever that link was cited.
 
 ## Other rules
 - An address is a path, with no host, query, empty segment or dot segment. A trailing slash and the way it's escaped make no difference, but case does. Addresses and anchors have up to 1,000 bytes once escaped.
@@ -26,6 +27,7 @@ The spec is a short brief. These are the readings that were chosen, for the owne
 - A section that a split doesn't mention stays on its page, if that carries on. If the page ends, every part is a possible successor until someone records the section's move. A link that's cited to it on one of those parts is taken at its word, and is intact.
 - A successor that has been retired isn't listed. So if only one part of a split is left, the link is found there with no editor's choice, and it's intact if that part has its address.
 - A link to a whole page follows that page's merges and splits, and not its sections. It's intact even if every section has moved away, and gone if the page is then retired.
+- If a link's address had no page when it was cited, the service doesn't guess at an earlier or a later holder. The link has no `meant` and no successors. Its condition is unknown while a page has the address, and broken while none does.
 - A link to a page whose heir has its address is intact, and so is a link to a page that another was merged into.
 - Nothing can be cited, or recorded as having happened, after today in UTC.
 - What has already happened needs no approval, even a merge or a split. Only a restructuring, which is dated after today, waits for an editor.
@@ -33,7 +35,7 @@ The spec is a short brief. These are the readings that were chosen, for the owne
 - A proposal reserves nothing, and has to be approved before its day. Once it's approved, any record that would disagree with it is refused, and the list of addresses shows the ones that it will give.
 - An account can't be removed or given another role. To shut someone out, replace their token.
 - A withdrawn change is kept, but counts as never having happened. It can't be withdrawn while another relies on it, unless a record replaces it.
-- A plan's report compares the site with and without the plan. For a proposal that's on its day and every later one, and for an approved plan it's on its own day. Other proposals don't count. It lists a link that would stop being intact, would become broken or changed, or would become ambiguous or gone. Approved changes of that day that rely on the plan count as part of it. They're those that couldn't be approved again, one at a time, without it.
+- A plan's report compares the site with and without the plan. For a proposal that's on its day and every later one, and for an approved plan it's on its own day. Other proposals don't count. It lists a link that would stop being intact, would become broken or changed, or would become ambiguous or gone. It also lists a link whose `shown` would differ, if its condition is unknown with the plan, without it, or both. Approved changes of that day that rely on the plan count as part of it. They're those that couldn't be approved again, one at a time, without it.
 - An editor's choice binds one recorded link, and not others with the same citation.
 - A chosen page is followed onward from the day of the choice. If it's merged away, split up or retired, the link follows that, however the step is dated. The choice is ignored, though the link still shows it, if a correction shows that the page had never been a successor by that day, or if the link's section has been placed again since the page had it.
 - If a split of a chosen page is recorded after the choice, but dated no later, and the page carries on, the link stays with that page. An editor can choose again.

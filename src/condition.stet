@@ -8,13 +8,13 @@ pub type Condition =
   | partial  // They find one of its several possible successors.
   | changed  // A page opens, but it has something else, or no longer has the section.
   | broken   // No page has the address.
-  | unknown  // No page had the address when it was cited, so there's nothing to compare with.
+  | unknown  // A page opens, but nothing shows whether it has what was meant.
 
 pub fn of(site: Site, citation: Citation, today: Date) -> Condition {
   spec meaning = follow.meaning(site, citation)
   spec finding = follow.content_at(site, citation.address, citation.anchor, today.day_number())
-  claim (result is :unknown) == (meaning is none)
-  claim (result is :broken) == (meaning is not none and finding is none)
+  claim (result is :broken) == (finding is none)
+  claim (result is :unknown) == (meaning is none and finding is not none)
   claim if meaning is some(meant)
       and finding is some(content)
       and follow.whereabouts(site, citation, today) is some(found) {
@@ -26,10 +26,10 @@ pub fn of(site: Site, citation: Citation, today: Date) -> Condition {
     }
   }
 
-  meant = follow.meaning(site, citation) else return :unknown
   shown = follow.content_at(site, citation.address, citation.anchor, today.day_number())
     else return :broken
 
+  meant = follow.meaning(site, citation) else return :unknown
   pages = follow.whereabouts(site, citation, today)?.pages else panic("it meant something")
   if meant.section is not none and shown.section != meant.section { return :changed }
   if not pages.has(shown.page) { return :changed }

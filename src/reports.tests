@@ -22,14 +22,14 @@ test "each report has just its own links" {
     ]).status() == 201
 
     (reused, fresh, whole) = (cite("/api", 9), cite("/api", 10), cite("/guide", 0))
-    (moved, dead, unknown) = (cite("/guide#tls", 0), cite("/beta", 0), cite("/nowhere", 0))
+    (moved, dead, nowhere) = (cite("/guide#tls", 0), cite("/beta", 0), cite("/nowhere", 0))
     early = cite("/guide", -1)
     expect listed("/reports/changed-meaning") == [reused, whole, moved]
-    expect listed("/reports/broken") == [dead]
-    expect listed("/reports/unknown") == [unknown, early]
+    expect listed("/reports/broken") == [dead, nowhere]
+    expect listed("/reports/unknown") == [early]
     expect listed("/reports/ambiguous") == [whole]
-    expect listed("/links") == [reused, fresh, whole, moved, dead, unknown, early]
-    expect listed("/links?after={moved}") == [dead, unknown, early]
+    expect listed("/links") == [reused, fresh, whole, moved, dead, nowhere, early]
+    expect listed("/links?after={moved}") == [dead, nowhere, early]
     expect anonymous().get("/reports/changed-meaning").status() == 401
   })
 }
