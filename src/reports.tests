@@ -233,6 +233,34 @@ test "a link that's older than its page is in the report of a plan that changes 
   })
 }
 
+test "a link isn't intact once a later section has its anchor" {
+  with_server(() => {
+    _ = record(admin(), [publish(0, "d", "/d")])
+    (link, whole) = (cite("/d#setup", day_of("2021-01-01")), cite("/d", day_of("2021-01-01")))
+    expect admin().get("/links/{link}").text_at("resolution.outcome") == "found"
+    expect admin().get("/links/{link}").text_at("resolution.condition") == "intact"
+    expect harms(plan([add_section(day_of("2040-01-01"), "s", "d", "setup")]))
+      == [(link, "found and intact, then found and unknown")]
+
+    wes = scene.join("wes", "writer")
+    late = record(wes, [add_section(day_of("2023-01-01"), "s", "d", "setup")]).int_at("id")
+    doubted = admin().get("/links/{link}")
+    expect doubted.text_at("resolution.outcome") == "found"
+    expect doubted.json_at("resolution.successors") == `[{"page":"d","address":"/d","anchor":null}]`
+    expect doubted.json_at("resolution.meant") == `{"page":"d","section":null}`
+    expect doubted.json_at("resolution.shown") == `{"page":"d","section":"s"}`
+    expect doubted.text_at("resolution.condition") == "unknown"
+    expect reports_with(link) == ["unknown"]
+    expect admin().get("/links/{whole}").text_at("resolution.condition") == "intact"
+
+    // It turns out that the section was there all along.
+    expect record(wes, [add_section(0, "s", "d", "setup")], replaces: [late]).status() == 201
+    expect admin().get("/links/{link}").text_at("resolution.meant.section") == "s"
+    expect admin().get("/links/{link}").text_at("resolution.condition") == "intact"
+    expect reports_with(link) == []
+  })
+}
+
 test "every list of links keeps to its limit, and loses nothing by it" {
   with_server(() => {
     pages: List<Step> = [publish(0, "a", "/a"), publish(0, "b", "/b"), publish(0, "c", "/c")]
