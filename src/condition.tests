@@ -41,4 +41,20 @@ test "a link to a section has changed if the page opens without that section" {
   expect after("/a#tls", [leaves, add_section(5, "stranger", "a", "tls")]) == :changed
 }
 
+test "a section that comes to an unrecorded anchor makes an intact link unknown, and no other" {
+  arrives: List<Step> = each(
+    [add_section(5, "new", "a", "setup")],
+    [move_section(5, "tls", "a", "setup")],
+    [add_section(0, "new", "b", "setup"), merge(5, "b", "a")],
+  )
+
+  expect after("/a#setup", arrives) == :unknown and after("/a", arrives) == :intact
+  expect after("/a#setup", arrives + [split(9, "a", ["a", "c"]), publish(9, "c", "/c")]) == :partial
+
+  leaves = arrives + [rename(9, "a", "/z")]
+  expect after("/a#setup", leaves) == :broken
+  expect after("/a#setup", leaves + [publish(9, "c", "/a"), add_section(9, "other", "c", "setup")])
+    == :changed
+}
+
 expect after("/z", [publish(5, "z", "/z")]) == :unknown

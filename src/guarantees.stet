@@ -135,6 +135,29 @@ pub proof fn an_intact_link_needs_no_mending(
   }
 }
 
+// Rule 6: an intact link's anchor has just the section that it had when it was cited, so none if it
+// had none.
+pub proof fn an_intact_link_keeps_its_section(
+  site: Site,
+  steps: [Step],
+  citation: Citation,
+  today: Date,
+) {
+  require site.is_built_from(steps)
+  claim if resolve(site, citation, today) returns answer
+      and answer.condition is :intact
+      and citation.anchor is some(anchor) {
+    answer.meant is some(meant) and answer.shown is some(shown) and every section: SectionKey {
+      site.may_be_at(section, Spot { page: shown.page, anchor }, today.day_number())
+        == site.may_be_at(
+          section,
+          Spot { page: meant.page, anchor },
+          citation.cited_on.day_number(),
+        )
+    }
+  }
+}
+
 // Rule 7: whenever a link was cited, it's broken just when the steps put no page at its address.
 pub proof fn a_dead_link_is_broken(site: Site, steps: [Step], citation: Citation, today: Date) {
   require site.is_built_from(steps)

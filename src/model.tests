@@ -155,7 +155,8 @@ pub fn Model.answer(self, target: Str, cited: Int, today: Int, choice: Choice? =
 
   path = target.cut('#').0
   condition = if homes.has(if section is none { path } else { target }) {
-    if homes.size == 1 { "intact" } else { "partial" }
+    has_newcomer = section is none and shown?.section is not none
+    if homes.size > 1 { "partial" } else if has_newcomer { "unknown" } else { "intact" }
   } else if now.addresses.values().has(path) {
     "changed"
   } else {
