@@ -3,7 +3,6 @@
 ## Open questions
 The spec is a short brief. These are the readings that were chosen, for the owner to confirm.
 
-- **What if no section had the link's anchor when it was cited?** Writers may not record every section, so the link is followed and judged as one to the whole page. The answer's `meant.section` is null. It stays intact even if a new section takes that anchor later, which could count as changed instead.
 - **May a writer delete anyone's link?** Yes, along with any editor's choice for it, and no copy is kept. It could need its author or an editor, as withdrawing a change does.
 
 ## Rules that must always hold
@@ -28,6 +27,7 @@ The spec is a short brief. These are the readings that were chosen, for the owne
 - A successor that has been retired isn't listed. So if only one part of a split is left, the link is found there with no editor's choice, and it's intact if that part has its address.
 - A link to a whole page follows that page's merges and splits, and not its sections. It's intact even if every section has moved away, and gone if the page is then retired.
 - If a link's address had no page when it was cited, the service doesn't guess at an earlier or a later holder. The link has no `meant` and no successors. Its condition is unknown while a page has the address, and broken while none does.
+- If no section had a link's anchor when it was cited, it's followed and judged as a link to the whole page, and `meant.section` is null. But where it would be intact, and a recorded section now has that anchor at its address, its condition is unknown.
 - A link to a page whose heir has its address is intact, and so is a link to a page that another was merged into.
 - Nothing can be cited, or recorded as having happened, after today in UTC.
 - What has already happened needs no approval, even a merge or a split. Only a restructuring, which is dated after today, waits for an editor.

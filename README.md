@@ -96,7 +96,7 @@ The numbers are those of the rules in NOTES.md.
 3. A section that has been moved since it was cited is found at just the page and anchor where the latest step put it, unless that page has ended since. If it has, the section keeps that anchor, and the next line covers its pages.
 4. The pages in an answer are exactly those that following the meant content one day at a time would reach, each listed once, and the answer is ambiguous just when there are several. After an editor's choice they're exactly the chosen page's successors, from the last day up to the choice on which that page had the content, unless the choice has lapsed as NOTES.md describes.
 5. Steps that are dated after today don't change a link's meaning, successors, outcome or condition, or what it shows.
-6. A link is intact just when its address shows its only successor, with the same section if it meant one. It's partial just when that's one of several, changed just when it meant something and shows anything else, and unknown just when it meant nothing and shows a page. Given the site with and without a plan, a link counts as harmed just when it would stop being intact, become broken or changed, go from found to ambiguous, become gone, or show something different while its condition is unknown on either side.
+6. A link is intact just when its address shows its only successor, with the section that it meant, or no section if it meant none. It's unknown just when it shows a page but meant nothing, or shows a section on its only successor but meant the whole page. It's partial just when it shows one of several successors, with the same section if it meant one, and changed just when it shows anything else. Given the site with and without a plan, a link counts as harmed just when it would stop being intact, become broken or changed, go from found to ambiguous, become gone, or show something different while its condition is unknown on either side.
 7. A link is broken just when the steps put no page at its address, whenever it was cited.
 8. A link counts as harmed on any day when the steps put a page at its address without the plan and none with it, whenever it was cited.
 

@@ -14,12 +14,13 @@ pub fn of(site: Site, citation: Citation, today: Date) -> Condition {
   spec meaning = follow.meaning(site, citation)
   spec finding = follow.content_at(site, citation.address, citation.anchor, today.day_number())
   claim (result is :broken) == (finding is none)
-  claim (result is :unknown) == (meaning is none and finding is not none)
+  claim if meaning is none and finding is not none { result is :unknown }
   claim if meaning is some(meant)
       and finding is some(content)
       and follow.whereabouts(site, citation, today) is some(found) {
     if shows_a_successor(content, meant, found) {
-      (result is :intact) == (found.pages.size == 1)
+      (result is :intact) == (found.pages.size == 1 and content.section == meant.section)
+        and (result is :unknown) == (found.pages.size == 1 and content.section != meant.section)
         and (result is :partial) == (found.pages.size > 1)
     } else {
       result is :changed
@@ -33,7 +34,10 @@ pub fn of(site: Site, citation: Citation, today: Date) -> Condition {
   pages = follow.whereabouts(site, citation, today)?.pages else panic("it meant something")
   if meant.section is not none and shown.section != meant.section { return :changed }
   if not pages.has(shown.page) { return :changed }
-  if pages.size == 1 { :intact } else { :partial }
+  if pages.size > 1 { return :partial }
+
+  // A section that has come to the anchor since it was cited may or may not be what was meant.
+  if meant.section is none and shown.section is not none { :unknown } else { :intact }
 }
 
 spec fn shows_a_successor(shown: Content, meant: Content, found: Whereabouts) -> Bool {
