@@ -66,6 +66,28 @@ test "an editor chooses among one link's successors, and can think again" {
   })
 }
 
+test "only an editor deletes a link that shows a choice, even a lapsed one" {
+  with_server(() => {
+    split_id = split_guide()
+    (wes, eve) = (join("wes", "writer"), join("eve", "editor"))
+    body = `{"source":"blog","address":"/guide","cited_on":"2020-01-02"}`
+    (id, twin, lapsed) =
+      (wes.post("/links", body).int_at("id"), cite("/guide", 0), cite("/guide", 0))
+    for link in [id, twin, lapsed] { expect scene.choose(eve, link, "a").status() == 204 }
+
+    expect wes.delete("/links/{id}").status() == 403
+    expect wes.get("/links/{id}").text_at("resolution.outcome") == "found"
+      and successors(id) == "/a"
+    expect eve.delete("/links/{id}/choice").status() == 204
+    expect wes.delete("/links/{id}").status() == 204
+    expect eve.delete("/links/{twin}").status() == 204
+
+    expect scene.withdraw(eve, split_id).status() == 200 and successors(lapsed) == "/guide"
+    expect wes.delete("/links/{lapsed}").status() == 403 and listed("/links") == [lapsed]
+    expect admin().delete("/links/{lapsed}").status() == 204 and listed("/links") == []
+  })
+}
+
 test "a chosen page is followed onward" {
   with_server(() => {
     _ = split_guide()
