@@ -1,6 +1,8 @@
 import keys
 import tasks
+import server/access_test { Customer }
 import server/scenarios
+import server/test_db
 import ./sample { add_section, merge, move_section, publish, rename, retire, split }
 import ./scene { admin, cite, first_day, join, listed, record, with_server }
 
@@ -85,6 +87,46 @@ test "only an editor deletes a link that shows a choice, even a lapsed one" {
     expect scene.withdraw(eve, split_id).status() == 200 and successors(lapsed) == "/guide"
     expect wes.delete("/links/{lapsed}").status() == 403 and listed("/links") == [lapsed]
     expect admin().delete("/links/{lapsed}").status() == 204 and listed("/links") == []
+  })
+}
+
+fn with_split_guide(run: fn()) {
+  with_server(() => {
+    _ = split_guide()
+    run()
+  })
+}
+
+// An editor, a writer and a reader, with a link that the editor has chosen for.
+fn set_up_team(name: Str) -> Customer {
+  (eve, wes, rae) = (join(name, "editor"), join(name, "writer"), join(name, "reader"))
+  body = json.object().put("source", name).put("address", "/guide").put("cited_on", "2020-01-02")
+  expect scene.choose(eve, wes.post("/links", body.finish()).int_at("id"), "a").status() == 204
+  Customer {
+    people: [eve, wes, rae],
+    never_changes: [([wes, rae], "select * from link where chosen_page is not null")],
+  }
+}
+
+test "no route lets a writer or a reader make, change or erase a choice" {
+  set_time_limit(5m)
+  access_test.run(with_split_guide, set_up_team, [:shared("/*")], read_rows: test_db.rows)
+}
+
+test "a writer's delete that races an editor's choice never erases it" {
+  with_server(() => {
+    _ = split_guide()
+    (wes, id, chooser) = (join("wes", "writer"), cite("/guide", 0), each(0, 1))
+    statuses = simulate(only: [], () => tasks.map_index(2, i => {
+      if i == chooser {
+        scene.choose(admin(), id, "a").status()
+      } else {
+        wes.delete("/links/{id}").status()
+      }
+    }))
+
+    outcome = (statuses[chooser], statuses[1 - chooser], admin().get("/links/{id}").status())
+    expect outcome == (204, 403, 200) or outcome == (404, 204, 404)
   })
 }
 
