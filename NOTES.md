@@ -1,10 +1,5 @@
 # Notes
 
-## Open questions
-The spec is a short brief. These are the readings that were chosen, for the owner to confirm.
-
-- **May a writer delete anyone's link?** Yes, along with any editor's choice for it, and no copy is kept. It could need its author or an editor, as withdrawing a change does.
-
 ## Rules that must always hold
 1. An address belongs to at most one page on any day, and an anchor on a page to at most one section.
 2. A link leads to the content that was at its address when it was cited, and never to a stranger that took the address later.
@@ -14,6 +9,7 @@ The spec is a short brief. These are the readings that were chosen, for the owne
 6. A link is never called intact if a reader who follows it would find something else, and a planned move's report has every link that approving it would break, on its day or later.
 7. A link is broken just when no page has its address, and every recorded link that isn't intact is in exactly one of the reports changed-meaning, broken and unknown.
 8. A plan's report has every link that would open a page without the plan and none with it, whenever that link was cited.
+9. Only an editor or an admin can make, change or erase the choice that a link shows.
 
 ## Other rules
 - An address is a path, with no host, query, empty segment or dot segment. A trailing slash and the way it's escaped make no difference, but case does. Addresses and anchors have up to 1,000 bytes once escaped.

@@ -56,7 +56,7 @@ Every route but /healthz needs a bearer token. The roles are reader, writer, edi
 | `GET /changes/:id/impact` | reader | Lists the links that a restructuring would break, each with the day that it breaks `on`, its `resolution` then, and what it would be `without_plan` |
 | `POST /changes/:id/approve` | editor | Approves a restructuring, which then takes effect on its day |
 | `POST /changes/:id/withdraw` | writer | Takes a change back. If it's approved, or someone else's, that takes an editor |
-| `POST /links` `{source, address, anchor?, cited_on}`, `DELETE /links/:id` | writer | Records or deletes a link |
+| `POST /links` `{source, address, anchor?, cited_on}`, `DELETE /links/:id` | writer | Records a link, or deletes anyone's. If it shows a choice, even a lapsed one, deleting it takes an editor |
 | `GET /links`, `GET /links/:id` | reader | Shows links, each with its `resolution` |
 | `PUT /links/:id/choice` `{page}`, `DELETE /links/:id/choice` | editor | Chooses one of a link's successors, or clears that choice |
 | `GET /reports/changed-meaning` | reader | Lists links that still work, but whose condition is changed or partial |

@@ -20,6 +20,8 @@ pub type Editor = verbs.HasRole<Text, 2>
 
 expect Int(Role.writer) == 1 and Int(Role.editor) == 2
 
+pub fn is_editor(caller: SignedIn<Text>) -> Bool { caller.role >= Int(Role.editor) }
+
 pub fn account_id(caller: SignedIn<Text>) -> Int {
   caller.id.to_int() else panic("sign_in gives an account's number")
 }

@@ -12,7 +12,7 @@ import server/owned
 import server/row
 import server/tables
 import server/verbs { Verbs }
-import ./access { Editor, Reader, Role, Writer }
+import ./access { Editor, Reader, Writer }
 import ./calendar
 import ./history { Addition }
 import ./names { PageKey, SectionKey }
@@ -198,8 +198,8 @@ fn mark_withdrawn(edit tx: Tx, writer: Writer, id: Int) {
     fail error.conflict("that change has already been withdrawn", code: "withdrawn")
   }
 
-  is_editor = writer.caller.role >= Int(Role.editor)
-  if not is_editor and (change.author_id != me or change.status == :approved) {
+  if not access.is_editor(writer.caller)
+      and (change.author_id != me or change.status == :approved) {
     fail error.forbidden("only an editor can withdraw an approved change, or someone else's")
   }
 

@@ -101,7 +101,13 @@ fn show_link(_: Reader, edit tx: Tx, id: Int) -> LinkView {
   link.view(history.site_for(edit tx, [link.citation()]), calendar.today())
 }
 
-fn delete_link(_: Writer, edit tx: Tx, id: Int) {
+// A link's choice goes with it. A lapsed one counts too, since a correction can make it bind again.
+fn delete_link(writer: Writer, edit tx: Tx, id: Int) {
+  link = error.found(tx.find<Link>(Link.rows(), id))
+  if link.choice() is not none and not access.is_editor(writer.caller) {
+    fail error.forbidden("only an editor can delete a link that has a choice")
+  }
+
   tx.must_change("delete from {Link.rows()} where id = {id}")
 }
 
