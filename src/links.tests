@@ -3,6 +3,7 @@ import tasks
 import server/access_test { Customer }
 import server/scenarios
 import server/test_db
+import ./names { PageKey }
 import ./sample { add_section, merge, move_section, publish, rename, retire, split }
 import ./scene { admin, cite, first_day, join, listed, record, with_server }
 
@@ -102,6 +103,13 @@ fn set_up_team(name: Str) -> Customer {
   (eve, wes, rae) = (join(name, "editor"), join(name, "writer"), join(name, "reader"))
   body = json.object().put("source", name).put("address", "/guide").put("cited_on", "2020-01-02")
   expect scene.choose(eve, wes.post("/links", body.finish()).int_at("id"), "a").status() == 204
+
+  // The access test copies these, since it can't make up steps that fit the history.
+  page = PageKey.of(name) else panic("a customer's name is a valid key")
+  expect record(wes, [publish(0, page, "/{name}")]).status() == 201
+  plan = [rename(first_day + 7, page, "/{name}/new"), split(first_day + 7, page, [page, "b"])]
+  expect scene.approve(eve, scene.propose(wes, plan).int_at("id")).status() == 200
+
   Customer {
     people: [eve, wes, rae],
     never_changes: [([wes, rae], "select * from link where chosen_page is not null")],
