@@ -168,10 +168,19 @@ fn World.check_impact(self, id: Int) {
   // An editor is told of all the harm that an approval would do, on whichever day that comes.
   if change.status == :proposed {
     plain = Model.of(others, start) else panic("those were accepted")
-    var harmed = Set<Int>()
-    for day in @today..=last_day { harmed.extend(harmed_links(plain, after, @links, day)) }
+    var first_harmed = Map<Int, Int>()
+    for day in @today..=last_day {
+      for link in harmed_links(plain, after, @links, day) {
+        if not first_harmed.has(link) { first_harmed[link] = day }
+      }
+    }
 
-    expect scene.listed(path) == harmed.keys().sorted()
+    report = scene.whole_list(path)
+    expect scene.ids_in(report) == first_harmed.keys().sorted()
+    for at, link in scene.ids_in(report) {
+      expect report.text_at("items.{at}.on") == "{sample.date(first_harmed[link])}"
+    }
+
     return
   }
 

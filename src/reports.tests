@@ -191,6 +191,19 @@ test "a proposal's report has the links that it would put in the way of a later,
   })
 }
 
+test "a proposal's report has a link once, on the first day of its harm" {
+  with_server(() => {
+    _ = record(admin(), [publish(0, "h", "/h")])
+    link = cite("/h", day_of("2021-01-01"))
+    expect approve(admin(), plan([add_section(day_of("2040-02-01"), "s", "h", "s")])).status()
+      == 200
+
+    id = plan([rename(day_of("2040-01-01"), "h", "/h2")])
+    expect harms(id) == [(link, "found and intact, then found and broken")]
+    expect admin().get("/changes/{id}/impact").text_at("items.0.on") == "2040-01-01"
+  })
+}
+
 // The reports under /reports in which a reader finds this link.
 fn reports_with(link: Int) -> List<Text> {
   rae = scene.join("rae", "reader")

@@ -49,12 +49,14 @@ pub fn cite(target: Str, day: Int) -> Int {
   admin().post("/links", body.finish()).int_at("id")
 }
 
-// The ids in a list that fits in one reply.
-pub fn listed(path: Str) -> List<Int> {
+// A list that fits in one reply.
+pub fn whole_list(path: Str) -> Reply {
   reply = admin().get(path)
   expect not reply.body.contains(`"next":`)
-  ids_in(reply)
+  reply
 }
+
+pub fn listed(path: Str) -> List<Int> { ids_in(whole_list(path)) }
 
 pub fn ids_in(reply: Reply) -> List<Int> {
   List.filled_by(reply.int_at("items.size"), i => reply.int_at("items.{i}.id"))
