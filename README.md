@@ -96,7 +96,7 @@ The numbers are those of the rules in NOTES.md.
 3. A section that has been moved since it was cited is found at just the page and anchor where the latest step put it, unless that page has ended since. If it has, the section keeps that anchor, and the next line covers its pages.
 4. The pages in an answer are exactly those that following the meant content one day at a time would reach, each listed once, and the answer is ambiguous just when there are several. After an editor's choice they're exactly the chosen page's successors, from the last day up to the choice on which that page had the content, unless the choice has lapsed as NOTES.md describes.
 5. Steps that are dated after today don't change a link's meaning, successors, outcome or condition, or what it shows.
-6. A link is intact just when its address shows its only successor, with the section that it meant, or no section if it meant none. It's unknown just when it shows a page but meant nothing, or shows a section on its only successor but meant the whole page. It's partial just when it shows one of several successors, with the same section if it meant one, and changed just when it shows anything else. Given the site with and without a plan, a link counts as harmed just when it would stop being intact, become broken or changed, go from found to ambiguous, become gone, or show something different while its condition is unknown on either side.
+6. A link is intact just when its address shows its only successor, with the section that it meant, or no section if it meant none. It's unknown just when it shows a page but meant nothing, or shows a section on its only successor but meant the whole page. It's partial just when it shows one of several successors, with the same section if it meant one, and changed just when it shows anything else. Given the site with and without a plan, a link counts as harmed just when it would stop being intact, become broken or changed, go from found to ambiguous, become gone, or show something different while its condition is unknown on either side. Of the days that a report compares, `on` is the first on which the link is harmed.
 7. A link is broken just when the steps put no page at its address, whenever it was cited.
 8. A link counts as harmed on any day when the steps put a page at its address without the plan and none with it, whenever it was cited.
 
@@ -107,9 +107,9 @@ The numbers are those of the rules in NOTES.md.
 **Only tested:**
 - That valid steps are accepted, and that a successor always has an address. The proofs don't rule out a refusal or a panic.
 - Saving steps and choices, and loading the part of the history that a request needs.
-- Roles, including that only an editor approves or chooses, and that a choice has to be one of several successors when it's made.
+- Roles, including that only an editor approves a plan or makes, changes or erases a choice (rule 9), and that a choice has to be one of several successors when it's made.
 - That each route goes by today's date in UTC, and that a withdrawal undoes a change.
-- Which links a report examines and lists, which steps a plan is compared with, and on which days.
+- Which links a report examines and lists, which steps a plan is compared with, and on which days. So it's only tested that each link that isn't intact is in exactly one of changed-meaning, broken and unknown (rule 7), and that a plan's report finds every harmed link (rules 6 and 8).
 - The filters and limits on lists.
 
 Random histories and choices are compared with a plain day-by-day model, both in memory and through the whole server. There the days go by, while plans are approved, left waiting, come due and are withdrawn. test/large_site.py races two copies of the built program, and sends them a large site and the largest requests.

@@ -53,6 +53,10 @@ pub fn site_with(edit tx: Tx, scope: Scope, steps: [Step], except: [Int] = []) -
 
 // The days after this one on which anything happens in the scope, in order.
 pub fn days_after(edit tx: Tx, scope: Scope, day: Date) -> List<Date> {
+  claim if succeeds {
+    result.is_sorted() and every later in result { later > day }
+  }
+
   Set.of(load(edit tx, scope).map(step => step.on).filter(on => on > day)).keys().sorted()
 }
 

@@ -114,8 +114,14 @@ fn list_harmed(_: Reader, edit tx: Tx, id: Int, cursor: Cursor) -> Listing<Harme
 }
 
 fn harm_to(link: Link, forecast: Forecast) -> Harmed? {
+  proved require forecast.days.is_sorted()
   claim (result is not none) == any on in forecast.days { is_harmed_on(link, forecast, on) }
   claim if result is some(harmed) { is_harmed_on(link, forecast, harmed.on) }
+  claim if result is some(harmed) {
+    every on in forecast.days {
+      if on < harmed.on { not is_harmed_on(link, forecast, on) }
+    }
+  }
 
   for on in forecast.days {
     view = link.view(forecast.with_plan, on)
