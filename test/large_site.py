@@ -101,6 +101,29 @@ def large_site():
     assert [link["id"] for link in harmed] == sorted(ids[n] for n in odds)
 
 
+def links_older_than_the_history():
+    """Each link was cited before its page's history. Half of the pages have since been retired."""
+    keys = [f"late{n}" for n in range(2 * MAX_STEPS)]
+    record([step("2020-01-01", "publish", page=key, address=f"/{key}") for key in keys])
+    record([step("2021-01-01", "retire", page=key) for key in keys[0::2]])
+
+    def cite(key):
+        return ok("POST", "/links", {"source": "a blog", "address": f"/{key}", "cited_on": "2019-06-01"})["id"]
+
+    with ThreadPoolExecutor(8) as pool:
+        ids = list(pool.map(cite, keys))
+
+    with timed("report broken and unknown links that are older than the history"):
+        assert [link["id"] for link in whole_list("/reports/broken")] == sorted(ids[0::2])
+        assert [link["id"] for link in whole_list("/reports/unknown")] == sorted(ids[1::2])
+
+    on = str(date.today() + timedelta(days=30))
+    ends = [{"type": "retire", "page": key} for key in keys[1::2]]
+    plan = ok("POST", "/restructurings", {"on": on, "steps": ends})["id"]
+    with timed("report on the largest plan that would break them"):
+        assert [link["id"] for link in whole_list(f"/changes/{plan}/impact")] == sorted(ids[1::2])
+
+
 def largest_record():
     steps = [step("2020-01-01", "publish", page=f"{n:0100}", address=f"/{n:0999}")
              for n in range(MAX_STEPS + 1)]
@@ -156,6 +179,10 @@ def largest_answers():
     ids = [ok("POST", "/links", link)["id"] for _ in range(500)]
     with timed("report the largest answers, a few at a time"):
         assert [link["id"] for link in whole_list("/reports/ambiguous", "&limit=50")] == ids
+    with timed("look past them for unknown links, and delete one that has a choice"):
+        assert ok("GET", f"/reports/unknown?after={ids[0] - 1}")["items"] == []
+        ok("PUT", f"/links/{ids[0]}/choice", {"page": parts[2]})
+        ok("DELETE", f"/links/{ids[0]}")
 
 
 def racing_copies():
@@ -179,6 +206,7 @@ try:
     wait_until_up(1)
     racing_copies()
     large_site()
+    links_older_than_the_history()
     largest_record()
     long_lineage()
     dwindling_parts()
