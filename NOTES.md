@@ -8,7 +8,7 @@
 5. A scheduled restructuring changes no answer until an editor has approved it and its day has come.
 6. A link is never called intact if a reader who follows it would find something else, and a planned move's report has every link that approving it would break, on its day or later.
 7. A link is broken just when no page has its address, and every recorded link that isn't intact is in exactly one of the reports changed-meaning, broken and unknown.
-8. A plan's report has every link that would open a page without the plan and none with it, whenever that link was cited.
+8. A plan's report has every link that would open a page without the plan and none with it, on a day that it compares, whenever that link was cited.
 9. Only an editor or an admin can make, change or erase the choice that a link shows.
 
 ## Other rules
