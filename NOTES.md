@@ -5,11 +5,14 @@
 2. A link leads to the content that was at its address when it was cited, and never to a stranger that took the address later.
 3. A link to a section follows that section, wherever the rest of its page goes.
 4. When several successors are possible, the answer lists exactly those, and only an editor chooses among them.
-5. A scheduled restructuring changes no answer until an editor has approved it and its day has come.
+5. A scheduled restructuring changes no answer until an editor has approved it and its day has come. For a redirect map, that's by the map's day.
 6. A link is never called intact if a reader who follows it would find something else, and a planned move's report has every link that approving it would break, on its day or later.
 7. A link is broken just when no page has its address, and every recorded link that isn't intact is in exactly one of the reports changed-meaning, broken and unknown.
 8. A plan's report has every link that would open a page without the plan and none with it, on a day that it compares, whenever that link was cited.
-9. Only an editor or an admin can make, change or erase the choice that a link shows.
+9. Only an editor or an admin can make, change or erase the choice that a link shows, or the choice for a place.
+10. A redirect is right for every one of its place's links, whatever day it was cited: it leads to that link's only successor, or follows an editor's choice among its successors.
+11. A place that's in use is never redirected or called gone, and every target is in use, so there are no chains or loops.
+12. Every place with a link that isn't intact has an item in the redirect map, unless its address's item already gives the same result.
 
 ## Other rules
 - An address is a path, with no host, query, empty segment or dot segment. A trailing slash and the way it's escaped make no difference, but case does. Addresses and anchors have up to 1,000 bytes once escaped.
@@ -32,6 +35,9 @@
 - An account can't be removed or given another role. To shut someone out, replace their token.
 - A withdrawn change is kept, but counts as never having happened. It can't be withdrawn while another relies on it, unless a record replaces it.
 - A plan's report compares the site with and without the plan. For a proposal that's on its day and every later one, and for an approved plan it's on its own day. Other proposals don't count. It lists a link that would stop being intact, would become broken or changed, or would become ambiguous or gone. It also lists a link whose `shown` would differ, if its condition is unknown with the plan, without it, or both. Approved changes of that day that rely on the plan count as part of it. They're those that couldn't be approved again, one at a time, without it.
-- An editor's choice binds one recorded link, and not others with the same citation.
+- An editor's choice for a recorded link binds that link, and not others with the same citation or the redirect map.
 - A chosen page is followed onward from the day of the choice. If it's merged away, split up or retired, the link follows that, however the step is dated. The choice is ignored, though the link still shows it, if a correction shows that the page had never been a successor by that day, or if the link's section has been placed again since the page had it.
 - If a split of a chosen page is recorded after the choice, but dated no later, and the page carries on, the link stays with that page. An editor can choose again.
+- A section that may be on any part of a split has a place on each of them, and each is in use.
+- A place's choice is kept until an editor replaces or deletes it, even if it lapses or the place is used again. It doesn't bind the place's links from after its day. If it makes all of the place's links intact, or gives an anchor the same redirect as its address, no item shows it.
+- The redirect map examines only the addresses that a page has had by the map's day, so a later plan doesn't move `next`.
