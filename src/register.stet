@@ -46,6 +46,13 @@ pub fn Register.holder(self, name: Name, day: Int) -> Holder? {
   tenures.first_where(tenure => tenure.from <= day < tenure.until)?.holder
 }
 
+// Every name that has been given to anyone.
+pub fn Register.names(self) -> List<Name> { @tenures.keys() }
+
+pub fn Register.tenures_of(self, name: Name) -> [Tenure<Holder>] {
+  @tenures.get(name) else return []
+}
+
 // If someone else has the name on one of those days, adds nothing, and returns their tenure.
 pub fn Register.add(edit self, name: Name, new: Tenure<Holder>) -> Tenure<Holder>? {
   claim if result is some(rival) {

@@ -3,6 +3,7 @@ import format { Flat }
 import time { Date }
 import ./follow { Citation }
 import ./names { Address, Anchor, PageKey, SectionKey }
+import ./places { Place }
 import ./steps { Action, Merge, PageAt, RemoveSection, Retire, SectionAt, Split, Step }
 
 pub fn date(day: Int) -> Date {
@@ -26,6 +27,11 @@ pub fn citation(target: Str, day: Int) -> Citation {
     anchor: fragment.map(text => anchor(text)),
     cited_on: date(day),
   }
+}
+
+pub fn place(target: Str) -> Place {
+  cited = citation(target, 0)
+  Place { address: cited.address, anchor: cited.anchor }
 }
 
 fn step(day: Int, action: Action) -> Step { Step { on: date(day), action: Flat(action) } }
