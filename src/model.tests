@@ -166,6 +166,62 @@ pub fn Model.answer(self, target: Str, cited: Int, today: Int, choice: Choice? =
   Answer { homes, condition, shown }
 }
 
+// ## The redirect map
+
+// A place or a target is a path, with or without a # and an anchor.
+pub data MapItem { place: Text, action: Text, targets: List<Text>, choice: Choice? = none }
+
+pub fn MapItem.line(self) -> Text { ([@place, @action] + @targets).join(" ") }
+
+pub fn Model.is_in_use(self, place: Str, day: Int) -> Bool {
+  content = @content_at(place, day)
+  if place.has('#') { content?.section is not none } else { content is not none }
+}
+
+pub fn Model.links_of(self, place: Str, on: Int, choice: Choice?) -> List<Answer> {
+  var links = List<Answer>()
+  for day in @first_day..=on {
+    if @is_in_use(place, day) { links.push(@answer(place, day, on, choice)) }
+  }
+
+  links
+}
+
+pub fn Model.map_item(self, place: Str, on: Int, choice: Choice? = none) -> MapItem? {
+  links = @links_of(place, on, choice)
+  if not links.any(link => link.condition != "intact") { return none }
+
+  homes = Set.of(links.flat_map(link => copy link.homes)).keys().sorted()
+  common = homes.filter(home => links.all(link => link.homes.has(home)))
+  (action, listed) = if @is_in_use(place, on) {
+    ("in_use", homes.filter(home => home != place))
+  } else if links.all(link => link.homes.is_empty()) {
+    ("gone", List<Text>())
+  } else if links.all(link => link.homes.size == 1 and link.homes == links[0].homes) {
+    ("redirect", links[0].homes)
+  } else if not common.is_empty() {
+    ("choose", common)
+  } else {
+    ("conflict", homes)
+  }
+
+  MapItem { place, action, targets: listed, choice }
+}
+
+pub fn Model.redirect_map(self, on: Int, choices: Map<Text, Choice>) -> List<MapItem> {
+  all = targets().sorted().filter_map(place => @map_item(place, on, choices.get(place)))
+  all.filter(item => {
+    (path, fragment) = item.place.cut('#')
+    anchor = fragment else return true
+    whole = all.first_where(other => other.place == path) else return true
+    match (whole.action[..], item.action[..]) {
+      ("gone", "gone") => false
+      ("redirect", "redirect") => item.targets[0] != "{whole.targets[0]}#{anchor}"
+      else => true
+    }
+  })
+}
+
 // ## Random histories
 
 pub fn targets() -> List<Text> {

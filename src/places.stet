@@ -3,11 +3,13 @@ import time { Date }
 import ./follow { Choice, Citation }
 import ./names { Address, Anchor, PageKey }
 import ./register { Tenure }
-import ./resolve { Resolution }
+import ./resolve { Home, Resolution }
 import ./site { Site, Spot }
 
 // A place has a link for each day on which it's in use, up to the map's day.
 pub data Place { address: Address, anchor: Anchor? = none }
+
+pub fn Place.of(home: Home) -> Place { Place { address: home.address, anchor: home.anchor } }
 
 // By the bytes of the address and then of the anchor, with no anchor first.
 pub fn Place.sort_key(self) -> (Address, Text) {
