@@ -146,5 +146,12 @@ pub Migrations is db.Schema {
         alter table account add constraint first_admin_has_one_token check (id <> 1 or token_hash is null)
         """,
     ),
+    db.step(
+      "index_addresses_by_bytes",
+      """
+        create index concurrently if not exists page_address_by_bytes
+          on page_address (address collate "C")
+        """,
+    ),
   ]
 }

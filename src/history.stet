@@ -30,6 +30,23 @@ StayRow is tables.Shared { name = "page_address" }
 
 pub fn stays() -> sql.Rows<StayRow> { StayRow.rows().read_only() }
 
+// The next few addresses that a page has had by this day, in byte order, whatever the database's
+// own order is.
+pub fn addresses_by(
+  edit tx: Tx,
+  day: Date,
+  after: Address?,
+  count: Int,
+  only: Address? = none,
+) -> List<Address> {
+  var rows = stays().where("from_day <= {day}")
+  if after is some(last) { rows = rows.where("address collate \"C\" > {last}") }
+  if only is some(address) { rows = rows.where("address = {address}") }
+  tx.all<Address>("""
+    select distinct address collate "C" from {rows} order by 1 limit {count}
+    """)
+}
+
 // The pages and sections whose steps are to be loaded.
 pub type Scope { pages: List<PageKey>, sections: List<SectionKey> }
 
@@ -39,7 +56,18 @@ pub fn Scope.joined(self, other: Scope) -> Scope {
 
 // As much of the site as it takes to resolve these citations, on any day.
 pub fn site_for(edit tx: Tx, citations: [Citation]) -> Site {
-  Site.of(load(edit tx, cited_by(edit tx, citations))) catch _ {
+  site_of(edit tx, cited_by(edit tx, citations))
+}
+
+// As much of the site as it takes to resolve any citation of these addresses, with any anchor.
+pub fn site_at(edit tx: Tx, addresses: [Address]) -> Site {
+  pages = holders(edit tx, addresses)
+  sources = with_ancestors(edit tx, pages)
+  site_of(edit tx, Scope { pages, sections: sections_on(edit tx, sources) })
+}
+
+fn site_of(edit tx: Tx, scope: Scope) -> Site {
+  Site.of(load(edit tx, scope)) catch _ {
     panic("the steps in force agree, since each change was checked")
   }
 }
@@ -164,10 +192,7 @@ pub fn affected_by(edit tx: Tx, steps: [Step]) -> Scope {
   named = pages_named(steps)
   moved = steps.filter_map(step => step.action.value.section())
   family = with_ancestors(edit tx, with_descendants(edit tx, named + pages_of(edit tx, moved)))
-  neighbors = tx.all<SectionKey>("""
-    select distinct section from {StepRow.rows()} where page = any({family}) and section is not null
-    """)
-
+  neighbors = sections_on(edit tx, family)
   addresses = steps.filter_map(step => step.action.value.address())
     + tx.all<Address>("select address from {StayRow.rows()} where page = any({named})")
 
@@ -194,6 +219,13 @@ fn sections_at(edit tx: Tx, pages: [PageKey], anchors: [Anchor]) -> List<Section
   tx.all<SectionKey>("""
     select distinct section from {StepRow.rows()}
     where page = any({sources}) and anchor = any({anchors}) and section is not null
+    """)
+}
+
+// The sections that a step has put on one of these pages.
+fn sections_on(edit tx: Tx, pages: [PageKey]) -> List<SectionKey> {
+  tx.all<SectionKey>("""
+    select distinct section from {StepRow.rows()} where page = any({pages}) and section is not null
     """)
 }
 

@@ -1,4 +1,5 @@
 // The places that old links point to, and where their links lead.
+import json { Json }
 import time { Date }
 import ./follow { Choice, Citation }
 import ./names { Address, Anchor, PageKey }
@@ -8,6 +9,7 @@ import ./site { Site, Spot }
 
 // A place has a link for each day on which it's in use, up to the map's day.
 pub data Place { address: Address, anchor: Anchor? = none }
+pub Place is Json { writes_null = true }
 
 pub fn Place.of(home: Home) -> Place { Place { address: home.address, anchor: home.anchor } }
 

@@ -1,11 +1,13 @@
 // Helpers for the tests that run the real server beside an empty database.
-import json
+import json { Json }
 import keys { FakeKeys }
 import server/db { Schema }
 import server/scenarios { Reply, TestClient, as_user }
 import server/test_db
 import ./database
+import ./follow { Choice }
 import ./main
+import ./model { MapItem }
 import ./sample
 import ./steps { Step }
 
@@ -85,3 +87,28 @@ pub fn withdraw(client: TestClient, id: Int) -> Reply { client.post("/changes/{i
 pub fn choose(client: TestClient, link: Int, page: Str) -> Reply {
   client.put("/links/{link}/choice", json.object().text("page", page).finish())
 }
+
+fn place_in(node: json.Node) -> Text {
+  anchor = node.at("anchor").opt_text().map(text => "#{text}") else ""
+  "{node.at("address").text()}{anchor}"
+}
+
+// The redirect map's items, following `next` to the end.
+pub fn map_items(query: Str = "") -> List<MapItem> {
+  var items = List<MapItem>(), after = ""
+  loop {
+    reply = json.parse(admin().get("/redirects?{query}&after={after}").body)
+    for item in reply.at("items").items() {
+      items.push(MapItem {
+        place: place_in(item),
+        action: item.at("action").text(),
+        targets: item.at("targets").items().map(target => place_in(target)),
+        choice: item.decode<WithChoice>().choice,
+      })
+    }
+
+    after = reply.at("next").opt_text() else return items
+  }
+}
+
+data WithChoice is Json { choice: Choice? }

@@ -1,0 +1,49 @@
+// Serves the redirect map.
+import codec
+import json { Json }
+import server/db { Tx }
+import server/http
+import server/verbs { Verbs }
+import ./access { Reader }
+import ./calendar
+import ./history
+import ./names { Address }
+import ./redirect_map { Item }
+
+pub fn add_routes(edit router: http.Router<Text>) { router.query("GET /redirects", list_items) }
+
+const max_batch = 500
+
+type Limit = Int where 1 <= it <= max_batch
+
+// The last address that was examined. It's written in base64 so that, like the other lists' `next`,
+// it can go in a query as it is. An address with a + or an & couldn't.
+data Bookmark { address: Address }
+
+Bookmark is Shown {
+  fn text(self) -> Text { codec.base64_url("{@address}") }
+}
+
+Bookmark is FromText {
+  misfit = "must be the `next` of an earlier reply"
+
+  fn read(text: Str) -> Bookmark? {
+    decoded = try codec.from_base64_exact(text, codec.base64_url_safe)
+    Bookmark { address: try Address.read(try decoded.utf8()) }
+  }
+}
+
+data Cursor is http.Query { after: Bookmark? = none, limit: Limit = max_batch }
+data Filter is http.Query { address: Address? = none }
+data Listing is Json { items: List<Item>, next: Bookmark? }
+
+fn list_items(_: Reader, edit tx: Tx, filter: Filter, cursor: Cursor) -> Listing {
+  on = calendar.today()
+  found =
+    history.addresses_by(edit tx, on, cursor.after?.address, cursor.limit + 1, only: filter.address)
+  batch = found.first_items(cursor.limit)
+  Listing {
+    items: redirect_map.items(history.site_at(edit tx, batch), batch, Map(), on),
+    next: if found.size > batch.size { Bookmark { address: batch[batch.size - 1] } } else { none },
+  }
+}
