@@ -66,6 +66,11 @@ pub fn site_at(edit tx: Tx, addresses: [Address]) -> Site {
   site_of(edit tx, Scope { pages, sections: sections_on(edit tx, sources) })
 }
 
+// The same without any sections, for citations that have no anchor.
+pub fn pages_at(edit tx: Tx, addresses: [Address]) -> Site {
+  site_of(edit tx, Scope { pages: holders(edit tx, addresses), sections: [] })
+}
+
 fn site_of(edit tx: Tx, scope: Scope) -> Site {
   Site.of(load(edit tx, scope)) catch _ {
     panic("the steps in force agree, since each change was checked")

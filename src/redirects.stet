@@ -8,9 +8,13 @@ import ./access { Reader }
 import ./calendar
 import ./history
 import ./names { Address }
+import ./places { Place }
 import ./redirect_map { Item }
 
-pub fn add_routes(edit router: http.Router<Text>) { router.query("GET /redirects", list_items) }
+pub fn add_routes(edit router: http.Router<Text>) {
+  router.query("GET /redirects", list_items)
+  router.query("GET /redirects/file", send_file)
+}
 
 const max_batch = 500
 
@@ -46,4 +50,26 @@ fn list_items(_: Reader, edit tx: Tx, filter: Filter, cursor: Cursor) -> Listing
     items: redirect_map.items(history.site_at(edit tx, batch), batch, Map(), on),
     next: if found.size > batch.size { Bookmark { address: batch[batch.size - 1] } } else { none },
   }
+}
+
+// Every batch is read from the same snapshot, and only one batch's history is in memory at a time.
+fn send_file(_: Reader, edit tx: Tx) -> http.Response {
+  on = calendar.today()
+  var file = "", after: Address? = none
+  loop {
+    batch = history.addresses_by(edit tx, on, after, max_batch)
+    if batch.is_empty() { break }
+
+    site = history.pages_at(edit tx, batch)
+    for item in redirect_map.items(site, batch, Map(), on) {
+      if item.action is :redirect {
+        file.add("{item.place.value.address} {item.targets[0].address} 301\n")
+      }
+    }
+
+    after = batch.last()
+  }
+
+  // The library would leave this header off an empty file.
+  http.text(200, file).header("content-type", "text/plain; charset=utf-8")
 }

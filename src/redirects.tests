@@ -13,6 +13,8 @@ fn happen(steps: [Step]) { expect record(admin(), steps).status() == 201 }
 
 fn lines(query: Str = "") -> List<Text> { scene.map_items(query).map(item => item.line()) }
 
+fn file() -> Text { admin().get("/redirects/file").body }
+
 // Pages a to k, at /a to /k, with four sections among them.
 fn with_site(run: fn()) {
   with_server(() => {
@@ -59,6 +61,18 @@ test "the map sends each old place straight to its present home" {
   })
 }
 
+test "the file has a line for each redirect of a whole address" {
+  with_site(() => {
+    expect anonymous().get("/redirects/file").status() == 401
+    empty = join("rae", "reader").get("/redirects/file")
+    expect empty.status() == 200 and empty.body == ""
+    expect empty.header("content-type") == "text/plain; charset=utf-8"
+
+    move_a_and_retire_d()
+    expect file() == "/a /a3 301\n/a2 /a3 301\n"
+  })
+}
+
 test "the map can be read a few addresses at a time, or for one address" {
   with_site(() => {
     move_a_and_retire_d()
@@ -85,10 +99,10 @@ test "addresses come in byte order, and `next` needs no escaping" {
 test "a reused address is redirected only while all of its pages lead to one" {
   with_site(() => {
     happen([rename(new_year(2021), "c", "/c2"), publish(new_year(2022), "n", "/c")])
-    expect lines() == ["/c in_use /c2"]
+    expect lines() == ["/c in_use /c2"] and file() == ""
 
     happen([rename(new_year(2023), "n", "/n")])
-    expect lines() == ["/c conflict /c2 /n"]
+    expect lines() == ["/c conflict /c2 /n"] and file() == ""
 
     merged = record(admin(), [merge(new_year(2024), "n", "c")]).int_at("id")
     expect lines() == ["/c redirect /c2", "/n redirect /c2"]
@@ -112,6 +126,6 @@ test "there's a choice only among the successors that all of a place's links sha
       rename(new_year(2023), "j", "/j"),
     ])
 
-    expect lines() == ["/i choose /j"]
+    expect lines() == ["/i choose /j"] and file() == ""
   })
 }
