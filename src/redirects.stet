@@ -1,6 +1,8 @@
 // Serves the redirect map.
 import codec
+import error
 import json { Json }
+import time { Date }
 import server/db { Tx }
 import server/http
 import server/verbs { Verbs }
@@ -14,6 +16,18 @@ import ./redirect_map { Item }
 pub fn add_routes(edit router: http.Router<Text>) {
   router.query("GET /redirects", list_items)
   router.query("GET /redirects/file", send_file)
+}
+
+data Day is http.Query { on: Date? = none }
+
+fn Day.checked(self) -> Date {
+  today = calendar.today()
+  on = @on else today
+  if on < today {
+    fail error.bad_request("a map is for today or a later day", code: "in_the_past")
+  }
+
+  on
 }
 
 const max_batch = 500
@@ -41,8 +55,8 @@ data Cursor is http.Query { after: Bookmark? = none, limit: Limit = max_batch }
 data Filter is http.Query { address: Address? = none }
 data Listing is Json { items: List<Item>, next: Bookmark? }
 
-fn list_items(_: Reader, edit tx: Tx, filter: Filter, cursor: Cursor) -> Listing {
-  on = calendar.today()
+fn list_items(_: Reader, edit tx: Tx, day: Day, filter: Filter, cursor: Cursor) -> Listing {
+  on = day.checked()
   found =
     history.addresses_by(edit tx, on, cursor.after?.address, cursor.limit + 1, only: filter.address)
   batch = found.first_items(cursor.limit)
@@ -53,8 +67,8 @@ fn list_items(_: Reader, edit tx: Tx, filter: Filter, cursor: Cursor) -> Listing
 }
 
 // Every batch is read from the same snapshot, and only one batch's history is in memory at a time.
-fn send_file(_: Reader, edit tx: Tx) -> http.Response {
-  on = calendar.today()
+fn send_file(_: Reader, edit tx: Tx, day: Day) -> http.Response {
+  on = day.checked()
   var file = "", after: Address? = none
   loop {
     batch = history.addresses_by(edit tx, on, after, max_batch)

@@ -13,7 +13,7 @@ fn happen(steps: [Step]) { expect record(admin(), steps).status() == 201 }
 
 fn lines(query: Str = "") -> List<Text> { scene.map_items(query).map(item => item.line()) }
 
-fn file() -> Text { admin().get("/redirects/file").body }
+fn file(query: Str = "") -> Text { admin().get("/redirects/file?{query}").body }
 
 // Pages a to k, at /a to /k, with four sections among them.
 fn with_site(run: fn()) {
@@ -127,5 +127,33 @@ test "there's a choice only among the successors that all of a place's links sha
     ])
 
     expect lines() == ["/i choose /j"] and file() == ""
+  })
+}
+
+test "a map is for today or a later day" {
+  with_site(() => {
+    for path in ["/redirects", "/redirects/file"] {
+      for on in ["2020-01-01", "2027-02-28", "soon"] {
+        expect admin().get("{path}?on={on}").status() == 400
+      }
+
+      expect admin().get("{path}?on=2027-03-01").status() == 200
+    }
+  })
+}
+
+test "a map counts the approved plans that are due by its day, and no others" {
+  with_site(() => {
+    plan = scene.propose(admin(), [rename(new_year(2040), "k", "/z")]).int_at("id")
+    expect lines("on=2040-01-01") == [] and file("on=2040-01-01") == ""
+
+    expect scene.approve(admin(), plan).status() == 200
+    for query in ["", "on=2039-12-31"] {
+      expect admin().get("/redirects?limit=11&{query}").body == `{"items":[]}` and file(query) == ""
+    }
+
+    for query in ["on=2040-01-01", "on=9999-12-31"] {
+      expect lines(query) == ["/k redirect /z"] and file(query) == "/k /z 301\n"
+    }
   })
 }
