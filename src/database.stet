@@ -153,5 +153,19 @@ pub Migrations is db.Schema {
           on page_address (address collate "C")
         """,
     ),
+
+    // No anchor is empty, so '' can stand for none in the index, where two nulls wouldn't clash.
+    db.step(
+      "create_place_choice",
+      """
+        create table place_choice (
+          address text not null,
+          anchor text,
+          chosen_page text not null,
+          chosen_on date not null,
+          chosen_by bigint not null references account);
+        create unique index one_choice_for_a_place on place_choice (address, coalesce(anchor, ''))
+        """,
+    ),
   ]
 }

@@ -16,6 +16,7 @@ import ./database
 import ./history { Addition }
 import ./links
 import ./lookup
+import ./place_choices
 import ./redirects
 import ./refusals
 import ./reports
@@ -51,6 +52,7 @@ fn add_routes(edit router: http.Router<Text>) {
   changes.add_routes(edit router)
   links.add_routes(edit router)
   lookup.add_routes(edit router)
+  place_choices.add_routes(edit router)
   redirects.add_routes(edit router)
   reports.add_routes(edit router)
   router.health("/healthz", () => true)

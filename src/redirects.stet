@@ -11,6 +11,7 @@ import ./calendar
 import ./history
 import ./names { Address }
 import ./places { Place }
+import ./place_choices
 import ./redirect_map { Item }
 
 pub fn add_routes(edit router: http.Router<Text>) {
@@ -60,8 +61,9 @@ fn list_items(_: Reader, edit tx: Tx, day: Day, filter: Filter, cursor: Cursor) 
   found =
     history.addresses_by(edit tx, on, cursor.after?.address, cursor.limit + 1, only: filter.address)
   batch = found.first_items(cursor.limit)
+  choices = place_choices.at(edit tx, batch)
   Listing {
-    items: redirect_map.items(history.site_at(edit tx, batch), batch, Map(), on),
+    items: redirect_map.items(history.site_at(edit tx, batch), batch, choices, on),
     next: if found.size > batch.size { Bookmark { address: batch[batch.size - 1] } } else { none },
   }
 }
@@ -74,8 +76,8 @@ fn send_file(_: Reader, edit tx: Tx, day: Day) -> http.Response {
     batch = history.addresses_by(edit tx, on, after, max_batch)
     if batch.is_empty() { break }
 
-    site = history.pages_at(edit tx, batch)
-    for item in redirect_map.items(site, batch, Map(), on) {
+    choices = place_choices.at(edit tx, batch)
+    for item in redirect_map.items(history.pages_at(edit tx, batch), batch, choices, on) {
       if item.action is :redirect {
         file.add("{item.place.value.address} {item.targets[0].address} 301\n")
       }

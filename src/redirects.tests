@@ -2,7 +2,7 @@ import keys
 import server/scenarios { anonymous }
 import ./names { PageKey }
 import ./sample { add_section, merge, move_section, publish, rename, retire, split }
-import ./scene { admin, join, record, with_server }
+import ./scene { admin, choose_for, clear_choice_for, join, record, with_server }
 import ./steps { Step }
 
 with scenarios, Keys, keys.KeyChecks = scene.test_keys()
@@ -103,6 +103,7 @@ test "a reused address is redirected only while all of its pages lead to one" {
 
     happen([rename(new_year(2023), "n", "/n")])
     expect lines() == ["/c conflict /c2 /n"] and file() == ""
+    expect choose_for(admin(), "/c", each("c", "n")).status() == 409
 
     merged = record(admin(), [merge(new_year(2024), "n", "c")]).int_at("id")
     expect lines() == ["/c redirect /c2", "/n redirect /c2"]
@@ -127,6 +128,8 @@ test "there's a choice only among the successors that all of a place's links sha
     ])
 
     expect lines() == ["/i choose /j"] and file() == ""
+    expect choose_for(admin(), "/i", "k").status() == 409
+    expect choose_for(admin(), "/i", "j").status() == 204 and lines() == ["/i redirect /j"]
   })
 }
 
@@ -155,5 +158,83 @@ test "a map counts the approved plans that are due by its day, and no others" {
     for query in ["on=2040-01-01", "on=9999-12-31"] {
       expect lines(query) == ["/k redirect /z"] and file(query) == "/k /z 301\n"
     }
+  })
+}
+
+fn split_e() -> Int {
+  record(admin(), [split(new_year(2022), "e", ["f", "g"])]).int_at("id")
+}
+
+const undecided: List<Text> = ["/e choose /f /g", "/e#tls choose /f#tls /g#tls"]
+
+test "an editor's choice binds that place's item alone" {
+  with_site(() => {
+    _ = split_e()
+    (wes, eve) = (join("wes", "writer"), join("eve", "editor"))
+    link = scene.cite("/e", new_year(2021))
+    expect lines() == undecided
+    expect scene.choose(eve, link, "g").status() == 204 and lines() == undecided
+
+    expect choose_for(wes, "/e", "f").status() == 403
+    expect choose_for(eve, "/e", "h").status() == 409
+    expect choose_for(eve, "/e", "f").status() == 204
+    expect lines() == ["/e redirect /f", "/e#tls choose /f#tls /g#tls"] and file() == "/e /f 301\n"
+    expect wes.get("/redirects").json_at("items.0.choice") == `{"page":"f","on":"2027-03-01"}`
+
+    recorded = wes.get("/links/{link}")
+    expect recorded.text_at("resolution.outcome") == "found"
+    expect recorded.text_at("resolution.successors.0.page") == "g"
+    expect wes.get("/resolve?address=/e&cited_on=2021-01-01").text_at("outcome") == "ambiguous"
+  })
+}
+
+test "a place's chosen page is followed into a plan, until an editor deletes the choice" {
+  with_site(() => {
+    _ = split_e()
+    (wes, eve) = (join("wes", "writer"), join("eve", "editor"))
+    expect choose_for(eve, "/e", "f").status() == 204
+
+    before = scene.map_items()
+    plan = scene.propose(wes, [merge(new_year(2040), "f", "h")]).int_at("id")
+    expect scene.map_items("on=2040-01-01") == before
+    expect scene.approve(eve, plan).status() == 200
+    expect scene.map_items() == before and scene.map_items("on=2039-12-31") == before
+    expect lines("on=2040-01-01")
+      == ["/e redirect /h", "/e#tls choose /g#tls /h#tls", "/f redirect /h"]
+    expect file("on=2040-01-01") == "/e /h 301\n/f /h 301\n"
+
+    expect clear_choice_for(wes, "/e").status() == 403 and scene.map_items() == before
+    for _ in 0..2 {
+      expect clear_choice_for(eve, "/e").status() == 204 and lines() == undecided
+    }
+  })
+}
+
+test "an address's choice and its anchor's are replaced and deleted apart" {
+  with_site(() => {
+    _ = split_e()
+    for place in ["/e", "/e#tls"] { expect choose_for(admin(), place, "f").status() == 204 }
+    expect lines() == ["/e redirect /f"]
+
+    expect choose_for(admin(), "/e", "g").status() == 204
+    expect choose_for(admin(), "/e", "h").text_at("code") == "not_a_target"
+    expect lines() == ["/e redirect /g", "/e#tls redirect /f#tls"]
+
+    expect admin().delete("/redirects/choice?address=/e/&anchor=").status() == 204
+    expect lines() == ["/e choose /f /g", "/e#tls redirect /f#tls"]
+    expect clear_choice_for(admin(), "/e#tls").status() == 204 and lines() == undecided
+    for place in ["/f", "/never", "/e#never"] {
+      expect choose_for(admin(), place, "f").text_at("code") == "nothing_to_choose"
+    }
+  })
+}
+
+test "an item still shows a choice that a correction has made lapse" {
+  with_site(() => {
+    id = split_e()
+    expect choose_for(admin(), "/e", "f").status() == 204
+    expect record(admin(), [split(new_year(2022), "e", ["g", "h"])], replaces: [id]).status() == 201
+    expect lines()[0] == "/e choose /g /h" and scene.map_items()[0].choice?.page == "f"
+    expect file() == ""
   })
 }

@@ -88,6 +88,16 @@ pub fn choose(client: TestClient, link: Int, page: Str) -> Reply {
   client.put("/links/{link}/choice", json.object().text("page", page).finish())
 }
 
+pub fn choose_for(client: TestClient, target: Str, page: Str) -> Reply {
+  place = sample.place(target)
+  body = json.object().put("address", place.address).put("anchor", place.anchor).text("page", page)
+  client.put("/redirects/choice", body.finish())
+}
+
+pub fn clear_choice_for(client: TestClient, target: Str) -> Reply {
+  client.delete("/redirects/choice?address={target.replace("#", "&anchor=")}")
+}
+
 fn place_in(node: json.Node) -> Text {
   anchor = node.at("anchor").opt_text().map(text => "#{text}") else ""
   "{node.at("address").text()}{anchor}"
