@@ -98,11 +98,14 @@ fn with_split_guide(run: fn()) {
   })
 }
 
-// An editor, a writer and a reader, with a link that the editor has chosen for.
+// An editor, a writer and a reader, with a link and a place that the editor has chosen for.
 fn set_up_team(name: Str) -> Customer {
   (eve, wes, rae) = (join(name, "editor"), join(name, "writer"), join(name, "reader"))
   body = json.object().put("source", name).put("address", "/guide").put("cited_on", "2020-01-02")
   expect scene.choose(eve, wes.post("/links", body.finish()).int_at("id"), "a").status() == 204
+  expect scene.choose_for(eve, "/guide", "a").status() == 204
+  expect scene.clear_choice_for(eve, "/guide").status() == 204
+  expect scene.choose_for(eve, "/guide", "b").status() == 204
 
   // The access test copies these, since it can't make up steps that fit the history.
   page = PageKey.of(name) else panic("a customer's name is a valid key")
@@ -112,7 +115,11 @@ fn set_up_team(name: Str) -> Customer {
 
   Customer {
     people: [eve, wes, rae],
-    never_changes: [([wes, rae], "select * from link where chosen_page is not null")],
+    never_changes: [
+      ([wes, rae], "select * from link where chosen_page is not null"),
+      ([wes, rae], "select * from place_choice"),
+    ],
+    refused: [(wes, "PUT DELETE /redirects/choice"), (rae, "PUT DELETE /redirects/choice")],
   }
 }
 

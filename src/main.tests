@@ -26,6 +26,7 @@ data World {
   today: Int = scene.first_day,
   changes: Map<Int, Entry> = Map(),
   links: List<Cited> = [],
+  place_choices: Map<Text, Choice> = Map(),
 }
 
 fn World.ids(self, statuses: [Status]) -> List<Int> {
@@ -115,6 +116,28 @@ fn World.choose_at_random(edit self, edit rng: Rng) {
     if @links[at].choice is not none and rng.chance(0.1) { @clear_choice(at) }
     if @links[at].answer(plain, @today).homes.size > 1 or rng.chance(0.1) {
       @choose(at, model.pick(edit rng, model.page_keys))
+    }
+  }
+}
+
+fn World.choose_for_places(edit self, edit rng: Rng) {
+  plain = @as_of_today()
+  for place in model.targets() {
+    if @place_choices.has(place) and rng.chance(0.1) {
+      expect scene.clear_choice_for(admin(), place).status() == 204
+      _ = @place_choices.swap_remove(place)
+    }
+
+    item = plain.map_item(place, @today) else continue
+    tries = if item.action == "choose" { 3 } else if rng.chance(0.3) { 1 } else { 0 }
+    for page in rng.sample(model.page_keys, tries) {
+      is_allowed = item.action == "choose"
+        and item.targets.any(home => plain.content_at(home, @today)?.page == page)
+      expect scene.choose_for(admin(), place, Text(page)).status()
+        == if is_allowed { 204 } else { 409 }
+      if is_allowed {
+        @place_choices[place] = Choice { page, on: sample.date(@today) }
+      }
     }
   }
 }
@@ -238,6 +261,17 @@ fn World.links_where(self, is_wanted: fn(model.Answer) -> Bool) -> List<Int> {
   @links.filter(link => is_wanted(link.answer(plain, @today))).map(link => link.id)
 }
 
+fn World.check_redirects(self, on: Int, limit: Int) {
+  due = @without([], on) else panic("each change was accepted")
+  expected = due.redirect_map(on, @place_choices)
+  expect scene.map_items("on={sample.date(on)}&limit={limit}") == expected
+
+  lines = expected
+    .filter(item => item.action == "redirect" and not item.place.has('#'))
+    .map(item => "{item.place} {item.targets[0]} 301\n")
+  expect admin().get("/redirects/file?on={sample.date(on)}").body == lines.join("")
+}
+
 fn World.check_changes(self) {
   for status in Status.all {
     first_page = admin().get("/changes?status={status.name}")
@@ -272,6 +306,8 @@ fn World.live_a_day(edit self, edit rng: Rng, actions: Int) {
   @check_links()
   @check_changes()
   @check_filter(edit rng)
+  @choose_for_places(edit rng)
+  @check_redirects(on: rng.between(@today, last_day), limit: rng.between(1, 3))
 }
 
 type Seed = Int where 0 <= it < 1_000_000

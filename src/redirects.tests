@@ -1,5 +1,7 @@
 import keys
+import tasks
 import server/scenarios { anonymous }
+import server/test_db
 import ./names { PageKey }
 import ./sample { add_section, merge, move_section, publish, rename, retire, split }
 import ./scene { admin, choose_for, clear_choice_for, join, record, with_server }
@@ -236,5 +238,33 @@ test "an item still shows a choice that a correction has made lapse" {
     expect record(admin(), [split(new_year(2022), "e", ["g", "h"])], replaces: [id]).status() == 201
     expect lines()[0] == "/e choose /g /h" and scene.map_items()[0].choice?.page == "f"
     expect file() == ""
+  })
+}
+
+test "editors who choose for a place at once leave one choice" {
+  with_site(() => {
+    _ = split_e()
+    pages: List<Text> = ["f", "g"]
+    statuses =
+      simulate(only: [], () => tasks.map(pages, page => choose_for(admin(), "/e", page).status()))
+    expect statuses == [204, 204] and test_db.rows("select * from place_choice").size == 1
+    expect pages.any(page => file() == "/e /{page} 301\n")
+  })
+}
+
+test "a place's choice that races its page's merge is either refused or followed" {
+  with_site(() => {
+    _ = split_e()
+    chooser = each(0, 1)
+    statuses = simulate(only: [], () => tasks.map_index(2, i => {
+      if i == chooser {
+        choose_for(admin(), "/e", "f").status()
+      } else {
+        record(admin(), [merge(scene.first_day, "f", "h")]).status()
+      }
+    }))
+
+    outcome = (statuses[chooser], statuses[1 - chooser], lines()[0])
+    expect outcome == (204, 201, "/e redirect /h") or outcome == (409, 201, "/e choose /g /h")
   })
 }
