@@ -55,17 +55,24 @@ pub fn items(
   choices: Map<Place, Choice>,
   on: Date,
 ) -> List<Item> {
-  anchors = anchors_by_page(site)
+  anchors = anchors_on(site, Set.of(addresses.flat_map(address => holders(site, address))))
   addresses.flat_map(address => {
-    pages = Set.of(site.addresses.tenures_of(address).map(stay => stay.holder)).keys()
-    held = Set.of(pages.flat_map(page => copy anchors.get(page) else []))
+    held = Set.of(holders(site, address).flat_map(page => copy anchors.get(page) else []))
     items_at(site, address, held.keys().sorted(), choices, on)
   })
 }
 
-fn anchors_by_page(site: Site) -> Map<PageKey, List<Anchor>> {
+fn holders(site: Site, address: Address) -> List<PageKey> {
+  Set.of(site.addresses.tenures_of(address).map(stay => stay.holder)).keys()
+}
+
+// The anchors that each of these pages has ever had.
+fn anchors_on(site: Site, pages: Set<PageKey>) -> Map<PageKey, List<Anchor>> {
   var anchors = Map<PageKey, List<Anchor>>()
-  for spot in site.anchors.names() { anchors.get_or_insert(spot.page, []).push(spot.anchor) }
+  for spot in site.anchors.names_where(each => pages.has(each.page)) {
+    anchors.get_or_insert(spot.page, []).push(spot.anchor)
+  }
+
   anchors
 }
 

@@ -46,8 +46,10 @@ pub fn Register.holder(self, name: Name, day: Int) -> Holder? {
   tenures.first_where(tenure => tenure.from <= day < tenure.until)?.holder
 }
 
-// Every name that has been given to anyone.
-pub fn Register.names(self) -> List<Name> { @tenures.keys() }
+// A register can have millions of names, so this copies only those that are wanted.
+pub fn Register.names_where(self, is_wanted: fn(Name) -> Bool) -> List<Name> {
+  @tenures.filter_map((name, _) => if is_wanted(name) { copy name } else { none })
+}
 
 pub fn Register.tenures_of(self, name: Name) -> [Tenure<Holder>] {
   @tenures.get(name) else return []

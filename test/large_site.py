@@ -8,6 +8,7 @@ import time
 from concurrent.futures import ThreadPoolExecutor
 from contextlib import contextmanager
 from datetime import date, timedelta
+from urllib.parse import urlencode
 
 TOKEN = "a token that only this script uses"
 PORTS = [int(os.environ["PORT"]), int(os.environ["PORT"]) + 1]
@@ -31,13 +32,17 @@ def ok(method, path, body=None, copy=0):
     return reply
 
 
-def whole_list(path, query=""):
-    items, after = [], 0
+def whole_list(path, query="", after=0):
+    items = []
     while after is not None:
         page = ok("GET", f"{path}?after={after}{query}")
         items += page["items"]
         after = page.get("next")
     return items
+
+
+def redirect_map(query=""):
+    return whole_list("/redirects", query, after="")
 
 
 def step(on, kind, **fields):
@@ -63,6 +68,30 @@ def wait_until_up(copy):
         except OSError:
             time.sleep(0.1)
     raise AssertionError("the server didn't start")
+
+
+def much_renamed_site():
+    """5,000 pages have four sections each, and have each been renamed twice. Nothing else has moved."""
+    pages = range(5000)
+    with timed("record 5000 pages that are renamed twice"):
+        record([step("2020-01-01", "publish", page=f"r{n}", address=f"/v1/r{n}") for n in pages])
+        record([step("2020-01-01", "add_section", section=f"r{n}-{k}", page=f"r{n}", anchor=f"k{k}")
+                for n in pages for k in range(4)])
+        for version in (2, 3):
+            record([step(f"202{version}-01-01", "rename", page=f"r{n}", address=f"/v{version}/r{n}")
+                    for n in pages])
+
+    moves = sorted((f"/v{version}/r{n}", f"/v3/r{n}") for version in (1, 2) for n in pages)
+    with timed("list their redirects"):
+        items = redirect_map()
+    assert [(item["address"], item["targets"][0]["address"]) for item in items] == moves
+    assert all(item["action"] == "redirect" and item["anchor"] is None for item in items)
+
+    began = time.monotonic()
+    with timed("fetch their file"):
+        file = ok("GET", "/redirects/file")
+    assert time.monotonic() - began < 10
+    assert file.decode() == "".join(f"{old} {new} 301\n" for old, new in moves)
 
 
 def large_site():
@@ -185,6 +214,38 @@ def largest_answers():
         ok("DELETE", f"/links/{ids[0]}")
 
 
+def much_split_page():
+    """A page gives up a new part on each of 1,000 days, and is then renamed."""
+    parts = [f"issue{n}" for n in range(MAX_STEPS)]
+    record([step("2010-01-01", "publish", page=key, address=f"/{key}") for key in ["news"] + parts])
+    record([step(str(date(2011, 1, 1) + timedelta(days=n)), "split", page="news", into=["news", part])
+            for n, part in enumerate(parts)])
+    record([step("2020-01-01", "rename", page="news", address="/latest")])
+    with timed("choose for a much-split page's old address"):
+        assert [item["action"] for item in redirect_map("&address=/news")] == ["choose"]
+        ok("PUT", "/redirects/choice", {"address": "/news", "page": "news"})
+        assert [item["action"] for item in redirect_map("&address=/news")] == ["redirect"]
+
+
+def tangled_map():
+    """This runs last, on the site that the others have left."""
+    with timed("list the map for the head of the long lineage"):
+        items = redirect_map("&address=/m0")
+    assert [(item["action"], len(item["targets"])) for item in items] == [("choose", 100)] * 1001
+
+    place = {"address": "/" + f"wide{0:096}".ljust(999, "x"), "anchor": "k" * 1000}
+    with timed("make and delete a choice for the longest place"):
+        ok("PUT", "/redirects/choice", {**place, "page": f"wide{100:096}"})
+        items = redirect_map(f"&address={place['address']}")
+        ok("DELETE", f"/redirects/choice?{urlencode(place)}")
+    assert [item["action"] for item in items] == ["choose", "redirect"]
+
+    with timed("fetch the whole site's file for the last day there is"):
+        lines = ok("GET", "/redirects/file?on=9999-12-31").decode().splitlines()
+    assert {"/news /latest 301", "/whole /shard99 301", "/p1 /next/p1 301"} <= set(lines)
+    assert len(lines) == 10_002 + min(PAGES // 2, MAX_STEPS)
+
+
 def racing_copies():
     def claim(n):
         steps = [step("2020-01-01", "publish", page=f"racer{n}", address=f"/prize{n // 8}")]
@@ -204,6 +265,7 @@ servers = [
 try:
     wait_until_up(0)
     wait_until_up(1)
+    much_renamed_site()
     racing_copies()
     large_site()
     links_older_than_the_history()
@@ -211,6 +273,8 @@ try:
     long_lineage()
     dwindling_parts()
     largest_answers()
+    much_split_page()
+    tangled_map()
 finally:
     for server in servers:
         server.terminate()
