@@ -96,7 +96,7 @@ pub fn whereabouts(site: Site, citation: Citation, today: Date) -> Whereabouts? 
 }
 
 // Whether `target` is, on `day`, a possible successor of what was meant on the day `cited`.
-spec fn may_have(
+pub spec fn may_have(
   site: Site,
   meant: Content,
   cited: Int,
@@ -113,7 +113,7 @@ spec fn may_have(
 
 // Whether `target` is a successor, on `day`, of what `page` had on the day `since`, and one that
 // the choice leaves open. A choice binds if its page had been a successor by the day it was made.
-spec fn is_open(
+pub spec fn is_open(
   lineage: Lineage,
   page: PageKey,
   since: Int,
@@ -131,7 +131,7 @@ spec fn is_open(
 }
 
 // A section keeps the anchor that was cited until it's placed again.
-spec fn anchor_on(site: Site, citation: Citation, meant: Content, day: Int) -> Anchor? {
+pub spec fn anchor_on(site: Site, citation: Citation, meant: Content, day: Int) -> Anchor? {
   section = meant.section else return none
   moved = last_move(site, section, citation.cited_on.day_number(), day) else return citation.anchor
   moved.spot?.anchor

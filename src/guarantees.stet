@@ -116,7 +116,7 @@ pub proof fn a_section_is_followed(
   }
 }
 
-proof fn has_one_page(pages: Set<PageKey>, page: PageKey) {
+pub proof fn has_one_page(pages: Set<PageKey>, page: PageKey) {
   require every other: PageKey { pages.has(other) == (other == page) }
   claim pages.size == 1
 }

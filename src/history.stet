@@ -72,6 +72,8 @@ pub fn pages_at(edit tx: Tx, addresses: [Address]) -> Site {
 }
 
 fn site_of(edit tx: Tx, scope: Scope) -> Site {
+  claim if succeeds { result.is_consistent() }
+
   Site.of(load(edit tx, scope)) catch _ {
     panic("the steps in force agree, since each change was checked")
   }

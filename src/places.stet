@@ -1,8 +1,13 @@
 // The places that old links point to, and where their links lead.
+part place_specs
+
 import json { Json }
-import time { Date }
-import ./follow { Choice, Citation }
-import ./names { Address, Anchor, PageKey }
+import time { Date, DayNumber }
+import ./citing_days { could_be_chosen, rests_at }
+import ./follow { Choice, Citation, Whereabouts }
+import ./guarantees
+import ./lineage { Lineage }
+import ./names { Address, Anchor, PageKey, SectionKey }
 import ./register { Tenure }
 import ./resolve { Home, Resolution }
 import ./site { Site, Spot }
@@ -23,29 +28,121 @@ pub fn Place.is_in_use(self, site: Site, day: Int) -> Bool {
   @anchor is none or content.section is not none
 }
 
-pub fn Place.link(self, cited: Int, choice: Choice?) -> Citation {
+pub fn Place.link(self, cited: DayNumber, choice: Choice?) -> Citation {
   Citation { address: @address, anchor: @anchor, cited_on: Date.from_day_number(cited), choice }
 }
 
 // A place can have millions of links, so this resolves just enough of them to stand for the rest.
 // These have the same successors between them as all of the links do, and share the same ones.
 pub fn Place.sample_links(self, site: Site, choice: Choice?, on: Date) -> List<Resolution> {
-  @sample_days(site, choice, on.day_number())
-    .map(cited => resolve.resolve(site, @link(cited, choice), on))
+  proved require site.is_consistent()
+  claim every home: Home {
+    (any link in result { link.successors.has(home) }) == @some_lead(site, choice, on, home)
+  }
+
+  claim every home: Home {
+    (every link in result { link.successors.has(home) }) == @all_lead(site, choice, on, home)
+  }
+
+  claim (every link in result { link.condition is :intact }) == @all_are_intact(site, choice, on)
+
+  @sample_days(site, choice, on).map(cited => @resolve(site, cited, choice, on))
 }
 
-fn Place.sample_days(self, site: Site, choice: Choice?, day: Int) -> List<Int> {
-  site.addresses.tenures_of(@address).flat_map(whole => {
-    stay = Tenure { ..whole, until: min(whole.until, day + 1) }
-    match @anchor {
-      some(anchor) => section_days(site, stay, anchor)
-      none => page_days(site, stay, choice)
+fn Place.resolve(self, site: Site, cited: DayNumber, choice: Choice?, on: Date) -> Resolution {
+  proved require site.is_consistent(), @has_link(site, cited, on)
+  claim every home: Home {
+    result.successors.has(home) == @leads(site, cited, choice, on, home)
+  }
+
+  claim (result.condition is :intact) == @is_intact(site, cited, choice, on)
+
+  link = resolve.resolve(site, @link(cited, choice), on)
+  prove every home: Home {
+    link.successors.has(home) == @leads(site, cited, choice, on, home)
+  }
+
+  prove every home in link.successors { @finds_what_was_meant(site, cited, on, home) } by {
+    a_successor_has_what_was_meant(self, site, cited, choice, on, home)
+  }
+
+  prove (link.condition is :intact) == is_only(self, link.successors) by {
+    if follow.whereabouts(site, @link(cited, choice), on) is some(found) {
+      an_intact_link_leads_to_its_place(self, site, cited, on, found, link.successors)
     }
-  })
+  }
+
+  link
+}
+
+fn Place.sample_days(self, site: Site, choice: Choice?, on: Date) -> List<DayNumber> {
+  proved require site.is_consistent()
+  claim every cited in result { @has_link(site, cited, on) }
+  claim every cited: DayNumber {
+    if @has_link(site, cited, on) { @stand_for(site, result, cited, choice, on) }
+  }
+
+  stays = site.addresses.tenures_of(@address)
+  var days = List<DayNumber>()
+  for at, stay in stays {
+    invariant every cited in days { @has_link(site, cited, on) }
+    invariant every done in stays[..at] {
+      every cited: DayNumber {
+        if done.from <= cited < done.until and @has_link(site, cited, on) {
+          @stand_for(site, days, cited, choice, on)
+        }
+      }
+    }
+
+    days += @days_of(site, stay, choice, on)
+  }
+
+  days
+}
+
+fn Place.days_of(
+  self,
+  site: Site,
+  whole: Tenure<PageKey>,
+  choice: Choice?,
+  on: Date,
+) -> List<DayNumber> {
+  proved require site.is_consistent()
+  proved require every day: Int {
+    if whole.from <= day < whole.until { site.addresses.holds(@address, whole.holder, day) }
+  }
+
+  claim every cited in result { @has_link(site, cited, on) }
+  claim every cited: DayNumber {
+    if whole.from <= cited < whole.until and @has_link(site, cited, on) {
+      @stand_for(site, result, cited, choice, on)
+    }
+  }
+
+  stay = Tenure { ..whole, until: min(whole.until, on.day_number() + 1) }
+  if @anchor is some(anchor) {
+    proof section_links_agree(self, site, stay, anchor, choice, on)
+    return section_days(site, stay, anchor)
+  }
+
+  proof page_links_agree(self, site, stay, choice, on)
+  page_days(site, stay, choice)
 }
 
 // For as long as one section has the anchor, its links all lead the same way.
-fn section_days(site: Site, stay: Tenure<PageKey>, anchor: Anchor) -> List<Int> {
+fn section_days(site: Site, stay: Tenure<PageKey>, anchor: Anchor) -> List<DayNumber> {
+  spec spot = Spot { page: stay.holder, anchor }
+  claim every first in result {
+    stay.from <= first < stay.until
+      and any section: SectionKey { site.anchors.holds(spot, section, first) }
+  }
+
+  claim every section: SectionKey, cited: DayNumber {
+    if stay.from <= cited < stay.until and site.anchors.holds(spot, section, cited) {
+      any first in result { rests_at(site, section, spot, first, cited) }
+    }
+  }
+
   site.anchors.tenures_of(Spot { page: stay.holder, anchor }).filter_map(held => {
     first = max(stay.from, held.from)
     if first < min(stay.until, held.until) { first } else { none }
@@ -55,17 +152,34 @@ fn section_days(site: Site, stay: Tenure<PageKey>, anchor: Anchor) -> List<Int> 
 // A link leads to the parts that were split off its page after it was cited. So of one stay's
 // links, the first has the most successors and the last has the fewest. That needn't be so if a
 // choice binds only the earlier ones, and then each split has to be tried.
-fn page_days(site: Site, stay: Tenure<PageKey>, choice: Choice?) -> List<Int> {
-  if stay.until <= stay.from { return [] }
+fn page_days(site: Site, stay: Tenure<PageKey>, choice: Choice?) -> List<DayNumber> {
+  claim every day in result { stay.from <= day < stay.until }
+  claim has_each_turn(site.lineage, stay, result)
+    or (has_both_ends(stay, result)
+      and could_be_chosen(site.lineage, stay.holder, stay.until - 1, choice))
 
-  last = stay.until - 1
-  splits = site.lineage.handovers.get(stay.holder)?.map(handover => handover.day) else []
-  days = [stay.from] + splits.filter(day => stay.from < day <= last)
-  if days.size > 2 and binds_alike(site, stay.holder, last, choice) {
-    [stay.from, last]
-  } else {
-    days
+  (days, last) = (turning_days(site.lineage, stay), stay.until - 1)
+  if days.size > 2 and binds_alike(site, stay.holder, last, choice) { return [stay.from, last] }
+  days
+}
+
+// A stay's first day, and each later one on which its page was split.
+fn turning_days(lineage: Lineage, stay: Tenure<PageKey>) -> List<DayNumber> {
+  claim every day in result { stay.from <= day < stay.until }
+  claim has_each_turn(lineage, stay, result)
+
+  splits = lineage.handovers.get(stay.holder)?.map(handover => handover.day) else []
+  days = ([stay.from] + splits.filter(day => day > stay.from))
+    .filter(day => day < stay.until)
+    .map(day => DayNumber(day))
+  prove every cited: DayNumber {
+    if stay.from <= cited < stay.until {
+      days.filter(day => day <= cited).max() is some(latest)
+        and lineage.is_quiet(stay.holder, latest, cited + 1)
+    }
   }
+
+  days
 }
 
 // Whether the choice is sure to do the same for the page's link of this day as for its earlier

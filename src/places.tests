@@ -3,7 +3,7 @@ import ./steps { Step }
 
 fn days(steps: [Step], target: Str, on: Int, choice: Choice? = none) -> List<Int> {
   sample.place(target)
-    .sample_days(Site.of(steps), choice, date(on).day_number())
+    .sample_days(Site.of(steps), choice, date(on))
     .map(day => day - date(0).day_number())
 }
 

@@ -20,6 +20,8 @@ pub Item is Json { writes_null = true }
 
 // Returns none if all of the place's links are intact.
 pub fn item(site: Site, place: Place, choice: Choice?, on: Date) -> Item? {
+  proved require site.is_consistent()
+
   links = place.sample_links(site, choice, on)
   if links.all(link => link.condition is :intact) { return none }
 
@@ -55,6 +57,8 @@ pub fn items(
   choices: Map<Place, Choice>,
   on: Date,
 ) -> List<Item> {
+  proved require site.is_consistent()
+
   anchors = anchors_on(site, Set.of(addresses.flat_map(address => holders(site, address))))
   addresses.flat_map(address => {
     held = Set.of(holders(site, address).flat_map(page => copy anchors.get(page) else []))
@@ -83,6 +87,8 @@ fn items_at(
   choices: Map<Place, Choice>,
   on: Date,
 ) -> List<Item> {
+  proved require site.is_consistent()
+
   whole = item(site, Place { address }, choices.get(Place { address }), on)
   parts = anchors.filter_map(anchor => {
     place = Place { address, anchor }

@@ -75,8 +75,11 @@ spec fn Site.has_lineage_after(self, before: Site, step: Step) -> Bool {
 }
 
 spec fn Site.keeps_ended_pages_off(self) -> Bool {
-  every page, _ in @endings.handovers {
-    @stays.get(page) is some(stays) and stays.last() is some(last) and last.until != no_end
+  every page, endings in @endings.handovers {
+    @stays.get(page) is some(stays)
+      and stays.last() is some(last)
+      and last.until != no_end
+      and every ending in endings { last.until <= ending.day }
   }
 }
 
