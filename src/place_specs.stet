@@ -21,12 +21,14 @@ pub spec fn Place.leads(
 }
 
 pub spec fn Place.some_lead(self, site: Site, choice: Choice?, on: Date, home: Home) -> Bool {
+  opaque
   any cited: DayNumber {
     @has_link(site, cited, on) and @leads(site, cited, choice, on, home)
   }
 }
 
 pub spec fn Place.all_lead(self, site: Site, choice: Choice?, on: Date, home: Home) -> Bool {
+  opaque
   every cited: DayNumber {
     if @has_link(site, cited, on) { @leads(site, cited, choice, on, home) }
   }
@@ -40,6 +42,7 @@ pub spec fn Place.is_intact(self, site: Site, cited: DayNumber, choice: Choice?,
 }
 
 pub spec fn Place.all_are_intact(self, site: Site, choice: Choice?, on: Date) -> Bool {
+  opaque
   every cited: DayNumber {
     if @has_link(site, cited, on) { @is_intact(site, cited, choice, on) }
   }

@@ -49,7 +49,7 @@ pub fn Place.sample_links(self, site: Site, choice: Choice?, on: Date) -> List<R
   @sample_days(site, choice, on).map(cited => @resolve(site, cited, choice, on))
 }
 
-fn Place.resolve(self, site: Site, cited: DayNumber, choice: Choice?, on: Date) -> Resolution {
+pub fn Place.resolve(self, site: Site, cited: DayNumber, choice: Choice?, on: Date) -> Resolution {
   proved require site.is_consistent(), @has_link(site, cited, on)
   claim every home: Home {
     result.successors.has(home) == @leads(site, cited, choice, on, home)

@@ -21,33 +21,126 @@ pub Item is Json { writes_null = true }
 // Returns none if all of the place's links are intact.
 pub fn item(site: Site, place: Place, choice: Choice?, on: Date) -> Item? {
   proved require site.is_consistent()
+  claim (result is none) == place.all_are_intact(site, choice, on)
+  claim if result is some(found) {
+    found.place.value == place and found.choice == choice and found.is_right(site, on)
+  }
 
   links = place.sample_links(site, choice, on)
   if links.all(link => link.condition is :intact) { return none }
 
-  (action, targets) = decide(place, place.is_in_use(site, on.day_number()), links)
-  Item {
-    place: Flat(copy place),
-    action,
-    targets: targets.keys().sorted_by(home => Place.of(home).sort_key()),
-    choice,
+  decide(site, place, choice, on, all_successors(links), shared_successors(links))
+}
+
+// The rule for each action, in terms of all of the place's links.
+pub spec fn Item.is_right(self, site: Site, on: Date) -> Bool {
+  place = @place.value
+  if place.all_are_intact(site, @choice, on) { return false }
+
+  (@action is :in_use) == place.is_in_use(site, on.day_number()) and match @action {
+    :in_use => every home: Home {
+      @targets.has(home) == (place.some_lead(site, @choice, on, home) and Place.of(home) != place)
+    }
+    :gone => @targets.is_empty() and @lists_all(site, on)
+    :redirect => @targets.size == 1 and @lists_all(site, on) and @lists_shared(site, on)
+    :choose => not @targets.is_empty()
+      and @lists_shared(site, on)
+      and not (@targets.size == 1 and @lists_all(site, on))
+    :conflict => not @targets.is_empty()
+      and @lists_all(site, on)
+      and every home: Home { not place.all_lead(site, @choice, on, home) }
   }
 }
 
-fn decide(place: Place, is_in_use: Bool, links: [Resolution]) -> (Action, Set<Home>) {
-  var all = Set<Home>(), common = Set.of(links[0].successors)
-  for link in links {
-    all.extend(link.successors)
-    common.retain_all(Set.of(link.successors))
+spec fn Item.lists_all(self, site: Site, on: Date) -> Bool {
+  every home: Home {
+    @targets.has(home) == @place.value.some_lead(site, @choice, on, home)
+  }
+}
+
+spec fn Item.lists_shared(self, site: Site, on: Date) -> Bool {
+  every home: Home {
+    @targets.has(home) == @place.value.all_lead(site, @choice, on, home)
+  }
+}
+
+proof fn a_lone_successor_is_shared(all: Set<Home>, common: Set<Home>) {
+  require every home in common { all.has(home) }
+  claim (all.size == 1 and common.size > 0)
+    == (common.size == 1 and every home in all { common.has(home) })
+}
+
+fn decide(
+  site: Site,
+  place: Place,
+  choice: Choice?,
+  on: Date,
+  all: Set<Home>,
+  common: Set<Home>,
+) -> Item {
+  proved require every home: Home { all.has(home) == place.some_lead(site, choice, on, home) }
+  proved require every home: Home { common.has(home) == place.all_lead(site, choice, on, home) }
+  proved require not place.all_are_intact(site, choice, on)
+  claim result.place.value == place and result.choice == choice and result.is_right(site, on)
+
+  prove every home in common { all.has(home) }
+  proof a_lone_successor_is_shared(all, common)
+  action: Action = if place.is_in_use(site, on.day_number()) {
+    :in_use
+  } else {
+    action_for(all.size, common.size)
   }
 
-  if is_in_use {
-    return (:in_use, all.filter(home => Place.of(home) != place))
+  targets = match action {
+    :in_use => in_order(all.filter(home => Place.of(home) != place))
+    :choose => in_order(common)
+    :gone | :redirect | :conflict => in_order(all)
   }
 
-  if all.is_empty() { return (:gone, all) }
-  if common.is_empty() { return (:conflict, all) }
-  if all.size == 1 { (:redirect, all) } else { (:choose, common) }
+  prove every home: Home {
+    targets.has(home)
+      == if action is :choose {
+        common.has(home)
+      } else {
+        all.has(home) and not (action is :in_use and Place.of(home) == place)
+      }
+  }
+
+  Item { place: Flat(copy place), action, targets, choice }
+}
+
+table action_for(successors: Size, shared_by_all: Size) -> Action {
+  0 | _ => :gone
+  _ | 0 => :conflict
+  1 | _ => :redirect
+  _ | _ => :choose
+}
+
+fn in_order(homes: Set<Home>) -> List<Home> {
+  claim result.size == homes.size and every home: Home { result.has(home) == homes.has(home) }
+
+  homes.keys().sorted_by(home => Place.of(home).sort_key())
+}
+
+fn all_successors(links: [Resolution]) -> Set<Home> {
+  claim every home: Home {
+    result.has(home) == any link in links { link.successors.has(home) }
+  }
+
+  var all = Set<Home>()
+  for link in links { all.extend(link.successors) }
+  all
+}
+
+fn shared_successors(links: [Resolution]) -> Set<Home> {
+  require not links.is_empty()
+  claim every home: Home {
+    result.has(home) == every link in links { link.successors.has(home) }
+  }
+
+  var common = Set.of(links[0].successors)
+  for link in links[1..] { common.retain_all(Set.of(link.successors)) }
+  common
 }
 
 // The items of these addresses, each followed by those of its anchors.
