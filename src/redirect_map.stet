@@ -1,12 +1,14 @@
 // What a web server, which never knows when a link was cited, can safely do with each old place.
+part map_specs
+
 import format { Flat }
 import json { Json }
-import time { Date }
+import time { Date, DayNumber }
 import ./follow { Choice }
-import ./names { Address, Anchor, PageKey }
+import ./names { Address, Anchor, PageKey, SectionKey }
 import ./places { Place }
 import ./resolve { Home, Resolution }
-import ./site { Site }
+import ./site { Site, Spot }
 
 pub type Action =
   | in_use    // It has a page, or with an anchor a section, so it has to be left alone.
@@ -30,44 +32,6 @@ pub fn item(site: Site, place: Place, choice: Choice?, on: Date) -> Item? {
   if links.all(link => link.condition is :intact) { return none }
 
   decide(site, place, choice, on, all_successors(links), shared_successors(links))
-}
-
-// The rule for each action, in terms of all of the place's links.
-pub spec fn Item.is_right(self, site: Site, on: Date) -> Bool {
-  place = @place.value
-  if place.all_are_intact(site, @choice, on) { return false }
-
-  (@action is :in_use) == place.is_in_use(site, on.day_number()) and match @action {
-    :in_use => every home: Home {
-      @targets.has(home) == (place.some_lead(site, @choice, on, home) and Place.of(home) != place)
-    }
-    :gone => @targets.is_empty() and @lists_all(site, on)
-    :redirect => @targets.size == 1 and @lists_all(site, on) and @lists_shared(site, on)
-    :choose => not @targets.is_empty()
-      and @lists_shared(site, on)
-      and not (@targets.size == 1 and @lists_all(site, on))
-    :conflict => not @targets.is_empty()
-      and @lists_all(site, on)
-      and every home: Home { not place.all_lead(site, @choice, on, home) }
-  }
-}
-
-spec fn Item.lists_all(self, site: Site, on: Date) -> Bool {
-  every home: Home {
-    @targets.has(home) == @place.value.some_lead(site, @choice, on, home)
-  }
-}
-
-spec fn Item.lists_shared(self, site: Site, on: Date) -> Bool {
-  every home: Home {
-    @targets.has(home) == @place.value.all_lead(site, @choice, on, home)
-  }
-}
-
-proof fn a_lone_successor_is_shared(all: Set<Home>, common: Set<Home>) {
-  require every home in common { all.has(home) }
-  claim (all.size == 1 and common.size > 0)
-    == (common.size == 1 and every home in all { common.has(home) })
 }
 
 fn decide(
@@ -151,20 +115,75 @@ pub fn items(
   on: Date,
 ) -> List<Item> {
   proved require site.is_consistent()
+  claim are_right(result, site, choices, on)
 
-  anchors = anchors_on(site, Set.of(addresses.flat_map(address => holders(site, address))))
-  addresses.flat_map(address => {
-    held = Set.of(holders(site, address).flat_map(page => copy anchors.get(page) else []))
-    items_at(site, address, held.keys().sorted(), choices, on)
-  })
+  claim every place: Place {
+    if addresses.has(place.address) { accounts_for(result, site, place, choices, on) }
+  }
+
+  anchors = anchors_by_page(site, holders(site, addresses))
+  var map = List<Item>()
+  for at, address in addresses {
+    invariant are_right(map, site, choices, on)
+    invariant every place: Place {
+      if addresses[..at].has(place.address) { accounts_for(map, site, place, choices, on) }
+    }
+
+    held = anchors_of(holders(site, [copy address]), anchors)
+    prove every anchor: Anchor, cited: DayNumber {
+      if Place { address, anchor }.has_link(site, cited, on) { held.has(anchor) }
+    }
+
+    map += items_at(site, address, held, choices, on)
+  }
+
+  map
 }
 
-fn holders(site: Site, address: Address) -> List<PageKey> {
-  Set.of(site.addresses.tenures_of(address).map(stay => stay.holder)).keys()
+fn holders(site: Site, addresses: [Address]) -> Set<PageKey> {
+  claim every address in addresses {
+    every page: PageKey, day: Int {
+      if site.addresses.holds(address, page, day) { result.has(page) }
+    }
+  }
+
+  var pages = Set<PageKey>()
+  for address in addresses {
+    for stay in site.addresses.tenures_of(address) { pages.add(stay.holder) }
+  }
+
+  pages
+}
+
+fn anchors_of(pages: Set<PageKey>, anchors: Map<PageKey, List<Anchor>>) -> List<Anchor> {
+  claim every page in pages {
+    if anchors.get(page) is some(held) {
+      every anchor in held { result.has(anchor) }
+    }
+  }
+
+  var all = Set<Anchor>()
+  for page in pages {
+    invariant every done in pages {
+      if not _rest.has(done) and anchors.get(done) is some(held) {
+        every anchor in held { all.has(anchor) }
+      }
+    }
+
+    all.extend(anchors.get(page) else continue)
+  }
+
+  all.keys().sorted()
 }
 
 // The anchors that each of these pages has ever had.
-fn anchors_on(site: Site, pages: Set<PageKey>) -> Map<PageKey, List<Anchor>> {
+fn anchors_by_page(site: Site, pages: Set<PageKey>) -> Map<PageKey, List<Anchor>> {
+  claim every spot: Spot, section: SectionKey, day: Int {
+    if pages.has(spot.page) and site.anchors.holds(spot, section, day) {
+      result.get(spot.page) is some(held) and held.has(spot.anchor)
+    }
+  }
+
   var anchors = Map<PageKey, List<Anchor>>()
   for spot in site.anchors.names_where(each => pages.has(each.page)) {
     anchors.get_or_insert(spot.page, []).push(spot.anchor)
@@ -181,15 +200,34 @@ fn items_at(
   on: Date,
 ) -> List<Item> {
   proved require site.is_consistent()
+  claim are_right(result, site, choices, on)
+
+  claim every place: Place {
+    if place.address == address and (place.anchor is not some(anchor) or anchors.has(anchor)) {
+      accounts_for(result, site, place, choices, on)
+    }
+  }
 
   whole = item(site, Place { address }, choices.get(Place { address }), on)
-  parts = anchors.filter_map(anchor => {
-    place = Place { address, anchor }
-    item(site, place, choices.get(place), on)
-  })
+  var map: List<Item> = if whole is some(first) { [copy first] } else { [] }
+  for at, anchor in anchors {
+    invariant are_right(map, site, choices, on)
+    invariant if whole is some(first) { map.has(first) }
+    invariant every done in anchors[..at] {
+      accounts_for(map, site, Place { address, anchor: done }, choices, on)
+    }
 
-  first = whole else return parts
-  [first] + parts.filter(part => not first.implies(part))
+    place = Place { address, anchor }
+    part = item(site, place, choices.get(place), on) else continue
+    if whole is some(first) and first.implies(part) {
+      proof an_implied_item_is_spoken_for(site, first, part, on)
+      continue
+    }
+
+    map.push(part)
+  }
+
+  map
 }
 
 // Whether an address's item gives the same result as its anchor's would, since a browser keeps its

@@ -47,7 +47,11 @@ pub fn Register.holder(self, name: Name, day: Int) -> Holder? {
 }
 
 // A register can have millions of names, so this copies only those that are wanted.
-pub fn Register.names_where(self, is_wanted: fn(Name) -> Bool) -> List<Name> {
+pub fn Register.names_where(self, is_wanted: pure fn(Name) -> Bool) -> List<Name> {
+  claim every name: Name, holder: Holder, day: Int {
+    if @holds(name, holder, day) and is_wanted(name) { result.has(name) }
+  }
+
   @tenures.filter_map((name, _) => if is_wanted(name) { copy name } else { none })
 }
 
