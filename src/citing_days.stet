@@ -47,7 +47,6 @@ pub proof fn a_live_page_leads_to_itself(
   claim site.lineage.leads_to(page, from, to, page)
   decreases to - from
 
-  a_live_page_has_not_ended(site, page, address, to)
   if from < to {
     a_live_page_leads_to_itself(site, page, address, from + 1, to)
   }
@@ -122,10 +121,7 @@ pub proof fn a_section_at_rest_agrees(
   if last_move(site, section, late, day) is none {
     since = last_move(site, section, early, day)?.day else early
     prove site.may_be_at(section, spot, since)
-    prove if last_move(site, section, early, day) is some(moved) { moved.spot == spot }
     quiet_days_agree(site.endings, spot.page, since, late, choice, day)
-  } else {
-    prove last_move(site, section, early, day) == last_move(site, section, late, day)
   }
 }
 

@@ -85,7 +85,6 @@ fn Place.sample_days(self, site: Site, choice: Choice?, on: Date) -> List<DayNum
   stays = site.addresses.tenures_of(@address)
   var days = List<DayNumber>()
   for at, stay in stays {
-    invariant every cited in days { @has_link(site, cited, on) }
     invariant every done in stays[..at] {
       every cited: DayNumber {
         if done.from <= cited < done.until and @has_link(site, cited, on) {

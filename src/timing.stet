@@ -30,6 +30,7 @@ pub proof fn a_plan_waits_for_its_day(
     is_same_answer(one, other)
   }
 
+  // The rest follows from the two sites having the same history up to today.
   sites_agree(steps, plan, plain, planned, day)
   contents_agree(
     plain,
