@@ -1,6 +1,6 @@
 # Where Old Links Should Lead
 
-An HTTP service on Postgres that resolves a documentation link by the date that it was cited. It works out which page or section the link meant, and follows that through renames, merges, splits and reused addresses. It also reports the links that have silently changed meaning, and those that a planned move would break.
+An HTTP service on Postgres that resolves a documentation link by the date that it was cited. It works out which page or section the link meant, and follows that through renames, merges, splits and reused addresses. It also reports the links that have silently changed meaning, and those that a planned move would break, and gives the site its redirect map.
 
 ## Running it
 It needs Postgres 14 or later, with the btree_gist extension that comes with Postgres. It creates its own tables, and any number of copies can share them.
@@ -43,6 +43,19 @@ Record two links. The first has changed meaning. A planned split would break the
     api /changes/2/impact
     api /changes/2/approve '{}'
 
+If the REST guide has moved again, /rest can be redirected. /api can't, since GraphQL has it.
+
+    api /records '{"steps": [{"on": "2024-02-01", "type": "rename", "page": "rest", "address": "/guides/rest"}]}'
+    api /redirects/file
+
+The file has a line for each old address:
+
+    /rest /guides/rest 301
+
+This file can't redirect an anchor, because a browser doesn't send that to the server. Anchors' redirects are only in the list, which has /rest#auth going to /security#rest once the split is due:
+
+    api '/redirects?on=2040-01-01'
+
 ## The API
 Every route but /healthz needs a bearer token. The roles are reader, writer, editor and admin, and each may do all that those before it may. A write that's repeated with the same `Idempotency-Key` header is done once. There are no quotas or rate limits.
 
@@ -62,9 +75,12 @@ Every route but /healthz needs a bearer token. The roles are reader, writer, edi
 | `GET /reports/changed-meaning` | reader | Lists links that still work, but whose condition is changed or partial |
 | `GET /reports/broken`, `GET /reports/ambiguous` | reader | Lists links to an empty address, or those that wait for an editor's choice |
 | `GET /reports/unknown` | reader | Lists links whose condition is unknown |
+| `GET /redirects?on=&address=` | reader | Lists the redirect map, or one address's items. `on` is the map's day, which is today unless you give a later one. Approved plans that are due by then count |
+| `GET /redirects/file?on=` | reader | Gives all of the map's redirects that have no anchor, as plain text |
+| `PUT /redirects/choice` `{address, anchor?, page}`, `DELETE /redirects/choice?address=&anchor=` | editor | Chooses one of the targets of a place that would be `choose` today with no choice, or clears that choice |
 | `POST /accounts` `{name, role}`, `POST /accounts/:id/token` | admin | Adds an account, or gives it a new token in place of its last. Account 1's token is ADMIN_TOKEN, which only a restart changes |
 
-A list has `items`, and `next` if there may be more. Pass that as `after`, and go on until there's no `next`, even past an empty page. If a reply would be too large or too slow, pass a smaller `limit`. For links that's how many to examine, up to 500. A refusal has an `error`, and often a `code`. Steps that disagree with the history get 409, with the day and the reason.
+A list has `items`, and `next` if there may be more. Pass that as `after`, and go on until there's no `next`, even past an empty page. If a reply would be too large or too slow, pass a smaller `limit`. For links that's how many to examine, and for the redirect map how many addresses, up to 500. A refusal has an `error`, and often a `code`. Steps that disagree with the history get 409, with the day and the reason.
 
 **Steps.** Writers choose a lasting key for each page and section, of a-z, 0-9, - and _. A change has up to 1,000 steps in up to 2 MiB, and a split up to 100 parts. A record can replace up to 100 changes. The history that a change touches has to fit in a request's 256 MiB, or it gets 500 and nothing is saved. Replacing 100 changes of the largest size doesn't fit.
 
@@ -87,6 +103,18 @@ A list has `items`, and `next` if there may be more. Pass that as `after`, and g
 | | | `broken` | Finds no page |
 | `unknown` | No page had the address then | `unknown` | Finds a page, but nothing shows whether it has what was meant |
 
+**The redirect map.** A place is an address that a page has had, or an address and anchor that a section has had. It has a link for each day on which it was in use, up to the map's day. Recorded links play no part. A place is listed if one of its links isn't intact, with its `address`, `anchor`, `targets`, `choice` and the first `action` that fits.
+
+| `action` | When | `targets` |
+|-|-|-|
+| `in_use` | It has a page or, with an anchor, a section on the map's day | Its links' successors, except itself |
+| `gone` | All its links are gone | None |
+| `redirect` | All are found at the same successor | That successor |
+| `choose` | Some successors are shared by all its links | Only those |
+| `conflict` | Otherwise | All its links' successors |
+
+A browser keeps its anchor across a redirect. So an anchor's `redirect` is left out if the anchor is unchanged and its address redirects to the same page, and its `gone` is left out if its address is `gone`. Items and targets are in byte order of address and then anchor, with no anchor first. With a choice, each of a place's links resolves as a recorded link with that choice would. It binds only that place, and not its address's anchors, /resolve or a recorded link.
+
 ## What's proved and what's tested
 The numbers are those of the rules in NOTES.md.
 
@@ -100,6 +128,12 @@ The numbers are those of the rules in NOTES.md.
 7. A link is broken just when the steps put no page at its address, whenever it was cited.
 8. A link counts as harmed on any day when the steps put a page at its address without the plan and none with it, whenever it was cited.
 
+**Proved, for the redirect map** of a given timeline, addresses and choices. Each item has just the action and the targets in the table above, going by its place's links of every day, though the code resolves only a few of them.
+
+10. A redirect leads to one of the successors of each of its place's links, and a reader finds that page there, with the section that was meant. If the place has no choice, it's each link's only successor, and otherwise the only one that the choice leaves.
+11. A place is `in_use` just when it's in use, if it's listed, and every target is in use.
+12. Every place at those addresses with a link that isn't intact has an item, or its address's item gives the same result. No other place has one.
+
 **Proved, for every route (rule 5).** Steps are put in force only if they're dated today or earlier, or if they're those of a proposal that the same transaction has read, found to be ahead of its day, and marked as approved. Proposing puts nothing in force, and dates every step for the plan's day. These proofs see which functions are called, and not what their SQL does.
 
 **Checked by Postgres on every write.** It refuses a second page at an address, an approved plan with no approver, and a change that has steps in force without being recorded or approved, or the other way round.
@@ -107,9 +141,10 @@ The numbers are those of the rules in NOTES.md.
 **Only tested:**
 - That valid steps are accepted, and that a successor always has an address. The proofs don't rule out a refusal or a panic.
 - Saving steps and choices, and loading the part of the history that a request needs.
-- Roles, including that only an editor approves a plan or makes, changes or erases a choice (rule 9), and that a choice has to be one of several successors when it's made.
+- Roles, including that only an editor approves a plan or makes, changes or erases a choice (rule 9), and that a choice has to be one of a link's several successors, or of a place's `choose` targets, when it's made.
 - That each route goes by today's date in UTC, and that a withdrawal undoes a change.
 - Which links a report examines and lists, which steps a plan is compared with, and on which days. So it's only tested that each link that isn't intact is in exactly one of changed-meaning, broken and unknown (rule 7), and that a plan's report finds every harmed link (rules 6 and 8).
+- Which addresses and choices a redirect map is given, that it ignores plans that aren't due, its order, that nothing in it comes twice, that an anchor is left out whenever its address gives the same result, and the file's lines.
 - The filters and limits on lists.
 
 Random histories and choices are compared with a plain day-by-day model, both in memory and through the whole server. There the days go by, while plans are approved, left waiting, come due and are withdrawn. test/large_site.py races two copies of the built program, and sends them a large site and the largest requests.
@@ -120,7 +155,10 @@ Random histories and choices are compared with a plain day-by-day model, both in
 | names, steps | What writers send |
 | register, lineage, site | The timeline, and the checks that steps agree |
 | follow, condition, resolve, impact | What a link meant, where that went, and what a plan would do to it |
+| places, redirect_map | Where all of a place's links lead, and what a web server can do about it |
 | history, database | Storing the steps, and loading the part that a request needs |
-| changes, links, lookup, reports, accounts | The routes |
+| changes, links, lookup, reports, redirects, place_choices, accounts | The routes |
 | effects, site_specs | What the claims mean by a step, and by a timeline that's built from steps |
+| place_specs, map_specs | What they mean by a place's links, and by a map that's right |
 | guarantees, timing | Proofs of the rules, from the steps to an answer |
+| citing_days, map_guarantees | Proofs that links of different days lead the same way, and of the map's rules |
