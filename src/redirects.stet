@@ -10,7 +10,6 @@ import ./access { Reader }
 import ./calendar
 import ./history
 import ./names { Address }
-import ./places { Place }
 import ./place_choices
 import ./redirect_map { Item }
 
@@ -69,6 +68,7 @@ fn list_items(_: Reader, edit tx: Tx, day: Day, filter: Filter, cursor: Cursor) 
 }
 
 // Every batch is read from the same snapshot, and only one batch's history is in memory at a time.
+// No sections are loaded, so no item has an anchor.
 fn send_file(_: Reader, edit tx: Tx, day: Day) -> http.Response {
   on = day.checked()
   var file = "", after: Address? = none
