@@ -1,5 +1,8 @@
 # Notes
 
+## Open question
+- Should an unrecorded anchor be carried to a successor where a recorded section now has it? Say /c#install was cited, and c was then merged into d, which has its own section at install. "Keep the anchor that was cited" makes no exception, but /d#install would send readers to a stranger, against rule 2. So that successor has no anchor. The same goes for a section that's added at the anchor on the cited page itself, since nothing shows that it's the heading that was cited. If it is, date its `add_section` from when the heading was first there.
+
 ## Rules that must always hold
 1. An address belongs to at most one page on any day, and an anchor on a page to at most one section.
 2. A link leads to the content that was at its address when it was cited, and never to a stranger that took the address later.
@@ -13,6 +16,8 @@
 10. A redirect is right for every one of its place's links, whatever day it was cited: it leads to that link's only successor, or follows an editor's choice among its successors.
 11. A place that's in use is never redirected or called gone, and every target is in use, so there are no chains or loops.
 12. Every place with a link that isn't intact has an item in the redirect map, unless its address's item already gives the same result.
+13. A link to an unrecorded anchor, which is one that no section had when it was cited, has the successor pages and the outcome of a link to its whole page. Carrying its anchor changes neither those nor its condition.
+14. A link to an unrecorded anchor is never given any anchor but the one that it cited.
 
 ## Other rules
 - An address is a path, with no host, query, empty segment or dot segment. A trailing slash and the way it's escaped make no difference, but case does. Addresses and anchors have up to 1,000 bytes once escaped.
@@ -27,6 +32,7 @@
 - A link to a whole page follows that page's merges and splits, and not its sections. It's intact even if every section has moved away, and gone if the page is then retired.
 - If a link's address had no page when it was cited, the service doesn't guess at an earlier or a later holder. The link has no `meant` and no successors. Its condition is unknown while a page has the address, and broken while none does.
 - If no section had a link's anchor when it was cited, it's followed and judged as a link to the whole page, and `meant.section` is null. But where it would be intact, and a recorded section now has that anchor at its address, its condition is unknown.
+- An unrecorded anchor is carried to each successor, except one where a recorded section has it, or may have it after a split, on the day of the answer. A section that had it there only on earlier days makes no difference.
 - A link to a page whose heir has its address is intact, and so is a link to a page that another was merged into.
 - Nothing can be cited, or recorded as having happened, after today in UTC.
 - What has already happened needs no approval, even a merge or a split. Only a restructuring, which is dated after today, waits for an editor.
@@ -40,4 +46,4 @@
 - If a split of a chosen page is recorded after the choice, but dated no later, and the page carries on, the link stays with that page. An editor can choose again.
 - A section that may be on any part of a split has a place on each of them, and each is in use.
 - A place's choice is kept until an editor replaces or deletes it, even if it lapses or the place is used again. It doesn't bind the place's links from after its day. If it makes all of the place's links intact, or gives an anchor the same redirect as its address, no item shows it.
-- The redirect map examines only the addresses that a page has had by the map's day, so a later plan doesn't move `next`.
+- The redirect map examines only the addresses that a page has had by the map's day, so a later plan doesn't move `next`, which is an opaque token.
