@@ -189,8 +189,10 @@ fn pages_named(steps: [Step]) -> List<PageKey> {
 pub fn cited_by(edit tx: Tx, citations: [Citation]) -> Scope {
   pages = holders(edit tx, citations.map(citation => citation.address))
   anchors = citations.filter_map(citation => citation.anchor)
-  sections = if anchors.is_empty() { [] } else { sections_at(edit tx, pages, anchors) }
-  Scope { pages, sections }
+  if anchors.is_empty() { return Scope { pages, sections: [] } }
+
+  // Whether an unrecorded anchor is carried to a successor depends on the sections there.
+  Scope { pages, sections: sections_at(edit tx, with_descendants(edit tx, pages), anchors) }
 }
 
 // Everything that these steps could disagree with. A section can be carried to any descendant of

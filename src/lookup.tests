@@ -2,6 +2,7 @@ import keys
 import server/scenarios { anonymous, kill, start }
 import ./sample { add_section, merge, move_section, publish, rename, split }
 import ./scene { admin, join, record, with_server }
+import ./steps { Step }
 
 with scenarios, Keys, keys.KeyChecks = scene.test_keys()
 
@@ -46,6 +47,24 @@ test "a section that a merge carried is followed from its new page" {
     reply = admin().get("/resolve?address=/b&anchor=tls&cited_on=2020-01-15")
     expect reply.json_at("meant") == `{"page":"b","section":"tls"}`
     expect reply.json_at("successors") == `[{"page":"c","address":"/c","anchor":"https"}]`
+  })
+}
+
+test "an unrecorded anchor isn't carried to a stranger's section, however that got there" {
+  with_server(() => {
+    stranger: List<Step> = each(
+      [add_section(0, "other", "d", "install")],
+      [add_section(0, "other", "e", "install"), merge(20, "e", "d")],
+      [add_section(0, "other", "e", "setup"), move_section(20, "other", "d", "install")],
+    )
+
+    pages: List<Step> = [publish(0, "c", "/c"), publish(0, "d", "/d"), publish(0, "e", "/e")]
+    expect record(admin(), pages + [merge(10, "c", "d")]).status() == 201
+    path = "/resolve?address=/c&anchor=install&cited_on=2020-01-02"
+    expect admin().get(path).text_at("successors.0.anchor") == "install"
+
+    expect record(admin(), stranger).status() == 201
+    expect admin().get(path).json_at("successors") == `[{"page":"d","address":"/d","anchor":null}]`
   })
 }
 

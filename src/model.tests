@@ -163,7 +163,17 @@ pub fn Model.answer(self, target: Str, cited: Int, today: Int, choice: Choice? =
     "broken"
   }
 
+  if section is none and target.cut('#').1 is some(anchor) {
+    return Answer { homes: homes.map(home => now.with_heading(home, anchor)), condition, shown }
+  }
+
   Answer { homes, condition, shown }
+}
+
+// A reader is sent to an unrecorded heading, unless they'd land on a recorded section.
+fn Picture.with_heading(self, path: Str, anchor: Str) -> Text {
+  target = "{path}#{anchor}"
+  if @find(target)?.section is none { target } else { path }
 }
 
 // ## The redirect map

@@ -4,7 +4,7 @@ import time { Date }
 import ./condition { Condition }
 import ./follow { Citation, Content, Whereabouts }
 import ./names { Address, Anchor, PageKey }
-import ./site { Site }
+import ./site { Site, Spot }
 
 pub type Outcome =
   | found      // It has one home.
@@ -12,6 +12,7 @@ pub type Outcome =
   | gone       // It has been taken off the site.
   | unknown    // No page had the address when it was cited.
 
+// With no anchor, it's the whole page.
 pub data Home { page: PageKey, address: Address, anchor: Anchor? }
 pub Home is Json { writes_null = true }
 
@@ -44,7 +45,7 @@ pub fn resolve(site: Site, citation: Citation, today: Date) -> Resolution {
 
   day = today.day_number()
   found = follow.whereabouts(site, citation, today)
-  successors = if found is some(places) { homes(site, places, day) } else { [] }
+  successors = if found is some(places) { homes(site, citation, places, day) } else { [] }
   Resolution {
     outcome: if found is none { :unknown } else { outcome_of(successors.size) },
     meant: follow.meaning(site, citation),
@@ -68,12 +69,19 @@ table outcome_of(successors: Size) -> Outcome {
   else => :ambiguous
 }
 
-fn homes(site: Site, found: Whereabouts, day: Int) -> List<Home> {
+fn homes(site: Site, citation: Citation, found: Whereabouts, day: Int) -> List<Home> {
   claim lists_exactly(result, found)
   claim every home in result { site.has_stay(home.page, home.address, day) }
 
   found.pages.keys().sorted().map(page => {
     address = site.address_of(page, day) else panic("a page only ends by handing over to live ones")
-    Home { page, address, anchor: found.anchor }
+    Home { page, address, anchor: found.anchor else carried_anchor(site, citation, page, day) }
   })
+}
+
+// An anchor that no section had when it was cited goes along with its page. But where a section has
+// it now, it would take readers to that section, which isn't known to be what was cited.
+fn carried_anchor(site: Site, citation: Citation, page: PageKey, day: Int) -> Anchor? {
+  anchor = try citation.anchor
+  if site.anchors.holder(Spot { page, anchor }, day) is none { anchor } else { none }
 }

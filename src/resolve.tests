@@ -97,8 +97,27 @@ test "a reused anchor means the section that had it then" {
   expect answer(steps, "/guide#install", 20, 99) == "found /guide#install"
 }
 
-test "an anchor that no section had is followed as its page" {
-  expect answer(split_guide(["a", "b"]), "/guide#unheard-of", 0, 99) == "ambiguous /a /b"
+test "an anchor that no section had is followed as its page, and carried along" {
+  expect answer(split_guide(["a", "b"]), "/guide#unheard-of", 0, 99)
+    == "ambiguous /a#unheard-of /b#unheard-of"
+  expect answer(split_guide(["guide", "b"]), "/guide#unheard-of", 0, 99)
+    == "ambiguous /b#unheard-of /guide#unheard-of"
+
+  // These sections had left their anchors by the day that they were cited.
+  expect answer(split_guide(["guide", "b"]), "/guide#install", 10, 99) == "found /guide#install"
+  expect answer(split_guide(["guide", "b"]), "/guide#news", 10, 99) == "found /guide#news"
+}
+
+test "an unrecorded anchor is left off a successor just while a section has it there" {
+  steps = split_guide(["a", "b"]) + [remove_section(20, "install")]
+  expect answer(steps, "/guide#setup", 0, 9) == "found /guide#setup"
+  expect answer(steps, "/guide#setup", 0, each(10, 19)) == "ambiguous /a#setup /b"
+  expect answer(steps, "/guide#setup", 0, 20) == "ambiguous /a#setup /b#setup"
+}
+
+test "an unrecorded anchor is left off a part of a split that may have a section there" {
+  steps = split_guide(["a", "b"]) + [publish(0, "c", "/c"), merge(5, "c", "guide")]
+  expect answer(steps, "/c#faq", 0, 99) == "ambiguous /a /b"
 }
 
 // Each step has to be accepted just if the model accepts it.
