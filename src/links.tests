@@ -69,6 +69,30 @@ test "an editor chooses among one link's successors, and can think again" {
   })
 }
 
+test "an unrecorded anchor is kept through a split and an editor's choice" {
+  scene.with_few_sections(() => {
+    id = cite("/e#install", sample.day_of("2020-06-01"))
+    for path in ["/links", "/reports/ambiguous", "/reports/broken"] {
+      expect listed(path) == [id]
+      expect scene.summary(admin().get(path).json_at("items.0.resolution"))
+        == "broken ambiguous /f#install /g#install"
+    }
+
+    expect scene.choose(join("eve", "editor"), id, "g").status() == 204
+    expect scene.summary(admin().get("/links/{id}").json_at("resolution"))
+      == "broken found /g#install"
+  })
+}
+
+test "a carried anchor is spelled as its link's is" {
+  scene.with_few_sections(() => {
+    body = `{"source":"blog","address":"/b","anchor":"café","cited_on":"2020-06-01"}`
+    link = admin().get("/links/{admin().post("/links", body).int_at("id")}")
+    expect link.text_at("anchor") == "caf%C3%A9"
+    expect link.text_at("resolution.successors.0.anchor") == "caf%C3%A9"
+  })
+}
+
 test "only an editor deletes a link that shows a choice, even a lapsed one" {
   with_server(() => {
     split_id = split_guide()

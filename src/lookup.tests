@@ -1,7 +1,7 @@
 import keys
 import server/scenarios { anonymous, kill, start }
 import ./sample { add_section, merge, move_section, publish, rename, split }
-import ./scene { admin, join, record, with_server }
+import ./scene { admin, join, record, summary, with_server }
 import ./steps { Step }
 
 with scenarios, Keys, keys.KeyChecks = scene.test_keys()
@@ -47,6 +47,29 @@ test "a section that a merge carried is followed from its new page" {
     reply = admin().get("/resolve?address=/b&anchor=tls&cited_on=2020-01-15")
     expect reply.json_at("meant") == `{"page":"b","section":"tls"}`
     expect reply.json_at("successors") == `[{"page":"c","address":"/c","anchor":"https"}]`
+  })
+}
+
+fn resolved(target: Str) -> Text {
+  admin().get("/resolve?address={target.replace("#", "&anchor=")}&cited_on=2020-06-01").body
+}
+
+test "an unrecorded anchor is kept on a page that never moved, and through renames and merges" {
+  scene.with_few_sections(() => {
+    expect resolved("/a#install")
+      == `{"outcome":"found","meant":{"page":"a","section":null},"successors":[{"page":"a","address":"/a2","anchor":"install"}],"condition":"broken","shown":null}`
+    expect summary(resolved("/a")) == "broken found /a2"
+    expect summary(resolved("/b#install")) == "intact found /b#install"
+    expect summary(resolved("/b#caf%c3%a9")) == "intact found /b#caf%C3%A9"
+
+    moved = move_section(sample.day_of("2022-01-01"), "auth", "b", "login")
+    expect record(admin(), [moved]).status() == 201
+    expect summary(resolved("/a#auth")) == "broken found /b#login"
+    expect summary(resolved("/a#install")) == "broken found /a2#install"
+
+    expect summary(resolved("/c#install")) == "broken found /d2#install"
+    expect summary(resolved("/h#install")) == "broken gone"
+    expect summary(resolved("/nowhere#install")) == "broken unknown"
   })
 }
 

@@ -63,6 +63,28 @@ test "the map sends each old place straight to its present home" {
   })
 }
 
+test "an unrecorded anchor is nowhere in the map or the file" {
+  scene.with_few_sections(() => {
+    happen([move_section(new_year(2022), "auth", "b", "login")])
+    cited = sample.day_of("2020-06-01")
+    expect scene.choose(admin(), scene.cite("/e#install", cited), "g").status() == 204
+    _ = scene.cite("/b#install", cited)
+    expect scene.propose(admin(), [rename(new_year(2040), "b", "/b2")]).status() == 201
+
+    expect lines() == [
+      "/a redirect /a2",
+      "/a#auth redirect /b#login",
+      "/a2#auth redirect /b#login",
+      "/c redirect /d2",
+      "/d redirect /d2",
+      "/e choose /f /g",
+      "/h gone",
+    ]
+
+    expect file() == "/a /a2 301\n/c /d2 301\n/d /d2 301\n"
+  })
+}
+
 test "the file has a line for each redirect of a whole address" {
   with_site(() => {
     expect anonymous().get("/redirects/file").status() == 401

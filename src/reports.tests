@@ -274,6 +274,25 @@ test "a link isn't intact once a later section has its anchor" {
   })
 }
 
+test "both sides of a plan's report keep an unrecorded anchor" {
+  scene.with_few_sections(() => {
+    (_, link) = (cite("/e#install", day_of("2020-06-01")), cite("/b#install", day_of("2020-06-01")))
+    report = scene.whole_list("/changes/{plan([rename(day_of("2040-01-01"), "b", "/b2")])}/impact")
+    expect scene.ids_in(report) == [link]
+    expect scene.summary(report.json_at("items.0.without_plan")) == "intact found /b#install"
+    expect scene.summary(report.json_at("items.0.resolution")) == "broken found /b2#install"
+  })
+}
+
+test "a plan's report doesn't carry an anchor to a section that the plan would put in its way" {
+  scene.with_few_sections(() => {
+    _ = cite("/b#auth", 0)
+    report = scene.whole_list("/changes/{plan([merge(first_day + 7, "b", "a")])}/impact")
+    expect scene.summary(report.json_at("items.0.without_plan")) == "intact found /b#auth"
+    expect scene.summary(report.json_at("items.0.resolution")) == "broken found /a2"
+  })
+}
+
 test "every list of links keeps to its limit, and loses nothing by it" {
   with_server(() => {
     pages: List<Step> = [publish(0, "a", "/a"), publish(0, "b", "/b"), publish(0, "c", "/c")]

@@ -8,6 +8,7 @@ import ./database
 import ./follow { Choice }
 import ./main
 import ./model { MapItem }
+import ./names { PageKey }
 import ./sample
 import ./steps { Step }
 
@@ -37,6 +38,26 @@ pub fn join(name: Str, role: Str) -> TestClient {
 
 pub fn record(client: TestClient, steps: [Step], replaces: [Int] = []) -> Reply {
   client.post("/records", json.object().put("steps", steps).put("replaces", replaces).finish())
+}
+
+// Pages a to h, at /a to /h, with just one recorded section. Most of them have moved since 2020.
+pub fn with_few_sections(scene: fn()) {
+  with_server(() => {
+    pages: List<PageKey> = ["a", "b", "c", "d", "e", "f", "g", "h"]
+    expect record(admin(), pages.map(page => sample.publish(0, page, "/{page}"))).status() == 201
+
+    day = sample.day_of("2021-01-01")
+    expect record(admin(), [
+      sample.add_section(0, "auth", "a", "auth"),
+      sample.rename(day, "a", "/a2"),
+      sample.merge(day, "c", "d"),
+      sample.rename(sample.day_of("2022-01-01"), "d", "/d2"),
+      sample.split(day, "e", ["f", "g"]),
+      sample.retire(day, "h"),
+    ]).status() == 201
+
+    scene()
+  })
 }
 
 // Records a link to a path, with or without a # and an anchor, and returns its id.
@@ -101,6 +122,13 @@ pub fn clear_choice_for(client: TestClient, target: Str) -> Reply {
 fn place_in(node: json.Node) -> Text {
   anchor = node.at("anchor").opt_text().map(text => "#{text}") else ""
   "{node.at("address").text()}{anchor}"
+}
+
+// A resolution's condition, outcome and successors, in a line.
+pub fn summary(resolution: Str) -> Text {
+  found = json.parse(resolution)
+  words: List<Text> = [found.at("condition").text(), found.at("outcome").text()]
+  (words + found.at("successors").items().map(home => place_in(home))).join(" ")
 }
 
 // The redirect map's items, following `next` to the end.
