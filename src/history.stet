@@ -191,8 +191,10 @@ pub fn cited_by(edit tx: Tx, citations: [Citation]) -> Scope {
   anchors = citations.filter_map(citation => citation.anchor)
   if anchors.is_empty() { return Scope { pages, sections: [] } }
 
-  // Whether an unrecorded anchor is carried to a successor depends on the sections there.
-  Scope { pages, sections: sections_at(edit tx, with_descendants(edit tx, pages), anchors) }
+  // Whether an unrecorded anchor is carried to a successor depends on the sections there. With the
+  // whole family in the scope, `load` needn't walk a long lineage a second time.
+  family = with_descendants(edit tx, pages)
+  Scope { pages: family, sections: sections_at(edit tx, family, anchors) }
 }
 
 // Everything that these steps could disagree with. A section can be carried to any descendant of

@@ -214,6 +214,31 @@ def largest_answers():
         ok("DELETE", f"/links/{ids[0]}")
 
 
+def unrecorded_anchors():
+    """These links go through the widest split, and into the end of the long lineage."""
+    def cite(address, anchor):
+        link = {"source": "a blog", "address": address, "anchor": anchor, "cited_on": "2010-01-01"}
+        return ok("POST", "/links", link)["id"]
+
+    def carried(links):
+        return [[home["anchor"] for home in link["resolution"]["successors"]] for link in links]
+
+    longest = "u" * 1000
+    ids = [cite("/wide", longest) for _ in range(500)]
+    with timed("carry the longest anchor to the largest answers, a few at a time"):
+        links = whole_list("/reports/ambiguous", "&limit=50", after=ids[0] - 1)
+    assert carried(links) == [[longest] * 298] * 500
+
+    # The lineage's sections have the first half of these anchors.
+    record([step("2010-01-01", "publish", page="aside", address="/aside"),
+            step("2011-01-01", "merge", page="aside", into="m900")])
+    anchors = [f"k{k}" for k in range(MAX_STEPS - 250, MAX_STEPS + 250)]
+    ids = [cite("/aside", anchor) for anchor in anchors]
+    with timed("keep anchors off the sections of a long lineage"):
+        links = whole_list("/links", after=ids[0] - 1)
+    assert carried(links) == [[None] * 100] * 250 + [[anchor] * 100 for anchor in anchors[250:]]
+
+
 def much_split_page():
     """A page gives up a new part on each of 1,000 days, and is then renamed."""
     parts = [f"issue{n}" for n in range(MAX_STEPS)]
@@ -273,6 +298,7 @@ try:
     long_lineage()
     dwindling_parts()
     largest_answers()
+    unrecorded_anchors()
     much_split_page()
     tangled_map()
 finally:
