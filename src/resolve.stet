@@ -3,7 +3,7 @@ import json { Json }
 import time { Date }
 import ./condition { Condition }
 import ./follow { Citation, Content, Whereabouts }
-import ./names { Address, Anchor, PageKey }
+import ./names { Address, Anchor, PageKey, SectionKey }
 import ./site { Site, Spot }
 
 pub type Outcome =
@@ -40,6 +40,7 @@ pub fn resolve(site: Site, citation: Citation, today: Date) -> Resolution {
 
   claim match follow.whereabouts(site, citation, today) {
     some(found) => lists_exactly(result.successors, found)
+      and has_right_anchors(result.successors, site, citation, found, today.day_number())
     none => result.successors.is_empty()
   }
 
@@ -57,10 +58,29 @@ pub fn resolve(site: Site, citation: Citation, today: Date) -> Resolution {
 
 pub spec fn lists_exactly(homes: [Home], found: Whereabouts) -> Bool {
   homes.size == found.pages.size
-    and (every home in homes { found.pages.has(home.page) and home.anchor == found.anchor })
+    and (every home in homes { found.pages.has(home.page) })
     and every page in found.pages {
       any home in homes { home.page == page }
     }
+}
+
+// A section has its own anchor. Any other link has the one that it cited, if no section has that.
+pub spec fn has_right_anchors(
+  homes: [Home],
+  site: Site,
+  citation: Citation,
+  found: Whereabouts,
+  day: Int,
+) -> Bool {
+  every home in homes {
+    if found.anchor is none and citation.anchor is some(anchor) {
+      spot = Spot { page: home.page, anchor }
+      is_taken = any section: SectionKey { site.anchors.holds(spot, section, day) }
+      if is_taken { home.anchor is none } else { home.anchor == anchor }
+    } else {
+      home.anchor == found.anchor
+    }
+  }
 }
 
 table outcome_of(successors: Size) -> Outcome {
@@ -71,6 +91,7 @@ table outcome_of(successors: Size) -> Outcome {
 
 fn homes(site: Site, citation: Citation, found: Whereabouts, day: Int) -> List<Home> {
   claim lists_exactly(result, found)
+  claim has_right_anchors(result, site, citation, found, day)
   claim every home in result { site.has_stay(home.page, home.address, day) }
 
   found.pages.keys().sorted().map(page => {

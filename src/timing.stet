@@ -7,7 +7,7 @@ import ./follow { Citation, Whereabouts }
 import ./lineage { Handover, Lineage }
 import ./names { Address, Anchor, PageKey, SectionKey }
 import ./register { no_end }
-import ./resolve { Home, Resolution, lists_exactly, resolve }
+import ./resolve { Home, Resolution, has_right_anchors, lists_exactly, resolve }
 import ./site { Placement, Site, Spot }
 import ./steps { Step }
 
@@ -46,12 +46,12 @@ pub proof fn a_plan_waits_for_its_day(
   if follow.whereabouts(plain, citation, today) is some(one)
       and follow.whereabouts(planned, citation, today) is some(other) {
     prove every ours: List<Home>, theirs: List<Home> {
-      if lists(plain, one, day, ours) and lists(planned, other, day, theirs) {
+      if lists(plain, citation, one, day, ours) and lists(planned, citation, other, day, theirs) {
         are_same_homes(ours, theirs)
       }
     } by {
-      homes_carry_over(plain, planned, day, one, other, ours, theirs)
-      homes_carry_over(planned, plain, day, other, one, theirs, ours)
+      homes_carry_over(plain, planned, citation, day, one, other, ours, theirs)
+      homes_carry_over(planned, plain, citation, day, other, one, theirs, ours)
     }
   }
 }
@@ -214,25 +214,37 @@ proof fn whereabouts_agree(a: Site, b: Site, citation: Citation, today: Date) {
   }
 }
 
-spec fn lists(site: Site, found: Whereabouts, day: Int, homes: [Home]) -> Bool {
+spec fn lists(site: Site, citation: Citation, found: Whereabouts, day: Int, homes: [Home]) -> Bool {
   lists_exactly(homes, found)
+    and has_right_anchors(homes, site, citation, found, day)
     and every home in homes { site.has_stay(home.page, home.address, day) }
 }
 
 proof fn homes_carry_over(
   a: Site,
   b: Site,
+  citation: Citation,
   day: DayNumber,
   one: Whereabouts,
   other: Whereabouts,
   ours: [Home],
   theirs: [Home],
 ) {
-  require agree(a, b, day), one == other, lists(a, one, day, ours), lists(b, other, day, theirs)
+  require agree(a, b, day),
+    one == other,
+    lists(a, citation, one, day, ours),
+    lists(b, citation, other, day, theirs)
   claim every home in ours { theirs.has(home) }
 
   prove every home in ours {
     other.pages.has(home.page) and b.has_stay(home.page, home.address, day)
+  }
+
+  prove every section: SectionKey, spot: Spot {
+    a.anchors.holds(spot, section, day) == b.anchors.holds(spot, section, day)
+  } by {
+    anchors_carry_over(a, b, day, section, spot, day)
+    anchors_carry_over(b, a, day, section, spot, day)
   }
 
   prove every home in ours {
