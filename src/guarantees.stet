@@ -2,12 +2,13 @@
 // claims the `is_built_from` that each requires. Loading the steps from the database is only
 // tested.
 import time { Date }
+import ./citing_days
 import ./effects { day_of, is_at }
 import ./follow { Citation }
 import ./impact
 import ./lineage
 import ./names { Address, PageKey, SectionKey }
-import ./resolve { resolve }
+import ./resolve { Home, resolve }
 import ./site { Placement, Site, Spot }
 import ./steps { Step }
 
@@ -57,6 +58,50 @@ pub proof fn anchors_are_as_recorded(site: Site, steps: [Step], citation: Citati
             citation.cited_on.day_number(),
           ))
     }
+  }
+}
+
+// Rule 2: a reader who follows a successor's anchor lands on no section but the one that was meant.
+pub proof fn no_anchor_leads_to_a_stranger(
+  site: Site,
+  steps: [Step],
+  citation: Citation,
+  today: Date,
+  home: Home,
+) {
+  spec cited = citation.cited_on.day_number()
+  spec day = today.day_number()
+
+  require site.is_built_from(steps), cited <= day
+
+  claim if resolve(site, citation, today) returns answer
+      and answer.successors.has(home)
+      and home.anchor is some(anchor) {
+    every section: SectionKey {
+      site.may_be_at(section, Spot { page: home.page, anchor }, day)
+        == (answer.meant?.section == section)
+    }
+  }
+
+  prove every spot: Spot, a: SectionKey, b: SectionKey {
+    if site.may_be_at(a, spot, day) and site.may_be_at(b, spot, day) { a == b }
+  } by {
+    prove site.anchors.holds(spot, a, day) == site.may_be_at(a, spot, day)
+    prove site.anchors.holds(spot, b, day) == site.may_be_at(b, spot, day)
+  }
+
+  if follow.meaning(site, citation) is some(meant)
+      and meant.section is some(section)
+      and citation.anchor is some(anchor)
+      and follow.may_have(site, meant, cited, none, day, home.page) {
+    citing_days.a_section_is_where_it_is_followed_to(
+      site,
+      section,
+      Spot { page: meant.page, anchor },
+      cited,
+      day,
+      home.page,
+    )
   }
 }
 
@@ -186,4 +231,46 @@ pub proof fn killing_a_link_harms_it(
 
 spec fn opens_a_page(steps: [Step], address: Address, day: Int) -> Bool {
   any page: PageKey { is_at(steps, page, address, day) }
+}
+
+// Rule 13: a link to an unrecorded anchor leads to the same pages as one to its whole page. It has
+// the same condition too, but for being unknown where a section has come to its anchor.
+pub proof fn an_unrecorded_anchor_follows_its_page(
+  site: Site,
+  steps: [Step],
+  citation: Citation,
+  today: Date,
+) {
+  require site.is_built_from(steps)
+  claim if resolve(site, citation, today) returns answer
+      and resolve(site, Citation { ..citation, anchor: none }, today) returns whole
+      and answer.meant?.section is none {
+    is_doubted = whole.condition is :intact and answer.shown?.section is not none
+    answer.outcome == whole.outcome
+      and answer.condition == (if is_doubted { :unknown } else { whole.condition })
+      and every page: PageKey {
+        (any home in answer.successors { home.page == page })
+          == any home in whole.successors { home.page == page }
+      }
+  }
+}
+
+// Rule 14: a link that meant no section has the anchor that it cited, if any, on each successor.
+// The one exception is a successor where a section has that anchor, and there it has none.
+pub proof fn an_unrecorded_anchor_is_kept(
+  site: Site,
+  steps: [Step],
+  citation: Citation,
+  today: Date,
+) {
+  require site.is_built_from(steps)
+  claim if resolve(site, citation, today) returns answer and answer.meant?.section is none {
+    every home in answer.successors {
+      is_taken = citation.anchor is some(anchor) and any section: SectionKey {
+        site.may_be_at(section, Spot { page: home.page, anchor }, today.day_number())
+      }
+
+      if is_taken { home.anchor is none } else { home.anchor == citation.anchor }
+    }
+  }
 }
