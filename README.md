@@ -103,6 +103,10 @@ A list has `items`, and `next` if there may be more. Pass that as `after`, and g
 | | | `broken` | Finds no page |
 | `unknown` | No page had the address then | `unknown` | Finds a page, but nothing shows whether it has what was meant |
 
+**Unrecorded anchors.** If no section had a link's anchor when it was cited, the link is followed and judged as one to its whole page, and its successors keep that anchor. So once /a is renamed to /a2, /a#install is found at /a2#install. It's spelled as a recorded link's `anchor` is, so café is `caf%C3%A9`. The service can't tell whether an unrecorded heading still exists, or which part of a split has it.
+
+A successor with no anchor means the whole page. That's what such a link gets on a page where a recorded section now has its anchor, since nothing shows that this section is what was cited.
+
 **The redirect map.** A place is an address that a page has had, or an address and anchor that a section has had. It has a link for each day on which it was in use, up to the map's day. Recorded links play no part. A place is listed if one of its links isn't intact, with its `address`, `anchor`, `targets`, `choice` and the first `action` that fits.
 
 | `action` | When | `targets` |
@@ -120,13 +124,18 @@ The numbers are those of the rules in NOTES.md.
 
 **Proved, for any steps that the service accepts.** The timeline that's built from them has exactly their addresses, merges, splits, retirements and section moves. From that:
 1. No address has two pages on one day, and no anchor on a page has two sections.
-2. A link means the page and the section that the steps put at its address and anchor on the day that it was cited. Each successor is listed at the address that they give it today, and no choice can send a link to a stranger.
+2. A link means the page and the section that the steps put at its address and anchor on the day that it was cited. Each successor is listed at the address that they give it today, and no choice can send a link to a stranger. If a successor has an anchor, the section that was meant is there, or no recorded section if none was meant.
 3. A section that has been moved since it was cited is found at just the page and anchor where the latest step put it, unless that page has ended since. If it has, the section keeps that anchor, and the next line covers its pages.
 4. The pages in an answer are exactly those that following the meant content one day at a time would reach, each listed once, and the answer is ambiguous just when there are several. After an editor's choice they're exactly the chosen page's successors, from the last day up to the choice on which that page had the content, unless the choice has lapsed as NOTES.md describes.
 5. Steps that are dated after today don't change a link's meaning, successors, outcome or condition, or what it shows.
 6. A link is intact just when its address shows its only successor, with the section that it meant, or no section if it meant none. It's unknown just when it shows a page but meant nothing, or shows a section on its only successor but meant the whole page. It's partial just when it shows one of several successors, with the same section if it meant one, and changed just when it shows anything else. Given the site with and without a plan, a link counts as harmed just when it would stop being intact, become broken or changed, go from found to ambiguous, become gone, or show something different while its condition is unknown on either side. Of the days that a report compares, `on` is the first on which the link is harmed.
 7. A link is broken just when the steps put no page at its address, whenever it was cited.
 8. A link counts as harmed on any day when the steps put a page at its address without the plan and none with it, whenever it was cited.
+
+And for a link to an unrecorded anchor:
+
+13. It has the same outcome and successor pages as it would with no anchor. It has the same condition too, except that it's unknown and not intact if it now shows a section.
+14. Each of its successors has the anchor that it cited, or none just when a recorded section may have that anchor there. A link with no anchor is never given one.
 
 **Proved, for the redirect map** of a given timeline, addresses and choices. Each item has just the action and the targets in the table above, going by its place's links of every day, though the code resolves only a few of them.
 
@@ -140,7 +149,7 @@ The numbers are those of the rules in NOTES.md.
 
 **Only tested:**
 - That valid steps are accepted, and that a successor always has an address. The proofs don't rule out a refusal or a panic.
-- Saving steps and choices, and loading the part of the history that a request needs.
+- Saving steps and choices, and loading the part of the history that a request needs, including the sections that have a link's anchor on its successors.
 - Roles, including that only an editor approves a plan or makes, changes or erases a choice (rule 9), and that a choice has to be one of a link's several successors, or of a place's `choose` targets, when it's made.
 - That each route goes by today's date in UTC, and that a withdrawal undoes a change.
 - Which links a report examines and lists, which steps a plan is compared with, and on which days. So it's only tested that each link that isn't intact is in exactly one of changed-meaning, broken and unknown (rule 7), and that a plan's report finds every harmed link (rules 6 and 8).
