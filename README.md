@@ -120,27 +120,33 @@ A successor with no anchor means the whole page. That's what such a link gets on
 A browser keeps its anchor across a redirect. So an anchor's `redirect` is left out if the anchor is unchanged and its address redirects to the same page, and its `gone` is left out if its address is `gone`. Items and targets are in byte order of address and then anchor, with no anchor first. With a choice, each of a place's links resolves as a recorded link with that choice would. It binds only that place, and not its address's anchors, /resolve or a recorded link.
 
 ## What's proved and what's tested
-The numbers are those of the rules in NOTES.md.
+The numbers are those of the rules in NOTES.md. The proofs go by what writers have recorded. So if a split ends a page and doesn't say where a section went, the section counts as being on every part, though a reader may find it on only one. And an intact link's unrecorded heading may no longer exist.
 
 **Proved, for any steps that the service accepts.** The timeline that's built from them has exactly their addresses, merges, splits, retirements and section moves. From that:
 1. No address has two pages on one day, and no anchor on a page has two sections.
-2. A link means the page and the section that the steps put at its address and anchor on the day that it was cited. Each successor is listed at the address that they give it today, and no choice can send a link to a stranger. If a successor has an anchor, the section that was meant is there, or no recorded section if none was meant.
-3. A section that has been moved since it was cited is found at just the page and anchor where the latest step put it, unless that page has ended since. If it has, the section keeps that anchor, and the next line covers its pages.
-4. The pages in an answer are exactly those that following the meant content one day at a time would reach, each listed once, and the answer is ambiguous just when there are several. After an editor's choice they're exactly the chosen page's successors, from the last day up to the choice on which that page had the content, unless the choice has lapsed as NOTES.md describes.
-5. Steps that are dated after today don't change a link's meaning, successors, outcome or condition, or what it shows.
-6. A link is intact just when its address shows its only successor, with the section that it meant, or no section if it meant none. It's unknown just when it shows a page but meant nothing, or shows a section on its only successor but meant the whole page. It's partial just when it shows one of several successors, with the same section if it meant one, and changed just when it shows anything else. Given the site with and without a plan, a link counts as harmed just when it would stop being intact, become broken or changed, go from found to ambiguous, become gone, or show something different while its condition is unknown on either side. Of the days that a report compares, `on` is the first on which the link is harmed.
-7. A link is broken just when the steps put no page at its address, whenever it was cited.
-8. A link counts as harmed on any day when the steps put a page at its address without the plan and none with it, whenever it was cited.
+2. A link means the page and the section that were at its address and anchor on the day that it was cited. Each successor is listed at today's address, and no choice can send a link to a stranger. A successor's anchor never opens a recorded section other than the one that was meant.
+3. A link to a section that has moved is found at just the page and anchor of its latest move. If that page has since ended, the section keeps the anchor, and rule 4 gives its pages.
+4. An answer lists exactly the pages that the meant content could have passed to, each once, and is ambiguous just when there are several. An editor's choice narrows them to the chosen page, or to wherever that has since gone, unless the choice has lapsed as NOTES.md describes.
+5. Steps that are dated after today don't change a link's resolution.
+6. A link's condition goes by the page that its address shows:
+   - It's intact just when that's its only successor, with the section that it meant, or no section if it meant none.
+   - It's partial just when that's one of several successors, with the section that it meant, if any.
+   - It's unknown just when it meant nothing, or it meant a whole page and now shows a section on its only successor.
+   - It's changed if it shows anything else.
+
+   A plan harms a link just when the link would stop being intact, become broken or changed, go from found to ambiguous, or become gone. It also harms one that would show something different, if its condition is unknown with or without the plan. Of the days that a report compares, `on` is the first with harm.
+7. A link is broken just when no page has its address, whenever it was cited.
+8. A plan harms a link on any day when its address would have a page without the plan and none with it, whenever it was cited.
 
 And for a link to an unrecorded anchor:
 
 13. It has the same outcome and successor pages as it would with no anchor. It has the same condition too, except that it's unknown and not intact if it now shows a section.
-14. Each of its successors has the anchor that it cited, or none just when a recorded section may have that anchor there. A link with no anchor is never given one.
+14. Each successor has the anchor that was cited, as the service spells it. The only exception is a successor where a recorded section has that anchor, which gets none. A link with no anchor is never given one.
 
 **Proved, for the redirect map** of a given timeline, addresses and choices. Each item has just the action and the targets in the table above, going by its place's links of every day, though the code resolves only a few of them.
 
-10. A redirect leads to one of the successors of each of its place's links, and a reader finds that page there, with the section that was meant. If the place has no choice, it's each link's only successor, and otherwise the only one that the choice leaves.
-11. A place is `in_use` just when it's in use, if it's listed, and every target is in use.
+10. A redirect leads to a successor of every one of its place's links, with the section that was meant. It's each link's only successor, or the only one that the place's choice leaves. This doesn't cover a link to an unrecorded anchor. A browser keeps that anchor across its address's redirect, and it may open another section there.
+11. A place that's listed is `in_use` just when it's in use, and every target is in use.
 12. Every place at those addresses with a link that isn't intact has an item, or its address's item gives the same result. No other place has one.
 
 **Proved, for every route (rule 5).** Steps are put in force only if they're dated today or earlier, or if they're those of a proposal that the same transaction has read, found to be ahead of its day, and marked as approved. Proposing puts nothing in force, and dates every step for the plan's day. These proofs see which functions are called, and not what their SQL does.
@@ -149,7 +155,8 @@ And for a link to an unrecorded anchor:
 
 **Only tested:**
 - That valid steps are accepted, and that a successor always has an address. The proofs don't rule out a refusal or a panic.
-- Saving steps and choices, and loading the part of the history that a request needs, including the sections that have a link's anchor on its successors.
+- That each address and anchor is given one spelling, so that /a and /a/ can't belong to different pages.
+- Saving steps and choices, and loading the part of the history that a request needs. The proofs about links and the map see only that part, so they all rely on this.
 - Roles, including that only an editor approves a plan or makes, changes or erases a choice (rule 9), and that a choice has to be one of a link's several successors, or of a place's `choose` targets, when it's made.
 - That each route goes by today's date in UTC, and that a withdrawal undoes a change.
 - Which links a report examines and lists, which steps a plan is compared with, and on which days. So it's only tested that each link that isn't intact is in exactly one of changed-meaning, broken and unknown (rule 7), and that a plan's report finds every harmed link (rules 6 and 8).
