@@ -142,6 +142,42 @@ test "a plan isn't blamed for what another change does" {
   })
 }
 
+// A resolution of a report's first link, and the page that it shows.
+fn first_item(id: Int, side: Str) -> Text {
+  report = admin().get("/changes/{id}/impact")
+  shown = report.text_at("items.0.{side}.shown.page")
+  "{scene.summary(report.json_at("items.0.{side}"))}, showing {shown}"
+}
+
+test "two plans of one day don't hide a link from each other's reports" {
+  with_server(() => {
+    pages: List<Step> = [publish(0, "a", "/a"), publish(0, "b", "/b"), publish(0, "j", "/j")]
+    expect record(admin(), pages + [add_section(0, "s", "a", "s")]).status() == 201
+
+    (cited, day) = (day_of("2020-06-01"), day_of("2040-01-01"))
+    (link, _) = (cite("/a#s", cited), cite("/b", cited))
+    moves = plan([move_section(day, "s", "b", "s")])
+    reuses = plan([rename(day, "a", "/a2"), publish(day, "z", "/a")])
+    unrelated = plan([rename(day, "j", "/j2")])
+    for approved in [moves, reuses, unrelated] {
+      expect approve(admin(), approved).status() == 200
+      for id in [moves, reuses] {
+        expect listed("/changes/{id}/impact") == [link]
+        expect admin().get("/changes/{id}/impact").text_at("items.0.on") == "2040-01-01"
+      }
+
+      expect listed("/changes/{unrelated}/impact") == []
+    }
+
+    for id in [moves, reuses] {
+      expect first_item(id, "resolution") == "changed found /b#s, showing z"
+    }
+
+    expect first_item(moves, "without_plan") == "changed found /a2#s, showing z"
+    expect first_item(reuses, "without_plan") == "changed found /b#s, showing a"
+  })
+}
+
 test "a plan has a report even if another relies on it, but not once it no longer fits" {
   with_server(() => {
     _ = record(admin(), [publish(0, "a", "/a")])
