@@ -33,6 +33,10 @@ fn World.ids(self, statuses: [Status]) -> List<Int> {
   @changes.keys().filter(id => statuses.has(@changes[id].status))
 }
 
+fn World.approved_for(self, day: Int) -> List<Int> {
+  @ids([:approved]).filter(id => @changes[id].day == day)
+}
+
 fn World.in_force(self, except: [Int] = []) -> List<Step> {
   @ids([:recorded, :approved])
     .filter(id => not except.has(id))
@@ -223,7 +227,7 @@ fn World.ways_without(self, id: Int) -> List<Model> {
   if @without([id], day) is some(plain) { return [plain] }
 
   var subsets: List<List<Int>> = [[]]
-  for other in @ids([:approved]).filter(each => each != id and @changes[each].day == day) {
+  for other in @approved_for(day).filter(each => each != id) {
     subsets += subsets.map(subset => subset + [other])
   }
 
@@ -279,6 +283,19 @@ fn World.check_changes(self) {
   }
 
   for id in @ids([:proposed, :approved]) { @check_impact(id) }
+  for day in @today + 1..=last_day { @check_nothing_breaks_unreported(day) }
+}
+
+// However a day's plans share the blame, an editor who reads all of their reports sees each link
+// that stops working on that day.
+fn World.check_nothing_breaks_unreported(self, day: Int) {
+  planned = Model.of(@in_force(), start) else panic("each change was accepted")
+  reported = @approved_for(day).flat_map(id => scene.listed("/changes/{id}/impact"))
+  for link in @links.filter(each => each.answer(planned, day - 1).condition == "intact") {
+    if ["changed", "partial", "broken"].has(link.answer(planned, day).condition) {
+      expect reported.has(link.id)
+    }
+  }
 }
 
 // Any mix of filters lists just the changes that fit them all.
@@ -352,8 +369,8 @@ fn World.with_old_links() -> World {
   world
 }
 
-fn World.schedule_at_random(edit self, edit rng: Rng, day: Int) {
-  @send(model.random_steps(edit rng, day), day)
+fn World.schedule(edit self, steps: [Step], day: Int) {
+  @send(steps, day)
   for id in @ids([:proposed]) { @approve(id) }
 }
 
@@ -363,7 +380,46 @@ test "each plan's report agrees with the model, when many plans are close togeth
     var rng = random.new(u64(seed)), world = World.with_old_links()
     for _ in 0..25 {
       day = world.today + rng.between(1, 2)
-      world.schedule_at_random(edit rng, day)
+      world.schedule(model.random_steps(edit rng, day), day)
+    }
+
+    world.check_changes()
+  })
+}
+
+// One page leaves its address, and another takes it.
+fn World.random_takeover(self, edit rng: Rng, day: Int) -> List<Step> {
+  (paths, heir) = (rng.sample(model.paths, 2), model.pick(edit rng, model.page_keys))
+  arrives = if rng.chance(0.5) {
+    sample.publish(day, heir, paths[0])
+  } else {
+    sample.rename(day, heir, paths[0])
+  }
+
+  holder = @as_of_today().content_at(paths[0], @today) else return [arrives]
+  [arrives, sample.rename(day, holder.page, paths[1])]
+}
+
+test "a busy day's reports agree with the model, and miss no link between them" (seed: Seed) {
+  set_time_limit(5m)
+  with_server(() => {
+    var rng = random.new(u64(seed)), world = World.with_old_links()
+    for _ in 0..10 {
+      past = rng.between(start, world.today)
+      world.send(model.random_steps(edit rng, past), past)
+    }
+
+    day = world.today + rng.between(1, 2)
+    for _ in 0..60 {
+      steps = if rng.chance(0.3) {
+        world.random_takeover(edit rng, day)
+      } else {
+        model.random_steps(edit rng, day)
+      }
+
+      if world.approved_for(day).size < 7 and is_sound(world.in_force() + steps) {
+        world.schedule(steps, day)
+      }
     }
 
     world.check_changes()
@@ -379,7 +435,7 @@ test "each proposal's report agrees with the model, when later plans are approve
     today = world.today
     world.send([sample.rename(today, "a", "/t"), sample.rename(today, "b", "/u")], today)
     for day in today + 2..=last_day {
-      for _ in 0..2 { world.schedule_at_random(edit rng, day) }
+      for _ in 0..2 { world.schedule(model.random_steps(edit rng, day), day) }
     }
 
     for _ in 0..20 {
