@@ -18,6 +18,7 @@
 12. Every place with a link that isn't intact has an item in the redirect map, unless its address's item already gives the same result.
 13. A link to an unrecorded anchor, which is one that no section had when it was cited, has the successor pages and the outcome of a link to its whole page. Carrying its anchor changes neither those nor its condition.
 14. A link to an unrecorded anchor is never given any anchor but the one that it cited.
+15. A link that's intact on the eve of a day's approved plans, and changed, partial or broken on that day, is in the report of at least one of them.
 
 ## Other rules
 - An address is a path, with no host, query, empty segment or dot segment. A trailing slash and the way it's escaped make no difference, but case does. Addresses and anchors have up to 1,000 bytes once escaped.
@@ -41,6 +42,7 @@
 - An account can't be removed or given another role. To shut someone out, replace their token.
 - A withdrawn change is kept, but counts as never having happened. It can't be withdrawn while another relies on it, unless a record replaces it.
 - A plan's report compares the site with and without the plan. For a proposal that's on its day and every later one, and for an approved plan it's on its own day. Other proposals don't count. It lists a link that would stop being intact, would become broken or changed, or would become ambiguous or gone. It also lists a link whose `shown` would differ, if its condition is unknown with the plan, without it, or both. Approved changes of that day that rely on the plan count as part of it. They're those that couldn't be approved again, one at a time, without it.
+- A plan's report, proposed or approved, also lists a link that's intact on the day before the plan's, isn't intact on that day with the plan, and would resolve differently on it without the plan. Its `on` is the plan's day.
 - An editor's choice for a recorded link binds that link, and not others with the same citation or the redirect map.
 - A chosen page is followed onward from the day of the choice. If it's merged away, split up or retired, the link follows that, however the step is dated. The choice is ignored, though the link still shows it, if a correction shows that the page had never been a successor by that day, or if the link's section has been placed again since the page had it.
 - If a split of a chosen page is recorded after the choice, but dated no later, and the page carries on, the link stays with that page. An editor can choose again.

@@ -165,15 +165,19 @@ fn World.act_at_random(edit self, edit rng: Rng) {
   }
 }
 
-fn harmed_links(before: Model, after: Model, links: [Cited], day: Int) -> List<Int> {
+fn harmed_links(before: Model, after: Model, links: [Cited], plan_day: Int, day: Int) -> List<Int> {
   harmed = links.filter(link => {
     (was, now) = (link.answer(before, day), link.answer(after, day))
     is_worse = now.condition != was.condition
       and (was.condition == "intact" or now.condition == "changed" or now.condition == "broken")
 
     is_unknown = was.condition == "unknown" or now.condition == "unknown"
+    breaks_that_day = day == plan_day
+      and link.answer(after, day - 1).condition == "intact"
+      and now.condition != "intact"
 
     is_worse
+      or (breaks_that_day and was != now)
       or (is_unknown and was.shown != now.shown)
       or (was.homes.size == 1 and now.homes.size > 1)
       or (was.homes.size > 0 and now.homes.is_empty())
@@ -197,7 +201,7 @@ fn World.check_impact(self, id: Int) {
     plain = Model.of(others, start) else panic("those were accepted")
     var first_harmed = Map<Int, Int>()
     for day in @today..=last_day {
-      for link in harmed_links(plain, after, @links, day) {
+      for link in harmed_links(plain, after, @links, change.day, day) {
         if not first_harmed.has(link) { first_harmed[link] = day }
       }
     }
@@ -211,7 +215,8 @@ fn World.check_impact(self, id: Int) {
     return
   }
 
-  reports = @ways_without(id).map(before => harmed_links(before, after, @links, change.day))
+  reports =
+    @ways_without(id).map(before => harmed_links(before, after, @links, change.day, change.day))
   expect reports.has(scene.listed(path))
 }
 

@@ -9,6 +9,7 @@ import server/verbs { Verbs }
 import ./access { Reader }
 import ./calendar
 import ./changes
+import ./condition
 import ./history
 import ./impact
 import ./links { Link, LinkView }
@@ -68,8 +69,9 @@ fn list_links(edit tx: Tx, cursor: Cursor, is_wanted: fn(Resolution) -> Bool) ->
   })
 }
 
-// The two sites are compared on each of the days, in order.
-data Forecast { without_plan: Site, with_plan: Site, days: List<Date> }
+// The two sites are compared on each of the days, in order. The first is the plan's own, and `eve`
+// is the day before that.
+data Forecast { without_plan: Site, with_plan: Site, eve: Date, days: List<Date> }
 
 // `on` is the first day of the harm. The link's own resolution is for that day, with the plan in
 // force.
@@ -106,6 +108,7 @@ fn list_harmed(_: Reader, edit tx: Tx, id: Int, cursor: Cursor) -> Listing<Harme
     forecast = Forecast {
       without_plan: history.site_with(edit tx, scope, [], except: later + reliant + [id]),
       with_plan: history.site_with(edit tx, scope, plan, except: [id]),
+      eve: on.plus_days(-1) else panic("a plan's day is after today"),
       days,
     }
 
@@ -126,7 +129,8 @@ fn harm_to(link: Link, forecast: Forecast) -> Harmed? {
   for on in forecast.days {
     view = link.view(forecast.with_plan, on)
     without_plan = link.view(forecast.without_plan, on).resolution
-    if impact.is_harmed(without_plan, view.resolution) {
+    if impact.is_harmed(without_plan, view.resolution)
+        or (on == forecast.days[0] and helps_break(link, forecast, without_plan, view.resolution)) {
       return Harmed { link: Flat(view), on, without_plan }
     }
   }
@@ -134,11 +138,26 @@ fn harm_to(link: Link, forecast: Forecast) -> Harmed? {
   none
 }
 
+// If several plans of one day would each break a link, it fares no better without any one of them.
+// So a link that stops being intact that day is put down to each plan that changes its resolution.
+fn helps_break(
+  link: Link,
+  forecast: Forecast,
+  without_plan: Resolution,
+  with_plan: Resolution,
+) -> Bool {
+  with_plan.condition is not :intact
+    and with_plan != without_plan
+    and condition.of(forecast.with_plan, link.citation(), forecast.eve) is :intact
+}
+
 spec fn is_harmed_on(link: Link, forecast: Forecast, on: Date) -> Bool {
-  impact.is_harmed(
-    resolve.resolve(forecast.without_plan, link.citation(), on),
-    resolve.resolve(forecast.with_plan, link.citation(), on),
-  )
+  on_the_eve = condition.of(forecast.with_plan, link.citation(), forecast.eve)
+  without_plan = resolve.resolve(forecast.without_plan, link.citation(), on)
+  with_plan = resolve.resolve(forecast.with_plan, link.citation(), on)
+  breaks = on_the_eve is :intact and with_plan.condition is not :intact
+  impact.is_harmed(without_plan, with_plan)
+    or (forecast.days.first() == on and breaks and with_plan != without_plan)
 }
 
 data Examined<T> { id: Int, item: T? }

@@ -178,6 +178,25 @@ test "two plans of one day don't hide a link from each other's reports" {
   })
 }
 
+test "a link that breaks on a plan's day is in its report if the plan moves its successor" {
+  with_server(() => {
+    pages: List<Step> = [publish(0, "a", "/a"), publish(0, "b", "/b")]
+    expect record(admin(), pages + [add_section(0, "s", "a", "s")]).status() == 201
+
+    (link, day) = (cite("/a#s", 0), first_day + 1)
+    breaks = plan([each(move_section(day, "s", "b", "s"), merge(day, "a", "b"))])
+    expect approve(admin(), breaks).status() == 200
+
+    (same_day, next_day) = (plan([rename(day, "b", "/b2")]), plan([rename(day + 1, "b", "/b3")]))
+    if each(false, true) {
+      for id in [same_day, next_day] { expect approve(admin(), id).status() == 200 }
+    }
+
+    expect listed("/changes/{same_day}/impact") == [link]
+    expect listed("/changes/{next_day}/impact") == []
+  })
+}
+
 test "a plan has a report even if another relies on it, but not once it no longer fits" {
   with_server(() => {
     _ = record(admin(), [publish(0, "a", "/a")])
