@@ -329,6 +329,47 @@ test "a link isn't intact once a later section has its anchor" {
   })
 }
 
+fn resolved(target: Str, cited_on: Str) -> Text {
+  query = "address={target.replace("#", "&anchor=")}&cited_on={cited_on}"
+  scene.summary(admin().get("/resolve?{query}").body)
+}
+
+test "a link isn't intact at an anchor that a section is known to have left" {
+  with_server(() => {
+    expect record(admin(), [
+      publish(0, "c", "/c"),
+      publish(0, "d", "/d"),
+      add_section(day_of("2021-01-01"), "install", "c", "install"),
+      move_section(day_of("2022-01-01"), "install", "d", "setup"),
+    ]).status() == 201
+
+    cited = each("2020-06-01", "2023-06-01")
+    expect admin().get("/resolve?address=/c&anchor=install&cited_on={cited}").body
+      == `{"outcome":"found","meant":{"page":"c","section":null},"successors":[{"page":"c","address":"/c","anchor":"install"}],"condition":"unknown","shown":{"page":"c","section":null}}`
+    expect reports_with(cite("/c#install", day_of(cited))) == ["unknown"]
+
+    expect resolved("/c#install", "2021-06-01") == "changed found /d#setup"
+    expect resolved("/c", cited) == "intact found /c"
+    expect resolved("/c#usage", cited) == "intact found /c#usage"
+    expect scene.map_items().map(item => item.line()) == ["/c#install redirect /d#setup"]
+  })
+}
+
+test "a section that another page had at an address, or that's still to come, raises no doubt" {
+  with_server(() => {
+    expect record(admin(), [
+      publish(0, "i", "/i"),
+      add_section(0, "auth", "i", "auth"),
+      rename(day_of("2021-01-01"), "i", "/i2"),
+      publish(day_of("2021-01-01"), "y", "/i"),
+    ]).status() == 201
+
+    adds = plan([add_section(day_of("2041-01-01"), "new", "y", "auth")])
+    expect approve(admin(), adds).status() == 200
+    expect resolved("/i#auth", "2023-06-01") == "intact found /i#auth"
+  })
+}
+
 test "both sides of a plan's report keep an unrecorded anchor" {
   scene.with_few_sections(() => {
     (_, link) = (cite("/e#install", day_of("2020-06-01")), cite("/b#install", day_of("2020-06-01")))
