@@ -274,3 +274,24 @@ pub proof fn an_unrecorded_anchor_is_kept(
     }
   }
 }
+
+// Rule 16: whenever it was cited, a link to an unrecorded anchor is intact only on a page where no
+// section has ever had that anchor, or may have after a split.
+pub proof fn a_used_anchor_is_never_taken_on_trust(
+  site: Site,
+  steps: [Step],
+  citation: Citation,
+  today: Date,
+) {
+  require site.is_built_from(steps)
+  claim if resolve(site, citation, today) returns answer
+      and answer.condition is :intact
+      and answer.meant?.section is none
+      and citation.anchor is some(anchor) {
+    answer.shown is some(shown) and every section: SectionKey, day: Int {
+      if site.may_be_at(section, Spot { page: shown.page, anchor }, day) {
+        day > today.day_number()
+      }
+    }
+  }
+}
