@@ -1,8 +1,5 @@
 # Notes
 
-## Open question
-- Should an unrecorded anchor be carried to a successor where a recorded section now has it? Say /c#install was cited, and c was then merged into d, which has its own section at install. "Keep the anchor that was cited" makes no exception, but /d#install would send readers to a stranger, against rule 2. So that successor has no anchor. The same goes for a section that's added at the anchor on the cited page itself, since nothing shows that it's the heading that was cited. If it is, date its `add_section` from when the heading was first there.
-
 ## Rules that must always hold
 1. An address belongs to at most one page on any day, and an anchor on a page to at most one section.
 2. A link leads to the content that was at its address when it was cited, and never to a stranger that took the address later.
@@ -19,6 +16,7 @@
 13. A link to an unrecorded anchor, which is one that no section had when it was cited, has the successor pages and the outcome of a link to its whole page. Carrying its anchor changes neither those nor its condition.
 14. A link to an unrecorded anchor is never given any anchor but the one that it cited.
 15. A link that's intact on the eve of a day's approved plans, and changed, partial or broken on that day, is in the report of at least one of them.
+16. A link to an unrecorded anchor is never intact on a page where a recorded section has had that anchor.
 
 ## Other rules
 - An address is a path, with no host, query, empty segment or dot segment. A trailing slash and the way it's escaped make no difference, but case does. Addresses and anchors have up to 1,000 bytes once escaped.
@@ -32,8 +30,8 @@
 - A successor that has been retired isn't listed. So if only one part of a split is left, the link is found there with no editor's choice, and it's intact if that part has its address.
 - A link to a whole page follows that page's merges and splits, and not its sections. It's intact even if every section has moved away, and gone if the page is then retired.
 - If a link's address had no page when it was cited, the service doesn't guess at an earlier or a later holder. The link has no `meant` and no successors. Its condition is unknown while a page has the address, and broken while none does.
-- If no section had a link's anchor when it was cited, it's followed and judged as a link to the whole page, and `meant.section` is null. But where it would be intact, and a recorded section now has that anchor at its address, its condition is unknown.
-- An unrecorded anchor is carried to each successor, except one where a recorded section has it, or may have it after a split, on the day of the answer. A section that had it there only on earlier days makes no difference.
+- If no section had a link's anchor when it was cited, it's followed and judged as a link to the whole page, and `meant.section` is null. But where it would be intact, it's unknown if a recorded section has had that anchor on the page that it shows, or may have after a split, on any day up to the answer's. That holds whenever it was cited.
+- An unrecorded anchor is carried to each successor, except one where a recorded section has it, or may have it after a split, on the day of the answer. That includes the cited page, so if such a section is the heading that was cited, date its `add_section` from when the heading was first there. A section that had the anchor only on earlier days doesn't stop it being carried.
 - A link to a page whose heir has its address is intact, and so is a link to a page that another was merged into.
 - Nothing can be cited, or recorded as having happened, after today in UTC.
 - What has already happened needs no approval, even a merge or a split. Only a restructuring, which is dated after today, waits for an editor.

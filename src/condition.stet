@@ -1,7 +1,8 @@
 // What happens to a reader who follows a link as it was written.
 import time { Date }
 import ./follow { Citation, Content, Whereabouts }
-import ./site { Site }
+import ./names { PageKey, SectionKey }
+import ./site { Site, Spot }
 
 pub type Condition =
   | intact   // They find what was meant.
@@ -19,8 +20,10 @@ pub fn of(site: Site, citation: Citation, today: Date) -> Condition {
       and finding is some(content)
       and follow.whereabouts(site, citation, today) is some(found) {
     if shows_a_successor(content, meant, found) {
-      (result is :intact) == (found.pages.size == 1 and content.section == meant.section)
-        and (result is :unknown) == (found.pages.size == 1 and content.section != meant.section)
+      is_doubted = content.section != meant.section
+        or (meant.section is none and has_had_a_section(site, citation, content.page, today))
+      (result is :intact) == (found.pages.size == 1 and not is_doubted)
+        and (result is :unknown) == (found.pages.size == 1 and is_doubted)
         and (result is :partial) == (found.pages.size > 1)
     } else {
       result is :changed
@@ -36,8 +39,22 @@ pub fn of(site: Site, citation: Citation, today: Date) -> Condition {
   if not pages.has(shown.page) { return :changed }
   if pages.size > 1 { return :partial }
 
-  // A section that has come to the anchor since it was cited may or may not be what was meant.
-  if meant.section is none and shown.section is not none { :unknown } else { :intact }
+  // A section that has had an unrecorded anchor may or may not be what was meant. If it has left,
+  // it may have taken the heading with it.
+  if meant.section is none
+      and citation.anchor is some(anchor)
+      and site.anchors.has_been_held(Spot { page: shown.page, anchor }, today.day_number()) {
+    return :unknown
+  }
+
+  :intact
+}
+
+// Whether a section has had the cited anchor on this page, on any day up to today.
+pub spec fn has_had_a_section(site: Site, citation: Citation, page: PageKey, today: Date) -> Bool {
+  citation.anchor is some(anchor) and any section: SectionKey, day: Int {
+    day <= today.day_number() and site.anchors.holds(Spot { page, anchor }, section, day)
+  }
 }
 
 spec fn shows_a_successor(shown: Content, meant: Content, found: Whereabouts) -> Bool {

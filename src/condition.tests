@@ -57,4 +57,23 @@ test "a section that comes to an unrecorded anchor makes an intact link unknown,
     == :changed
 }
 
+test "an unrecorded anchor stays in doubt once a section has left it, however that came and went" {
+  arrives: List<Step> = each(
+    [add_section(5, "new", "a", "setup")],
+    [add_section(0, "new", "b", "setup"), merge(5, "b", "a")],
+    [add_section(0, "new", "b", "setup"), publish(0, "c", "/c"), split(5, "b", ["a", "c"])],
+  )
+
+  leaves = each(remove_section(6, "new"), move_section(6, "new", "a", "elsewhere"))
+  expect after("/a#setup", arrives + [leaves]) == :unknown
+}
+
+test "a section raises doubt from its first day at an anchor, and only on its own page" {
+  expect after("/a#setup", [add_section(99, "new", "a", "setup")]) == :unknown
+  expect after("/a#setup", [add_section(100, "new", "a", "setup")]) == :intact
+
+  came_and_went: List<Step> = [add_section(5, "new", "a", "setup"), remove_section(6, "new")]
+  expect after("/a#setup", came_and_went + [merge(6, "a", "b"), rename(6, "b", "/a")]) == :intact
+}
+
 expect after("/z", [publish(5, "z", "/z")]) == :unknown

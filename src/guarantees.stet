@@ -3,6 +3,7 @@
 // tested.
 import time { Date }
 import ./citing_days
+import ./condition
 import ./effects { day_of, is_at }
 import ./follow { Citation }
 import ./impact
@@ -234,7 +235,7 @@ spec fn opens_a_page(steps: [Step], address: Address, day: Int) -> Bool {
 }
 
 // Rule 13: a link to an unrecorded anchor leads to the same pages as one to its whole page. It has
-// the same condition too, but for being unknown where a section has come to its anchor.
+// the same condition too, but for being unknown where a section has had its anchor.
 pub proof fn an_unrecorded_anchor_follows_its_page(
   site: Site,
   steps: [Step],
@@ -245,7 +246,9 @@ pub proof fn an_unrecorded_anchor_follows_its_page(
   claim if resolve(site, citation, today) returns answer
       and resolve(site, Citation { ..citation, anchor: none }, today) returns whole
       and answer.meant?.section is none {
-    is_doubted = whole.condition is :intact and answer.shown?.section is not none
+    is_doubted = whole.condition is :intact
+      and answer.shown is some(shown)
+      and condition.has_had_a_section(site, citation, shown.page, today)
     answer.outcome == whole.outcome
       and answer.condition == (if is_doubted { :unknown } else { whole.condition })
       and every page: PageKey {

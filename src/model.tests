@@ -155,8 +155,8 @@ pub fn Model.answer(self, target: Str, cited: Int, today: Int, choice: Choice? =
 
   path = target.cut('#').0
   condition = if homes.has(if section is none { path } else { target }) {
-    has_newcomer = section is none and shown?.section is not none
-    if homes.size > 1 { "partial" } else if has_newcomer { "unknown" } else { "intact" }
+    is_doubted = section is none and @has_had_a_section(target, today)
+    if homes.size > 1 { "partial" } else if is_doubted { "unknown" } else { "intact" }
   } else if now.addresses.values().has(path) {
     "changed"
   } else {
@@ -168,6 +168,16 @@ pub fn Model.answer(self, target: Str, cited: Int, today: Int, choice: Choice? =
   }
 
   Answer { homes, condition, shown }
+}
+
+// Whether any day's picture so far has a section at the target's anchor, on the page that it opens.
+fn Model.has_had_a_section(self, target: Str, today: Int) -> Bool {
+  shown = @content_at(target, today) else return false
+  @pictures.first_items(today - @first_day + 1).any(picture => {
+    picture.sections.values().any(place => {
+      place.pages.has(shown.page) and target.cut('#').1 == place.anchor
+    })
+  })
 }
 
 // A reader is sent to an unrecorded heading, unless they'd land on a recorded section.

@@ -46,6 +46,16 @@ pub fn Register.holder(self, name: Name, day: Int) -> Holder? {
   tenures.first_where(tenure => tenure.from <= day < tenure.until)?.holder
 }
 
+// Whether anyone has had the name, on this day or an earlier one.
+pub fn Register.has_been_held(self, name: Name, last: Int) -> Bool {
+  claim result == any holder: Holder, day: Int { day <= last and @holds(name, holder, day) }
+
+  begun =
+    @tenures_of(name).first_where(tenure => tenure.from <= last and tenure.from < tenure.until)
+  prove if begun is some(tenure) { @holds(name, tenure.holder, tenure.from) }
+  begun is not none
+}
+
 // A register can have millions of names, so this copies only those that are wanted.
 pub fn Register.names_where(self, is_wanted: pure fn(Name) -> Bool) -> List<Name> {
   claim every name: Name, holder: Holder, day: Int {

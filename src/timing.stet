@@ -42,6 +42,7 @@ pub proof fn a_plan_waits_for_its_day(
   )
   contents_agree(plain, planned, day, citation.address, citation.anchor, day)
   whereabouts_agree(plain, planned, citation, today)
+  past_sections_agree(plain, planned, citation, today)
   prove condition.of(plain, citation, today) == condition.of(planned, citation, today)
   if follow.whereabouts(plain, citation, today) is some(one)
       and follow.whereabouts(planned, citation, today) is some(other) {
@@ -179,6 +180,26 @@ proof fn contents_agree(
 
   prove every section: SectionKey, spot: Spot {
     a.anchors.holds(spot, section, day) == b.anchors.holds(spot, section, day)
+  } by {
+    anchors_carry_over(a, b, last, section, spot, day)
+    anchors_carry_over(b, a, last, section, spot, day)
+  }
+}
+
+proof fn past_sections_agree(a: Site, b: Site, citation: Citation, today: Date) {
+  spec last = today.day_number()
+
+  require agree(a, b, last)
+
+  claim every page: PageKey {
+    condition.has_had_a_section(a, citation, page, today)
+      == condition.has_had_a_section(b, citation, page, today)
+  }
+
+  prove every section: SectionKey, spot: Spot, day: Int {
+    if day <= last {
+      a.anchors.holds(spot, section, day) == b.anchors.holds(spot, section, day)
+    }
   } by {
     anchors_carry_over(a, b, last, section, spot, day)
     anchors_carry_over(b, a, last, section, spot, day)
