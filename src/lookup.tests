@@ -73,6 +73,24 @@ test "an unrecorded anchor is kept on a page that never moved, and through renam
   })
 }
 
+test "an anchor comes back with its / and ? unescaped, and an address with its own escaped" {
+  with_server(() => {
+    steps = [publish(0, "h", "/h"), rename(sample.day_of("2021-01-01"), "h", "/h2")]
+    expect record(admin(), steps).status() == 201
+    for (written, given) in [
+      ("/pets/addPet", "/pets/addPet"),
+      ("%2Fpets%2FaddPet", "/pets/addPet"),
+      ("!/pets?x=1", "!/pets?x=1"),
+      ("café", "caf%C3%A9"),
+    ] {
+      expect summary(resolved("/h#{written.percent_encode()}")) == "broken found /h2#{given}"
+      expect admin().get("/links/{scene.cite("/h#{written}", 0)}").text_at("anchor") == given
+    }
+
+    expect admin().get("/links/{scene.cite("/x%2Fy", 0)}").text_at("address") == "/x%2Fy"
+  })
+}
+
 test "an unrecorded anchor isn't carried to a stranger's section, however that got there" {
   with_server(() => {
     stranger: List<Step> = each(
