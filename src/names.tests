@@ -25,6 +25,22 @@ test "an anchor has one spelling" {
   expect Anchor.read(each("", "#intro")) is none
 }
 
+// RFC 3986 allows these in a fragment, besides letters and digits.
+const fragment_marks: Str = "-._~" + "!$&'()*+,;=" + ":@" + "/?"
+
+test "an anchor has just the escapes that a URL's fragment needs, however it's written" {
+  byte = u8(each(0..256))
+  (lower, upper) = ("%{byte.hex(2)}", "%{byte.hex(2).upper_ascii()}")
+  is_allowed = byte.is_letter() or byte.is_digit() or fragment_marks.bytes.has(byte)
+  spelling = if is_allowed { "{Char(byte)}" } else { upper }
+
+  var ways: List<Text> = [lower, upper]
+  if byte < 128 and byte is not '#' | '%' { ways.push("{Char(byte)}") }
+  for written in ways {
+    expect Anchor.read("{written}2F{written}")?.text() == "{spelling}2F{spelling}"
+  }
+}
+
 test "what's saved reads back the same" (text: Text) {
   if Address.read("/{text}") is some(address) { expect Address.read(address.text()) == address }
   if Anchor.read(text) is some(anchor) { expect Anchor.read(anchor.text()) == anchor }
