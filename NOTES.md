@@ -19,7 +19,8 @@
 16. A link to an unrecorded anchor is never intact on a page where a recorded section has had that anchor.
 
 ## Other rules
-- An address is a path, with no host, query, empty segment or dot segment. A trailing slash and the way it's escaped make no difference, but case does. Addresses and anchors have up to 1,000 bytes once escaped.
+- An address is a path, with no host, query, empty segment or dot segment. A trailing slash and the way it's escaped make no difference, but case does. Addresses and anchors have up to 1,000 bytes, as the service spells them.
+- Every answer gives an anchor's / and ? unescaped. Either spelling names the same anchor.
 - A key is never used again, and a page or a section that has been ended can't come back, unless the change that ended it is withdrawn.
 - Time goes in whole days, in UTC. A step holds for all of its day, so a link that was cited on the day of a move means what the address held after the move.
 - A day's steps take effect together, so two pages can swap addresses. In one day a page can have one new address and one merge, split or retirement, and a section can be placed once. A page can't be renamed, merged away, split or retired on the day that it's published.

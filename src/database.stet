@@ -167,5 +167,30 @@ pub Migrations is db.Schema {
         create unique index one_choice_for_a_place on place_choice (address, coalesce(anchor, ''))
         """,
     ),
+
+    // Statements compare these anchors as text, so they have to be spelled as an Anchor is. Those
+    // in JSON are respelled as they're read. A build that escapes / and ? wouldn't find these, so
+    // it can't start, and one that's still running can't save its spelling.
+    db.step(
+      "respell_step_anchors",
+      """
+        alter table step add constraint anchor_has_one_spelling check (anchor !~ '%[23]F') not valid;
+        update step set anchor = replace(replace(anchor, '%2F', '/'), '%3F', '?') where anchor ~ '%[23]F'
+        """,
+    ).block_rollback(),
+    db.step(
+      "respell_link_anchors",
+      """
+        alter table link add constraint anchor_has_one_spelling check (anchor !~ '%[23]F') not valid;
+        update link set anchor = replace(replace(anchor, '%2F', '/'), '%3F', '?') where anchor ~ '%[23]F'
+        """,
+    ).block_rollback(),
+    db.step(
+      "respell_place_choice_anchors",
+      """
+        alter table place_choice add constraint anchor_has_one_spelling check (anchor !~ '%[23]F') not valid;
+        update place_choice set anchor = replace(replace(anchor, '%2F', '/'), '%3F', '?') where anchor ~ '%[23]F'
+        """,
+    ).block_rollback(),
   ]
 }

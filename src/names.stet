@@ -43,22 +43,23 @@ pub Address is FromText {
   }
 }
 
-// What follows the # in a link to a section.
+// What follows the # in a link to a section. `fragment` is escaped as a path's segment is, so sort
+// anchors by their text, which isn't.
 pub type Anchor { fragment: Text }
 
 pub Anchor is Equal
-pub Anchor is Ordered
 
 pub Anchor is Shown {
-  fn text(self) -> Text { copy @fragment }
+  // A URL allows / and ? here, and a page that routes by its anchor may not know them escaped.
+  fn text(self) -> Text { @fragment.replace("%2F", "/").replace("%3F", "?") }
 }
 
 pub Anchor is FromText {
   misfit = "must be 1 to 1,000 bytes, with no #"
 
   fn read(text: Str) -> Anchor? {
-    fragment = try one_spelling(text)
-    if fragment.size <= max_bytes { Anchor { fragment } } else { none }
+    anchor = Anchor { fragment: try one_spelling(text) }
+    if anchor.text().size <= max_bytes { anchor } else { none }
   }
 }
 
@@ -66,8 +67,8 @@ const unescaped = ascii_set_where(c => {
   c is 'a'..='z' | 'A'..='Z' | '0'..='9' or "-._~!$&'()*+,;=:@".has(c)
 })
 
-// Escapes exactly the bytes that a URL needs escaped. Returns none if the text is empty, or has a #
-// or a broken escape.
+// Escapes exactly the bytes that a path's segment needs escaped. Returns none if the text is empty,
+// or has a # or a broken escape.
 fn one_spelling(text: Str) -> Text? {
   if text.is_empty() or text.has('#') { return none }
   decoded = try text.bytes.percent_decode()

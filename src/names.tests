@@ -20,6 +20,13 @@ test "an address's limit counts its escapes" {
   expect spelled("/" + " ".repeat(334)) is none
 }
 
+test "an anchor's limit counts just the escapes that it's given with" {
+  written = each("a", "/", "%2F", "?")
+  expect Anchor.read(written.repeat(1_000)) is not none
+  expect Anchor.read(written.repeat(1_001)) is none
+  expect Anchor.read(" ".repeat(334)) is none
+}
+
 test "an anchor has one spelling" {
   expect Anchor.read("first steps") == Anchor.read("first%20step%73")
   expect Anchor.read(each("", "#intro")) is none

@@ -173,7 +173,7 @@ fn anchors_of(pages: Set<PageKey>, anchors: Map<PageKey, List<Anchor>>) -> List<
     all.extend(anchors.get(page) else continue)
   }
 
-  all.keys().sorted()
+  all.keys().sorted_by(anchor => "{anchor}")
 }
 
 // The anchors that each of these pages has ever had.

@@ -120,6 +120,16 @@ test "addresses come in byte order, and `next` needs no escaping" {
   })
 }
 
+test "anchors come in the byte order of the spelling that's shown" {
+  with_server(() => {
+    happen([publish(0, "a", "/a"), add_section(0, "s", "a", "z")])
+    anchors = ["%20", "%C3%A9", "-", "/", "0", "?", "A"]
+    for at, anchor in anchors { happen([move_section(20 - at, "s", "a", anchor)]) }
+    happen([move_section(30, "s", "a", "z")])
+    expect lines() == anchors.map(anchor => "/a#{anchor} redirect /a#z")
+  })
+}
+
 test "a reused address is redirected only while all of its pages lead to one" {
   with_site(() => {
     happen([rename(new_year(2021), "c", "/c2"), publish(new_year(2022), "n", "/c")])
