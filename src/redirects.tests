@@ -263,6 +263,30 @@ test "an address's choice and its anchor's are replaced and deleted apart" {
   })
 }
 
+test "a misspelled name erases no choice, and gets no answer to another question" {
+  with_site(() => {
+    _ = split_e()
+    eve = join("eve", "editor")
+    expect choose_for(eve, "/e", "f").status() == 204
+    expect choose_for(eve, "/e#tls", "g").status() == 204
+
+    refused = eve.delete("/redirects/choice?address=/e&ancor=tls")
+    expect refused.status() == 400 and refused.text_at("error").contains("ancor")
+    expect lines() == ["/e redirect /f", "/e#tls redirect /g#tls"] and file() == "/e /f 301\n"
+    for path in [
+      "/redirects/file?date=2040-01-01",
+      "/resolve?address=/e&ancor=tls&cited_on=2020-06-01",
+      "/links/1?x=1",
+    ] {
+      expect eve.get(path).status() == 400
+    }
+
+    expect eve.delete("/redirects/choice?address=/e&{each("anchor", "%61nchor")}=tls").status()
+      == 204
+    expect lines() == ["/e redirect /f", "/e#tls choose /f#tls /g#tls"]
+  })
+}
+
 test "an item still shows a choice that a correction has made lapse" {
   with_site(() => {
     id = split_e()
