@@ -17,10 +17,12 @@
 14. A link to an unrecorded anchor is never given any anchor but the one that it cited.
 15. A link that's intact on the eve of a day's approved plans, and changed, partial or broken on that day, is in the report of at least one of them.
 16. A link to an unrecorded anchor is never intact on a page where a recorded section has had that anchor.
+17. A request with a misspelled query name changes nothing.
 
 ## Other rules
 - An address is a path, with no host, query, empty segment or dot segment. A trailing slash and the way it's escaped make no difference, but case does. Addresses and anchors have up to 1,000 bytes, as the service spells them.
 - Every answer gives an anchor's / and ? unescaped. Either spelling names the same anchor.
+- A query name that a route doesn't take is reported ahead of any other 400, 404 or 409 from that route, but a 401 or a 403 comes first.
 - A key is never used again, and a page or a section that has been ended can't come back, unless the change that ended it is withdrawn.
 - Time goes in whole days, in UTC. A step holds for all of its day, so a link that was cited on the day of a move means what the address held after the move.
 - A day's steps take effect together, so two pages can swap addresses. In one day a page can have one new address and one merge, split or retirement, and a section can be placed once. A page can't be renamed, merged away, split or retired on the day that it's published.

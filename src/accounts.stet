@@ -8,6 +8,7 @@ import server/http { Created, Staff }
 import server/row
 import server/verbs { Verbs }
 import ./access { Role }
+import ./queries
 
 pub fn add_routes(edit router: http.Router<Text>) {
   router.change("POST /accounts", add_account)
@@ -21,7 +22,13 @@ type Name = Text where 1 <= it.char_count() <= 100
 data NewAccount is Json { name: Name, role: Role }
 data Added is Json, Row { id: Int }
 
-fn add_account(staff: Staff<Text>, edit tx: Tx, new: NewAccount) -> Created<Added> {
+fn add_account(
+  staff: Staff<Text>,
+  edit tx: Tx,
+  request: http.Request,
+  new: NewAccount,
+) -> Created<Added> {
+  queries.check_names(request)
   Created(row.required(tx.execute_one<Added>("""
     insert into {access.accounts_for_staff(staff)} (name, role) values ({new.name}, {new.role})
     returning *
@@ -29,7 +36,8 @@ fn add_account(staff: Staff<Text>, edit tx: Tx, new: NewAccount) -> Created<Adde
 }
 
 // The account's last token stops working. `must_change` fails with 404 if no row matches.
-fn replace_token(staff: Staff<Text>, edit tx: Tx, id: Int) -> http.Response {
+fn replace_token(staff: Staff<Text>, edit tx: Tx, request: http.Request, id: Int) -> http.Response {
+  queries.check_names(request)
   if id == access.admin_id {
     fail error.conflict(
       "to replace this token, restart with another ADMIN_TOKEN",

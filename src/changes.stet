@@ -7,15 +7,16 @@ import json { Json }
 import sql { Row }
 import time { Date }
 import server/db { Page, Tx }
-import server/http { Created }
+import server/http { Created, SignedIn }
 import server/owned
 import server/row
 import server/tables
 import server/verbs { Verbs }
-import ./access { Editor, Reader, Writer }
+import ./access { Editor, Reader, UncheckedWriter, Writer }
 import ./calendar
 import ./history { Addition }
 import ./names { PageKey, SectionKey }
+import ./queries
 import ./steps { Action, Step }
 
 pub fn add_routes(edit router: http.Router<Text>) {
@@ -109,11 +110,17 @@ data NewRecord is Json { note: Note = "", steps: Steps, replaces: ChangeIds = []
 data NewRestructuring is Json { on: Date, note: Note = "", steps: Actions }
 data Saved is Json, Row { id: Int, status: Status }
 
-fn add_record(writer: Writer, edit tx: Tx, new: NewRecord) -> Created<Saved> {
+fn add_record(
+  writer: UncheckedWriter,
+  edit tx: Tx,
+  request: http.Request,
+  new: NewRecord,
+) -> Created<Saved> {
   for step in new.steps { calendar.check_has_come(step.on) }
   for id in new.replaces { mark_withdrawn(edit tx, writer, id) }
+  queries.check_names(request)
 
-  saved = insert(edit tx, writer, none, new.note, new.steps)
+  saved = insert(edit tx, writer.caller, none, new.note, new.steps)
   history.revise(edit tx, new.replaces, Addition { change_id: saved.id, steps: new.steps })
   Created(saved)
 }
@@ -136,12 +143,18 @@ fn propose(writer: Writer, edit tx: Tx, new: NewRestructuring) -> Created<Saved>
   steps = new.steps.map(action => Step { on: new.on, action: Flat(copy action) })
   scope = history.affected_by(edit tx, steps)
   _ = history.site_with(edit tx, scope, steps)
-  Created(insert(edit tx, writer, new.on, new.note, steps))
+  Created(insert(edit tx, writer.caller, new.on, new.note, steps))
 }
 
-fn insert(edit tx: Tx, writer: Writer, scheduled_on: Date?, note: Str, steps: List<Step>) -> Saved {
+fn insert(
+  edit tx: Tx,
+  author: SignedIn<Text>,
+  scheduled_on: Date?,
+  note: Str,
+  steps: List<Step>,
+) -> Saved {
   status: Status = if scheduled_on is none { :recorded } else { :proposed }
-  author_id = access.account_id(writer.caller)
+  author_id = access.account_id(author)
   row.required(tx.execute_one<Saved>("""
     insert into {Change.rows()} (status, scheduled_on, note, steps, author_id)
     values ({status}, {scheduled_on}, {note}, {json.AsText(copy steps)}, {author_id})
@@ -182,17 +195,18 @@ fn mark_approved(edit tx: Tx, editor: Editor, id: Int) {
     """)
 }
 
-fn withdraw(writer: Writer, edit tx: Tx, id: Int) -> Saved {
+fn withdraw(writer: UncheckedWriter, edit tx: Tx, request: http.Request, id: Int) -> Saved {
   claim if succeeds {
     any history.revise(_, removed, _) returned _ { removed.has(id) }
   }
 
   mark_withdrawn(edit tx, writer, id)
+  queries.check_names(request)
   history.revise(edit tx, removed: [id])
   Saved { id, status: :withdrawn }
 }
 
-fn mark_withdrawn(edit tx: Tx, writer: Writer, id: Int) {
+fn mark_withdrawn(edit tx: Tx, writer: UncheckedWriter, id: Int) {
   (change, me) = (find(edit tx, id), access.account_id(writer.caller))
   if change.status == :withdrawn {
     fail error.conflict("that change has already been withdrawn", code: "withdrawn")

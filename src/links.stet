@@ -8,11 +8,12 @@ import server/http { Created }
 import server/row
 import server/tables
 import server/verbs { Verbs }
-import ./access { Editor, Reader, Writer }
+import ./access { Editor, Reader, UncheckedWriter, Writer }
 import ./calendar
 import ./follow { Choice, Citation }
 import ./history
 import ./names { Address, Anchor, PageKey }
+import ./queries
 import ./resolve { Resolution }
 import ./site { Site }
 
@@ -102,12 +103,13 @@ fn show_link(_: Reader, edit tx: Tx, id: Int) -> LinkView {
 }
 
 // A link's choice goes with it. A lapsed one counts too, since a correction can make it bind again.
-fn delete_link(writer: Writer, edit tx: Tx, id: Int) {
+fn delete_link(writer: UncheckedWriter, edit tx: Tx, request: http.Request, id: Int) {
   link = error.found(tx.find<Link>(Link.rows(), id))
   if link.choice() is not none and not access.is_editor(writer.caller) {
     fail error.forbidden("only an editor can delete a link that has a choice")
   }
 
+  queries.check_names(request)
   tx.must_change("delete from {Link.rows()} where id = {id}")
 }
 

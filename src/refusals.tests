@@ -114,6 +114,10 @@ test "each route refuses another's query names, and misspellings, after any 401 
   try_every_route(known + ["ancor", "Anchor", "anchor ", "anchor[]", "cited-on", "é", ""])
 }
 
+test "a path that no route has still gets 404, whatever its query is" {
+  with_server(() => { expect admin().get("/nowhere?x=1").status() == 404 })
+}
+
 test "each route takes its own query names, and an empty value only matters to a few numbers" {
   with_server(() => {
     var needs_a_value = List<Text>()
