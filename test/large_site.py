@@ -1,73 +1,18 @@
 #!/usr/bin/env python3
 """Runs two copies of the built server on one database, with a large site and the largest requests."""
-import http.client
-import json
 import os
-import subprocess
 import time
 from concurrent.futures import ThreadPoolExecutor
-from contextlib import contextmanager
 from datetime import date, timedelta
 from urllib.parse import urlencode
 
-TOKEN = "a token that only this script uses"
-PORTS = [int(os.environ["PORT"]), int(os.environ["PORT"]) + 1]
+from service import MAX_STEPS, call, ok, record, running, step, timed, whole_list
+
 PAGES = int(os.environ.get("PAGES", 2000))
-MAX_STEPS = 1000
-
-
-def call(method, path, body=None, copy=0):
-    connection = http.client.HTTPConnection("127.0.0.1", PORTS[copy], timeout=60)
-    headers = {"Authorization": f"Bearer {TOKEN}", "Content-Type": "application/json"}
-    connection.request(method, path, None if body is None else json.dumps(body), headers)
-    response = connection.getresponse()
-    text = response.read()
-    connection.close()
-    return response.status, json.loads(text) if text.startswith(b"{") else text
-
-
-def ok(method, path, body=None, copy=0):
-    status, reply = call(method, path, body, copy)
-    assert status < 300, (method, path, status, reply)
-    return reply
-
-
-def whole_list(path, query="", after=0):
-    items = []
-    while after is not None:
-        page = ok("GET", f"{path}?after={after}{query}")
-        items += page["items"]
-        after = page.get("next")
-    return items
 
 
 def redirect_map(query=""):
     return whole_list("/redirects", query, after="")
-
-
-def step(on, kind, **fields):
-    return {"on": on, "type": kind, **fields}
-
-
-def record(steps):
-    for at in range(0, len(steps), MAX_STEPS):
-        ok("POST", "/records", {"steps": steps[at:at + MAX_STEPS]})
-
-
-@contextmanager
-def timed(what):
-    began = time.monotonic()
-    yield
-    print(f"{time.monotonic() - began:6.2f} s  {what}", flush=True)
-
-
-def wait_until_up(copy):
-    for _ in range(300):
-        try:
-            return ok("GET", "/healthz", copy=copy)
-        except OSError:
-            time.sleep(0.1)
-    raise AssertionError("the server didn't start")
 
 
 def much_renamed_site():
@@ -282,14 +227,7 @@ def racing_copies():
         assert sorted(statuses[at:at + 8]) == [201] + [409] * 7, statuses
 
 
-servers = [
-    subprocess.Popen([os.environ["PROGRAM"]], stderr=open(f"server{port}.log", "w"),
-                     env={**os.environ, "PORT": str(port), "ADMIN_TOKEN": TOKEN})
-    for port in PORTS
-]
-try:
-    wait_until_up(0)
-    wait_until_up(1)
+with running(copies=2):
     much_renamed_site()
     racing_copies()
     large_site()
@@ -301,7 +239,3 @@ try:
     unrecorded_anchors()
     much_split_page()
     tangled_map()
-finally:
-    for server in servers:
-        server.terminate()
-        server.wait()
