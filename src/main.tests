@@ -215,9 +215,16 @@ fn World.check_impact(self, id: Int) {
     return
   }
 
-  reports =
-    @ways_without(id).map(before => harmed_links(before, after, @links, change.day, change.day))
-  expect reports.has(scene.listed(path))
+  (before, report) = (@without_plan(id), scene.whole_list(path))
+  harmed = harmed_links(before, after, @links, change.day, change.day)
+  expect scene.ids_in(report) == harmed
+
+  items = json.parse(report.body)
+  for at, link in @links.filter(each => harmed.has(each.id)) {
+    item = items.at("items").item(at)
+    expect answer_in(item.at("without_plan")) == link.answer(before, change.day)
+    expect answer_in(item.at("resolution")) == link.answer(after, change.day)
+  }
 }
 
 // The site up to a plan's day, with these changes left out, if it can do without them.
@@ -225,25 +232,22 @@ fn World.without(self, left_out: [Int], day: Int) -> Model? {
   Model.of(@in_force(except: left_out).filter(step => step.on <= sample.date(day)), start)
 }
 
-// Each way to do without a plan that leaves out no change of its day that could be put back.
-// There's nearly always just one.
-fn World.ways_without(self, id: Int) -> List<Model> {
+// If the site can't do without just this plan, the others of its day are approved again one at a
+// time, the oldest first, for as long as any of them fits.
+fn World.without_plan(self, id: Int) -> Model {
   day = @changes[id].day
-  if @without([id], day) is some(plain) { return [plain] }
+  if @without([id], day) is some(plain) { return plain }
 
-  var subsets: List<List<Int>> = [[]]
-  for other in @approved_for(day).filter(each => each != id) {
-    subsets += subsets.map(subset => subset + [other])
+  peers = @approved_for(day).filter(each => each != id)
+  var left_out = peers + [id]
+  for _ in peers {
+    for peer in peers {
+      rest = left_out.filter(each => each != peer)
+      if @without(rest, day) is not none { left_out = rest }
+    }
   }
 
-  subsets.filter_map(subset => {
-    plain = try @without(subset + [id], day)
-    has_spare = subset.any(spare => {
-      @without(subset.filter(each => each != spare) + [id], day) is not none
-    })
-
-    if has_spare { none } else { plain }
-  })
+  @without(left_out, day) else panic("each of them fitted")
 }
 
 fn World.check_links(self) {
