@@ -8,6 +8,7 @@ import server/tables
 import ./follow { Citation }
 import ./names { Address, Anchor, PageKey, SectionKey }
 import ./refusals
+import ./reliance { Eve, Planned }
 import ./site { Site }
 import ./steps { Step }
 
@@ -98,30 +99,41 @@ pub fn days_after(edit tx: Tx, scope: Scope, day: Date) -> List<Date> {
 // Which of its day's other changes, `peers`, rely on an approved plan, as by taking an address that
 // it frees. They're the ones that couldn't be approved again, one at a time, without it. The
 // changes of later days are set aside.
-pub fn reliant_on(edit tx: Tx, plan: Int, peers: [Int], later: [Int]) -> List<Int> {
-  aside = later + [plan]
+pub fn reliant_on(edit tx: Tx, plan: Int, eve: Date, peers: [Int], later: [Int]) -> List<Int> {
   affected = affected_by(edit tx, steps_of(edit tx, [plan]))
-  if would_agree(edit tx, affected, [], except: aside) { return [] }
+  if would_agree(edit tx, affected, except: later + [plan]) { return [] }
 
-  var waiting = copy peers
-  loop {
-    tried = copy waiting
-    for peer in tried {
-      steps = steps_of(edit tx, [peer])
-      scope = affected_by(edit tx, steps)
-      if would_agree(edit tx, scope, steps, except: copy aside + copy waiting) {
-        waiting.retain(id => id != peer)
-      }
-    }
-
-    if waiting == tried { return waiting }
-  }
+  actions = tx.all<StepRow>(
+    "select * from {StepRow.rows()} where change_id = any({peers + [plan]})"
+  ).map(row => Planned { plan: row.change_id, action: copy row.body.value.action.value })
+  reliance.left_waiting(in_the_way_of(edit tx, actions, eve), actions, peers)
 }
 
-fn would_agree(edit tx: Tx, scope: Scope, steps: [Step], except: [Int]) -> Bool {
-  others = load(edit tx, scope, except)
-  _ = Site.of(others + steps) catch _ { return false }
+fn would_agree(edit tx: Tx, scope: Scope, except: [Int]) -> Bool {
+  steps = load(edit tx, scope, except)
+  _ = Site.of(steps) catch _ { return false }
   true
+}
+
+// What a day's eve has at the addresses that these actions take, and on the pages that they take
+// sections from or to. There can be very many, so only one batch's history is loaded at a time.
+fn in_the_way_of(edit tx: Tx, actions: [Planned], day: Date) -> Eve {
+  // With `any`, Postgres may compare each row with the whole list.
+  taken = actions.filter_map(each => each.action.address())
+  held = tx.all<StayRow>("""
+    select * from {StayRow.rows()}
+    where address in (select unnest({taken}::text[]))
+      and from_day <= {day} and (until_day is null or until_day > {day})
+    """)
+
+  var eve = Eve { addresses: Map.of(held, stay => (copy stay.address, copy stay.page)) }
+  pages =
+    actions.filter(each => each.action.address() is none).flat_map(each => each.action.pages())
+  for batch in sections_on(edit tx, with_ancestors(edit tx, pages)).chunks(1_000) {
+    eve.add_sections(site_of(edit tx, Scope { pages: [], sections: copy batch }), day)
+  }
+
+  eve
 }
 
 pub data Addition { change_id: Int, steps: List<Step> }

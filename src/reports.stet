@@ -82,6 +82,7 @@ fn list_harmed(_: Reader, edit tx: Tx, id: Int, cursor: Cursor) -> Listing<Harme
   change = changes.find(edit tx, id)
   on = change.day_ahead(calendar.today())
     else fail error.conflict("this change isn't planned for a day to come", code: "not_ahead")
+  eve = on.plus_days(-1) else panic("a plan's day is after today")
 
   // An approved plan can't be taken away from the changes that rely on it, so those of its day go
   // with it. Those of later days have reports of their own, which take it into account.
@@ -89,7 +90,7 @@ fn list_harmed(_: Reader, edit tx: Tx, id: Int, cursor: Cursor) -> Listing<Harme
   if change.status == :approved {
     later = changes.approved_for_after(edit tx, on)
     peers = changes.approved_for(edit tx, on).filter(peer => peer != id)
-    reliant = history.reliant_on(edit tx, id, peers, later)
+    reliant = history.reliant_on(edit tx, id, eve, peers, later)
   }
 
   plan = change.steps.value
@@ -108,7 +109,7 @@ fn list_harmed(_: Reader, edit tx: Tx, id: Int, cursor: Cursor) -> Listing<Harme
     forecast = Forecast {
       without_plan: history.site_with(edit tx, scope, [], except: later + reliant + [id]),
       with_plan: history.site_with(edit tx, scope, plan, except: [id]),
-      eve: on.plus_days(-1) else panic("a plan's day is after today"),
+      eve,
       days,
     }
 

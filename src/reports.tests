@@ -227,6 +227,25 @@ test "approving a change that relies on a plan doesn't change which harm is put 
   })
 }
 
+test "a merge that needs a plan to clear an anchor counts as part of that plan" {
+  with_server(() => {
+    expect record(admin(), [
+      publish(0, "a", "/a"),
+      publish(0, "b", "/b"),
+      publish(0, "old", "/old"),
+      add_section(0, "one", "old", "x"),
+      merge(5, "old", "a"),
+      add_section(0, "two", "b", "x"),
+    ]).status() == 201
+
+    (link, day) = (cite("/a", 0), first_day + 1)
+    clears = plan([each(move_section(day, "one", "b", "y"), sample.remove_section(day, "two"))])
+    expect approve(admin(), clears).status() == 200 and harms(clears) == []
+    expect approve(admin(), plan([merge(day, "a", "b")])).status() == 200
+    expect harms(clears) == [(link, "found and intact, then found and broken")]
+  })
+}
+
 test "a proposal's report has the links that it would put in the way of a later, approved plan" {
   with_server(() => {
     _ = record(admin(), [publish(0, "a", "/a"), publish(0, "b", "/b")])
