@@ -11,6 +11,8 @@ It needs Postgres 14 or later, with the btree_gist extension that comes with Pos
 
 It listens on 127.0.0.1:8080, unless you set HOST and PORT. To try it on a development database, start it with `kit/bin/with-database tmp/main`.
 
+If your running copies still escape the / in an anchor, stop them before you start this build. It respells the saved anchors, which they would then miss, and they can't be started on that database again.
+
 ## An example
 The REST guide left /api in 2022, and GraphQL took that address.
 
@@ -59,6 +61,8 @@ This file can't redirect an anchor, because a browser doesn't send that to the s
 ## The API
 Every route but /healthz needs a bearer token. The roles are reader, writer, editor and admin, and each may do all that those before it may. A write that's repeated with the same `Idempotency-Key` header is done once. There are no quotas or rate limits.
 
+Every route but /healthz refuses a query name that it doesn't take, with 400 and an `error` that names it, and changes nothing. A route takes the names that are shown below, and a list also takes `after` and `limit`.
+
 | Route | Role | What it does |
 |-|-|-|
 | `GET /resolve?address=&anchor=&cited_on=` | reader | Resolves a citation as of today. The anchor is optional |
@@ -103,7 +107,9 @@ A list has `items`, and `next` if there may be more. Pass that as `after`, and g
 | | | `broken` | Finds no page |
 | `unknown` | No page had the address then | `unknown` | Finds a page, but nothing shows whether it has what was meant |
 
-**Unrecorded anchors.** If no section had a link's anchor when it was cited, the link is followed and judged as one to its whole page, and its successors keep that anchor. So once /a is renamed to /a2, /a#install is found at /a2#install. It's spelled as a recorded link's `anchor` is, so café is `caf%C3%A9`. The service can't tell whether an unrecorded heading still exists, or which part of a split has it.
+**How anchors are spelled.** Every answer gives an anchor with just the escapes that a URL needs, however it was written. So `/pets/addPet` and `%2Fpets%2FaddPet` are one anchor, which is given as the first, a ? isn't escaped either, and café is `caf%C3%A9`. No needless escape is kept, even where a browser would notice. The `%2D` in a text fragment such as `:~:text=read%2Donly` comes back as -, so that anchor may no longer find its text.
+
+**Unrecorded anchors.** If no section had a link's anchor when it was cited, the link is followed and judged as one to its whole page, and its successors keep that anchor. So once /a is renamed to /a2, /a#install is found at /a2#install. The service can't tell whether an unrecorded heading still exists, or which part of a split has it. But if a recorded section has ever had that anchor on the page that the link shows, the link is unknown where it would have been intact.
 
 A successor with no anchor means the whole page. That's what such a link gets on a page where a recorded section now has its anchor, since nothing shows that this section is what was cited.
 
@@ -129,19 +135,21 @@ The numbers are those of the rules in NOTES.md. The proofs go by what writers ha
 4. An answer lists exactly the pages that the meant content could have passed to, each once, and is ambiguous just when there are several. An editor's choice narrows them to the chosen page, or to wherever that has since gone, unless the choice has lapsed as NOTES.md describes.
 5. Steps that are dated after today don't change a link's resolution.
 6. A link's condition goes by the page that its address shows:
-   - It's intact just when that's its only successor, with the section that it meant, or no section if it meant none.
+   - It's intact just when that's its only successor, with the section that it meant. If it meant none, no section may have had its anchor on that page, on any day so far.
    - It's partial just when that's one of several successors, with the section that it meant, if any.
-   - It's unknown just when it meant nothing, or it meant a whole page and now shows a section on its only successor.
+   - It's unknown just when it meant nothing, or it meant a whole page and shows its only successor, where a section has or has had its anchor.
    - It's changed if it shows anything else.
 
-   A plan harms a link just when the link would stop being intact, become broken or changed, go from found to ambiguous, or become gone. It also harms one that would show something different, if its condition is unknown with or without the plan. Of the days that a report compares, `on` is the first with harm.
+   A plan harms a link just when the link would stop being intact, become broken or changed, go from found to ambiguous, or become gone. It also harms one that would show something different, if its condition is unknown with or without the plan. On the first day that a report compares, it harms one that was intact on the eve, isn't with the plan, and would resolve differently without it. Of the days that a report compares, `on` is the first with harm.
 7. A link is broken just when no page has its address, whenever it was cited.
 8. A plan harms a link on any day when its address would have a page without the plan and none with it, whenever it was cited.
 
 And for a link to an unrecorded anchor:
 
-13. It has the same outcome and successor pages as it would with no anchor. It has the same condition too, except that it's unknown and not intact if it now shows a section.
+13. It has the same outcome and successor pages as it would with no anchor. It has the same condition too, except that it's unknown and not intact if a section has had its anchor on the page that it shows.
 14. Each successor has the anchor that was cited, as the service spells it. The only exception is a successor where a recorded section has that anchor, which gets none. A link with no anchor is never given one.
+
+So such a link is never intact on a page where a recorded section has had its anchor, or may have after a split (rule 16).
 
 **Proved, for the redirect map** of a given timeline, addresses and choices. Each item has just the action and the targets in the table above, going by its place's links of every day, though the code resolves only a few of them.
 
@@ -155,15 +163,16 @@ And for a link to an unrecorded anchor:
 
 **Only tested:**
 - That valid steps are accepted, and that a successor always has an address. The proofs don't rule out a refusal or a panic.
-- That each address and anchor is given one spelling, so that /a and /a/ can't belong to different pages.
+- That each address and anchor is given one spelling, so that /a and /a/ can't belong to different pages. That includes which bytes an anchor has escaped, and the anchors that an earlier build saved.
+- That each route refuses a query name that it doesn't take, and then changes nothing (rule 17).
 - Saving steps and choices, and loading the part of the history that a request needs. The proofs about links and the map see only that part, so they all rely on this.
 - Roles, including that only an editor approves a plan or makes, changes or erases a choice (rule 9), and that a choice has to be one of a link's several successors, or of a place's `choose` targets, when it's made.
 - That each route goes by today's date in UTC, and that a withdrawal undoes a change.
-- Which links a report examines and lists, which steps a plan is compared with, and on which days. So it's only tested that each link that isn't intact is in exactly one of changed-meaning, broken and unknown (rule 7), and that a plan's report finds every harmed link (rules 6 and 8).
+- Which links a report examines and lists, which steps a plan is compared with, on which days, and which day is its eve. So it's only tested that each link that isn't intact is in exactly one of changed-meaning, broken and unknown (rule 7), that a plan's report finds every harmed link (rules 6 and 8), and that a link that breaks on a day is in the report of at least one of its approved plans (rule 15).
 - Which addresses and choices a redirect map is given, that it ignores plans that aren't due, its order, that nothing in it comes twice, that an anchor is left out whenever its address gives the same result, and the file's lines.
 - The filters and limits on lists.
 
-Random histories and choices are compared with a plain day-by-day model, both in memory and through the whole server. There the days go by, while plans are approved, left waiting, come due and are withdrawn. test/large_site.py races two copies of the built program, and sends them a large site and the largest requests.
+Random histories and choices are compared with a plain day-by-day model, both in memory and through the whole server. There the days go by, while plans are approved, left waiting, come due and are withdrawn. test/large_site.py races two copies of the built program, and sends them a large site and the largest requests. test/busy_day.py times a plan's report on days with 600 plans that rely on each other.
 
 ## The source
 | Files in src/ | |
@@ -171,9 +180,11 @@ Random histories and choices are compared with a plain day-by-day model, both in
 | names, steps | What writers send |
 | register, lineage, site | The timeline, and the checks that steps agree |
 | follow, condition, resolve, impact | What a link meant, where that went, and what a plan would do to it |
+| reliance | Which of a day's plans rely on another |
 | places, redirect_map | Where all of a place's links lead, and what a web server can do about it |
 | history, database | Storing the steps, and loading the part that a request needs |
 | changes, links, lookup, reports, redirects, place_choices, accounts | The routes |
+| access, queries, refusals | Who may call a route, with which query names, and how a refusal is worded |
 | effects, site_specs | What the claims mean by a step, and by a timeline that's built from steps |
 | place_specs, map_specs | What they mean by a place's links, and by a map that's right |
 | guarantees, timing | Proofs of the rules, from the steps to an answer |

@@ -1,4 +1,5 @@
 # Reviews
+These say what each review found at the time. Since then, the busy day's report has been fixed, and so have findings 2, 10 and 12, and the / of finding 3. Finding 1 was settled as right.
 
 ## 2027-01-08, of c3cdf36
 One bug, which takes a very large site. No wrong answer was found.
