@@ -139,17 +139,15 @@ The numbers are those of the rules in NOTES.md. The proofs go by what writers ha
    - It's partial just when that's one of several successors, with the section that it meant, if any.
    - It's unknown just when it meant nothing, or it meant a whole page and shows its only successor, where a section has or has had its anchor.
    - It's changed if it shows anything else.
-
-   A plan harms a link just when the link would stop being intact, become broken or changed, go from found to ambiguous, or become gone. It also harms one that would show something different, if its condition is unknown with or without the plan. On the first day that a report compares, it harms one that was intact on the eve, isn't with the plan, and would resolve differently without it. Of the days that a report compares, `on` is the first with harm.
 7. A link is broken just when no page has its address, whenever it was cited.
-8. A plan harms a link on any day when its address would have a page without the plan and none with it, whenever it was cited.
+8. A plan harms a link just when the link would stop being intact, become broken or changed, go from found to ambiguous, or become gone. It also harms one that would show something different, if its condition is unknown with or without the plan. On the first day that a report compares, it harms one that was intact on the eve, isn't with the plan, and would resolve differently without it. Of the days that a report compares, `on` is the first with harm. So a plan harms a link on any day when its address would have a page without the plan and none with it, whenever it was cited.
 
-And for a link to an unrecorded anchor:
+And for a link to an unrecorded anchor (rule 13):
 
-13. It has the same outcome and successor pages as it would with no anchor. It has the same condition too, except that it's unknown and not intact if a section has had its anchor on the page that it shows.
-14. Each successor has the anchor that was cited, as the service spells it. The only exception is a successor where a recorded section has that anchor, which gets none. A link with no anchor is never given one.
+- It has the same outcome and successor pages as it would with no anchor. It has the same condition too, except that it's unknown and not intact if a section has had its anchor on the page that it shows.
+- Each successor has the anchor that was cited, as the service spells it. The only exception is a successor where a recorded section has that anchor, which gets none. A link with no anchor is never given one.
 
-So such a link is never intact on a page where a recorded section has had its anchor, or may have after a split (rule 16).
+So such a link is never intact on a page where a recorded section has had its anchor, or may have after a split.
 
 **Proved, for the redirect map** of a given timeline, addresses and choices. Each item has just the action and the targets in the table above, going by its place's links of every day, though the code resolves only a few of them.
 
@@ -164,11 +162,11 @@ So such a link is never intact on a page where a recorded section has had its an
 **Only tested:**
 - That valid steps are accepted, and that a successor always has an address. The proofs don't rule out a refusal or a panic.
 - That each address and anchor is given one spelling, so that /a and /a/ can't belong to different pages. That includes which bytes an anchor has escaped, and the anchors that an earlier build saved.
-- That each route refuses a query name that it doesn't take, and then changes nothing (rule 17).
+- That each route refuses a query name that it doesn't take, and then changes nothing (rule 14).
 - Saving steps and choices, and loading the part of the history that a request needs. The proofs about links and the map see only that part, so they all rely on this.
 - Roles, including that only an editor approves a plan or makes, changes or erases a choice (rule 9), and that a choice has to be one of a link's several successors, or of a place's `choose` targets, when it's made.
 - That each route goes by today's date in UTC, and that a withdrawal undoes a change.
-- Which links a report examines and lists, which steps a plan is compared with, on which days, and which day is its eve. So it's only tested that each link that isn't intact is in exactly one of changed-meaning, broken and unknown (rule 7), that a plan's report finds every harmed link (rules 6 and 8), and that a link that breaks on a day is in the report of at least one of its approved plans (rule 15).
+- Which links a report examines and lists, which steps a plan is compared with, on which days, and which day is its eve. So it's only tested that each link that isn't intact is in exactly one of changed-meaning, broken and unknown (rule 7), that a plan's report finds every harmed link, and that a link that breaks on a day is in the report of at least one of its approved plans (rule 8).
 - Which addresses and choices a redirect map is given, that it ignores plans that aren't due, its order, that nothing in it comes twice, that an anchor is left out whenever its address gives the same result, and the file's lines.
 - The filters and limits on lists.
 

@@ -258,7 +258,7 @@ pub proof fn an_unrecorded_anchor_follows_its_page(
   }
 }
 
-// Rule 14: a link that meant no section has the anchor that it cited, if any, on each successor.
+// Rule 13: a link that meant no section has the anchor that it cited, if any, on each successor.
 // The one exception is a successor where a section has that anchor, and there it has none.
 pub proof fn an_unrecorded_anchor_is_kept(
   site: Site,
@@ -278,7 +278,7 @@ pub proof fn an_unrecorded_anchor_is_kept(
   }
 }
 
-// Rule 16: whenever it was cited, a link to an unrecorded anchor is intact only on a page where no
+// Rule 13: whenever it was cited, a link to an unrecorded anchor is intact only on a page where no
 // section has ever had that anchor, or may have after a split.
 pub proof fn a_used_anchor_is_never_taken_on_trust(
   site: Site,
