@@ -5,7 +5,7 @@ import server/db
 import server/scenarios { anonymous }
 import server/test_db
 import ./sample { add_section, merge, move_section, publish, rename, retire }
-import ./scene { admin, first_day, join, pass_days, record, with_server }
+import ./scene { admin, first_day, happen, join, pass_days, record, recorded, with_server }
 import ./names
 
 with scenarios, Keys, keys.KeyChecks = scene.test_keys()
@@ -23,7 +23,7 @@ test "only writers record, and only up to today" {
 
 test "an earlier holder of an address can be recorded later, if it left in time" {
   with_server(() => {
-    expect record(admin(), [publish(10, "new", "/x")]).status() == 201
+    happen([publish(10, "new", "/x")])
 
     refused = record(admin(), [publish(0, "first", "/x"), rename(11, "first", "/y")])
     expect refused.status() == 409 and refused.text_at("code") == "address_taken"
@@ -37,7 +37,7 @@ test "an earlier holder of an address can be recorded later, if it left in time"
 test "a page can't end before another is merged into it" {
   with_server(() => {
     steps = [publish(0, "a", "/x"), publish(0, "b", "/y"), merge(10, "a", "b")]
-    expect record(admin(), steps).status() == 201
+    happen(steps)
     expect record(admin(), [retire(5, "b")]).text_at("code") == "no_such_page"
     expect record(admin(), [retire(11, "b")]).status() == 201
   })
@@ -47,7 +47,7 @@ test "a section that's recorded late can't collide with one on a distant relativ
   with_server(() => {
     pages: List<Step> = [publish(0, "a", "/a"), publish(0, "b", "/b"), publish(0, "c", "/c")]
     merges = [merge(10, "a", "c"), merge(20, "b", "c")]
-    expect record(admin(), pages + merges + [add_section(0, "one", "a", "intro")]).status() == 201
+    happen(pages + merges + [add_section(0, "one", "a", "intro")])
 
     late = add_section(0, "two", "b", "intro")
     expect record(admin(), [copy late]).text_at("code") == "anchor_taken"
@@ -67,7 +67,7 @@ test "when writers claim an address at once, only one gets it" {
 
 test "the database itself refuses a second page at an address" {
   with_server(() => {
-    expect record(admin(), [publish(0, "a", "/x"), retire(10, "a")]).status() == 201
+    happen([publish(0, "a", "/x"), retire(10, "a")])
     with db.Pool = db.new_pool(), db.Db = test_db.of_scene() {
       expect db.execute(
         "insert into page_address values ('b', '/x', '2020-01-10', null)"
@@ -81,7 +81,7 @@ test "a retry isn't refused for the record that it made itself" {
   with_server(() => {
     wes = join("wes", "writer").with_header("idempotency-key", "k")
     _ = simulate(only: [:lost_reply], () => record(wes, [publish(0, "a", "/x")]))
-    expect record(wes, [publish(0, "a", "/x")]).status() == 201
+    happen([publish(0, "a", "/x")], by: wes)
     expect test_db.rows("select id from change").size == 1
   })
 }
@@ -94,7 +94,7 @@ fn home_of_x() -> Text {
 test "a restructuring takes effect on its day, and only if an editor approved it" {
   with_server(() => {
     (wes, eve) = (join("wes", "writer"), join("eve", "editor"))
-    _ = record(wes, [publish(0, "a", "/x")])
+    happen([publish(0, "a", "/x")], by: wes)
     ignored = scene.propose(wes, [rename(first_day + 1, "a", "/ignored")]).int_at("id")
     id = scene.propose(wes, [rename(first_day + 2, "a", "/y")]).int_at("id")
     expect scene.approve(wes, id).status() == 403
@@ -118,7 +118,7 @@ test "a restructuring takes effect on its day, and only if an editor approved it
 
 test "the database itself keeps a change in force just while it's recorded or approved" {
   with_server(() => {
-    expect record(admin(), [publish(0, "a", "/x")]).int_at("id") == 1
+    expect recorded([publish(0, "a", "/x")]) == 1
     expect scene.propose(admin(), [retire(first_day + 1, "a")]).int_at("id") == 2
     with db.Pool = db.new_pool(), db.Db = test_db.of_scene() {
       expect db.execute(
@@ -140,7 +140,7 @@ test "the database itself keeps a change in force just while it's recorded or ap
 
 test "a plan's day begins at midnight in UTC, on a server that stays up" {
   with_server(() => {
-    _ = record(admin(), [publish(0, "a", "/x")])
+    happen([publish(0, "a", "/x")])
     in_time = scene.propose(admin(), [rename(first_day + 1, "a", "/y")]).int_at("id")
     too_late = scene.propose(admin(), [publish(first_day + 1, "b", "/z")]).int_at("id")
 
@@ -156,7 +156,7 @@ test "a plan's day begins at midnight in UTC, on a server that stays up" {
 test "only an editor can undo a plan whose day has come" {
   with_server(() => {
     (wes, eve, day) = (join("wes", "writer"), join("eve", "editor"), first_day + 1)
-    _ = record(wes, [publish(0, "a", "/x")])
+    happen([publish(0, "a", "/x")], by: wes)
     plan = scene.propose(wes, [rename(day, "a", "/y")]).int_at("id")
     expect scene.approve(eve, plan).status() == 200
 
@@ -192,8 +192,8 @@ test "of two plans for one address only one is approved, and then the address is
 test "a writer withdraws only their own changes, and none that an editor has approved" {
   with_server(() => {
     (wes, wyn, eve) = (join("wes", "writer"), join("wyn", "writer"), join("eve", "editor"))
-    _ = record(wes, [publish(0, "a", "/x")])
-    mistake = record(wes, [rename(5, "a", "/typo")]).int_at("id")
+    happen([publish(0, "a", "/x")], by: wes)
+    mistake = recorded([rename(5, "a", "/typo")], by: wes)
     expect scene.withdraw(wyn, mistake).status() == 403
     expect record(wyn, [rename(5, "a", "/y")], replaces: [mistake]).status() == 403
     expect scene.withdraw(wes, mistake).status() == 200 and home_of_x() == "/x"
@@ -214,9 +214,9 @@ test "a writer withdraws only their own changes, and none that an editor has app
 
 test "a change that another relies on can be replaced, but not just withdrawn" {
   with_server(() => {
-    _ = record(admin(), [publish(0, "a", "/x")])
-    mistake = record(admin(), [rename(5, "a", "/typo")]).int_at("id")
-    _ = record(admin(), [publish(9, "b", "/x")])
+    happen([publish(0, "a", "/x")])
+    mistake = recorded([rename(5, "a", "/typo")])
+    happen([publish(9, "b", "/x")])
     expect scene.withdraw(admin(), mistake).text_at("code") == "address_taken"
     expect admin().get("/changes/{mistake}").text_at("status") == "recorded"
 
@@ -238,9 +238,9 @@ test "a plan that's approved and withdrawn at once doesn't stay in force" {
 
 test "an editor can find the proposals for a page, and the merges into it" {
   with_server(() => {
-    first = record(admin(), [publish(0, "a", "/a"), publish(0, "b", "/b")]).int_at("id")
-    added = record(admin(), [add_section(0, "tls", "b", "tls")]).int_at("id")
-    merged = record(admin(), [merge(5, "a", "b")]).int_at("id")
+    first = recorded([publish(0, "a", "/a"), publish(0, "b", "/b")])
+    added = recorded([add_section(0, "tls", "b", "tls")])
+    merged = recorded([merge(5, "a", "b")])
     proposal = scene.propose(admin(), [retire(first_day + 1, "b")]).int_at("id")
 
     expect scene.listed("/changes?status=proposed&page=b") == [proposal]

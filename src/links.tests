@@ -5,7 +5,7 @@ import server/scenarios
 import server/test_db
 import ./names { PageKey }
 import ./sample { add_section, merge, move_section, publish, rename, retire, split }
-import ./scene { admin, cite, first_day, join, listed, record, with_server }
+import ./scene { admin, cite, first_day, happen, join, listed, record, recorded, with_server }
 
 with scenarios, Keys, keys.KeyChecks = scene.test_keys()
 
@@ -14,7 +14,7 @@ test "a link can be recorded before its history is" {
     id = cite("/a#intro", 5)
     expect admin().get("/links/{id}").text_at("resolution.outcome") == "unknown"
 
-    expect record(admin(), [publish(0, "a", "/a"), rename(10, "a", "/b")]).status() == 201
+    happen([publish(0, "a", "/a"), rename(10, "a", "/b")])
     link = admin().get("/links/{id}")
     expect link.text_at("anchor") == "intro" and link.text_at("cited_on") == "2020-01-06"
     expect link.text_at("resolution.condition") == "broken"
@@ -39,8 +39,8 @@ test "writers add and delete links, and readers only see them" {
 // Splits /guide into /a and /b, and returns the id of the split.
 fn split_guide() -> Int {
   pages = [publish(0, "guide", "/guide"), publish(0, "a", "/a"), publish(0, "b", "/b")]
-  _ = record(admin(), pages[..] + [add_section(0, "faq", "guide", "faq")])
-  record(admin(), [split(10, "guide", ["a", "b"])]).int_at("id")
+  happen(pages[..] + [add_section(0, "faq", "guide", "faq")])
+  recorded([split(10, "guide", ["a", "b"])])
 }
 
 fn successors(id: Int) -> Text {
@@ -133,7 +133,7 @@ fn set_up_team(name: Str) -> Customer {
 
   // The access test copies these, since it can't make up steps that fit the history.
   page = PageKey.of(name) else panic("a customer's name is a valid key")
-  expect record(wes, [publish(0, page, "/{name}")]).status() == 201
+  happen([publish(0, page, "/{name}")], by: wes)
   plan = [rename(first_day + 7, page, "/{name}/new"), split(first_day + 7, page, [page, "b"])]
   expect scene.approve(eve, scene.propose(wes, plan).int_at("id")).status() == 200
 
@@ -177,11 +177,7 @@ test "a chosen page is followed onward" {
 
     scene.pass_days(1)
     day = first_day + 1
-    _ = record(admin(), [
-      split(day, "a", ["c", "d"]),
-      publish(day, "c", "/c"),
-      publish(day, "d", "/d"),
-    ])
+    happen([split(day, "a", ["c", "d"]), publish(day, "c", "/c"), publish(day, "d", "/d")])
     expect successors(id) == "/c /d"
   })
 }
@@ -189,7 +185,7 @@ test "a chosen page is followed onward" {
 test "a chosen page that ends is followed, even on the day of the choice" {
   with_server(() => {
     _ = split_guide()
-    _ = record(admin(), [publish(0, "c", "/c"), publish(0, "d", "/d")])
+    happen([publish(0, "c", "/c"), publish(0, "d", "/d")])
     ids = [cite("/guide", 0), cite("/guide#faq", 0)]
     for id in ids { expect scene.choose(admin(), id, "a").status() == 204 }
 
@@ -201,7 +197,7 @@ test "a chosen page that ends is followed, even on the day of the choice" {
       (merge(day, "a", "c"), "/c"),
       (split(day, "a", ["c", "d"]), "/c /d"),
     ] {
-      change = record(admin(), [copy ending]).int_at("id")
+      change = recorded([copy ending])
       for id in ids { expect successors(id) == homes }
 
       expect scene.withdraw(admin(), change).status() == 200
@@ -213,7 +209,7 @@ test "a chosen page that ends is followed, even on the day of the choice" {
 test "a chosen page's ending is followed, even if it's only recorded after the choice" {
   with_server(() => {
     _ = split_guide()
-    _ = record(admin(), [publish(0, "c", "/c"), publish(0, "d", "/d")])
+    happen([publish(0, "c", "/c"), publish(0, "d", "/d")])
     ids = [cite("/guide", 0), cite("/guide#faq", 0)]
     for id in ids { expect scene.choose(admin(), id, "a").status() == 204 }
 
@@ -223,7 +219,7 @@ test "a chosen page's ending is followed, even if it's only recorded after the c
       (merge(day, "a", "c"), "/c"),
       (split(day, "a", ["c", "d"]), "/c /d"),
     ] {
-      change = record(admin(), [copy ending]).int_at("id")
+      change = recorded([copy ending])
       for id in ids { expect successors(id) == homes }
 
       expect scene.withdraw(admin(), change).status() == 200
@@ -238,7 +234,7 @@ test "a page that carries on after a split on the day of the choice is still the
     if is_chosen_first { expect scene.choose(admin(), id, "a").status() == 204 }
 
     steps = [split(first_day, "a", ["a", "c"]), publish(first_day, "c", "/c")]
-    expect record(admin(), steps).status() == 201
+    happen(steps)
     if not is_chosen_first { expect scene.choose(admin(), id, "a").status() == 204 }
 
     expect successors(id) == "/a"
@@ -273,7 +269,7 @@ test "a choice gives way to a correction of the history" {
     (whole, section) = (cite("/guide", 0), cite("/guide#faq", 0))
     for id in [whole, section] { expect scene.choose(admin(), id, "a").status() == 204 }
 
-    _ = record(admin(), [move_section(10, "faq", "b", "faq")])
+    happen([move_section(10, "faq", "b", "faq")])
     expect successors(section) == "/b" and successors(whole) == "/a"
     expect scene.withdraw(admin(), split_id).status() == 200 and successors(whole) == "/guide"
   })

@@ -1,7 +1,7 @@
 import keys
 import server/scenarios { anonymous, kill, start }
 import ./sample { add_section, merge, move_section, publish, rename, split }
-import ./scene { admin, join, record, summary, with_server }
+import ./scene { admin, happen, join, recorded, summary, with_server }
 import ./steps { Step }
 
 with scenarios, Keys, keys.KeyChecks = scene.test_keys()
@@ -14,7 +14,7 @@ test "an old link is followed through a rename, a merge and a split, after a res
       [merge(20, "rest", "web"), rename(20, "web", "/http")],
       [split(30, "web", ["web", "sockets"]), publish(30, "sockets", "/ws")],
     ] {
-      expect record(admin(), steps).status() == 201
+      happen(steps)
     }
 
     kill()
@@ -41,7 +41,7 @@ test "a section that a merge carried is followed from its new page" {
       [publish(0, "b", "/b"), merge(10, "a", "b")],
       [publish(20, "c", "/c"), move_section(20, "tls", "c", "https")],
     ] {
-      expect record(admin(), steps).status() == 201
+      happen(steps)
     }
 
     reply = admin().get("/resolve?address=/b&anchor=tls&cited_on=2020-01-15")
@@ -63,7 +63,7 @@ test "an unrecorded anchor is kept on a page that never moved, and through renam
     expect summary(resolved("/b#caf%c3%a9")) == "intact found /b#caf%C3%A9"
 
     moved = move_section(sample.day_of("2022-01-01"), "auth", "b", "login")
-    expect record(admin(), [moved]).status() == 201
+    happen([moved])
     expect summary(resolved("/a#auth")) == "broken found /b#login"
     expect summary(resolved("/a#install")) == "broken found /a2#install"
 
@@ -76,7 +76,7 @@ test "an unrecorded anchor is kept on a page that never moved, and through renam
 test "an anchor comes back with its / and ? unescaped, and an address with its own escaped" {
   with_server(() => {
     steps = [publish(0, "h", "/h"), rename(sample.day_of("2021-01-01"), "h", "/h2")]
-    expect record(admin(), steps).status() == 201
+    happen(steps)
     for (written, given) in [
       ("/pets/addPet", "/pets/addPet"),
       ("%2Fpets%2FaddPet", "/pets/addPet"),
@@ -100,11 +100,11 @@ test "an unrecorded anchor isn't carried to a stranger's section, however that g
     )
 
     pages: List<Step> = [publish(0, "c", "/c"), publish(0, "d", "/d"), publish(0, "e", "/e")]
-    expect record(admin(), pages + [merge(10, "c", "d")]).status() == 201
+    happen(pages + [merge(10, "c", "d")])
     path = "/resolve?address=/c&anchor=install&cited_on=2020-01-02"
     expect admin().get(path).text_at("successors.0.anchor") == "install"
 
-    expect record(admin(), stranger).status() == 201
+    happen(stranger)
     expect admin().get(path).json_at("successors") == `[{"page":"d","address":"/d","anchor":null}]`
   })
 }
@@ -122,8 +122,8 @@ test "a question needs a token, a path, and a date that has come" {
 
 test "a writer can see who has had an address, and which changes say so" {
   with_server(() => {
-    first = record(admin(), [publish(0, "a", "/x"), add_section(0, "tls", "a", "tls")]).int_at("id")
-    second = record(admin(), [rename(5, "a", "/y"), publish(9, "b", "/x")]).int_at("id")
+    first = recorded([publish(0, "a", "/x"), add_section(0, "tls", "a", "tls")])
+    second = recorded([rename(5, "a", "/y"), publish(9, "b", "/x")])
 
     holders = admin().get("/addresses?address=/x")
     expect holders.json_at("items.0")

@@ -4,14 +4,11 @@ import server/scenarios { anonymous }
 import server/test_db
 import ./names { PageKey }
 import ./sample { add_section, merge, move_section, publish, rename, retire, split }
-import ./scene { admin, choose_for, clear_choice_for, join, record, with_server }
-import ./steps { Step }
+import ./scene { admin, choose_for, clear_choice_for, happen, join, record, recorded, with_server }
 
 with scenarios, Keys, keys.KeyChecks = scene.test_keys()
 
 fn new_year(year: Int) -> Int { sample.day_of("{year}-01-01") }
-
-fn happen(steps: [Step]) { expect record(admin(), steps).status() == 201 }
 
 fn lines(query: Str = "") -> List<Text> { scene.map_items(query).map(item => item.line()) }
 
@@ -139,7 +136,7 @@ test "a reused address is redirected only while all of its pages lead to one" {
     expect lines() == ["/c conflict /c2 /n"] and file() == ""
     expect choose_for(admin(), "/c", each("c", "n")).status() == 409
 
-    merged = record(admin(), [merge(new_year(2024), "n", "c")]).int_at("id")
+    merged = recorded([merge(new_year(2024), "n", "c")])
     expect lines() == ["/c redirect /c2", "/n redirect /c2"]
     expect scene.withdraw(admin(), merged).status() == 200
     expect lines() == ["/c conflict /c2 /n"]
@@ -195,9 +192,7 @@ test "a map counts the approved plans that are due by its day, and no others" {
   })
 }
 
-fn split_e() -> Int {
-  record(admin(), [split(new_year(2022), "e", ["f", "g"])]).int_at("id")
-}
+fn split_e() -> Int { recorded([split(new_year(2022), "e", ["f", "g"])]) }
 
 const undecided: List<Text> = ["/e choose /f /g", "/e#tls choose /f#tls /g#tls"]
 

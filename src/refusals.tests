@@ -2,7 +2,7 @@ import keys
 import server/scenarios { TestClient, anonymous }
 import server/test_db
 import ./sample { publish, rename, split }
-import ./scene { admin, first_day, join, record, with_server }
+import ./scene { admin, first_day, happen, join, with_server }
 
 with scenarios, Keys, keys.KeyChecks = scene.test_keys()
 
@@ -92,7 +92,7 @@ fn Call.try_with(self, clients: [TestClient], names: [Text]) -> Bool {
 fn try_every_route(names: [Text]) {
   with_server(() => {
     pages = [publish(0, "a", "/a"), publish(0, "b", "/b"), publish(0, "c", "/c")]
-    expect record(admin(), pages[..] + [split(9, "a", ["b", "c"])]).status() == 201
+    happen(pages[..] + [split(9, "a", ["b", "c"])])
     expect scene.propose(admin(), [rename(first_day + 7, "b", "/b2")]).status() == 201
     _ = scene.cite("/a", 0)
 

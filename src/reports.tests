@@ -1,14 +1,16 @@
 import keys
 import server/scenarios { anonymous }
 import ./sample { add_section, day_of, merge, move_section, publish, rename, retire, split }
-import ./scene { admin, approve, cite, first_day, listed, propose, record, with_server }
+import ./scene {
+  admin, approve, cite, first_day, happen, listed, propose, record, recorded, with_server,
+}
 import ./steps { Step }
 
 with scenarios, Keys, keys.KeyChecks = scene.test_keys()
 
 test "each report has just its own links" {
   with_server(() => {
-    expect record(admin(), [
+    happen([
       publish(0, "rest", "/api"),
       rename(10, "rest", "/legacy"),
       publish(10, "graphql", "/api"),
@@ -19,7 +21,7 @@ test "each report has just its own links" {
       move_section(10, "tls", "security", "tls"),
       publish(0, "beta", "/beta"),
       retire(10, "beta"),
-    ]).status() == 201
+    ])
 
     (reused, fresh, whole) = (cite("/api", 9), cite("/api", 10), cite("/guide", 0))
     (moved, dead, nowhere) = (cite("/guide#tls", 0), cite("/beta", 0), cite("/nowhere", 0))
@@ -50,13 +52,13 @@ fn harms(id: Int) -> List<(Int, Text)> {
 
 test "a plan's report has the links that it would break, before and after it's approved" {
   with_server(() => {
-    expect record(admin(), [
+    happen([
       publish(0, "guide", "/old"),
       rename(5, "guide", "/guide"),
       add_section(5, "tls", "guide", "tls"),
       add_section(5, "faq", "guide", "faq"),
       publish(0, "other", "/other"),
-    ]).status() == 201
+    ])
 
     (whole, moved, dead) = (cite("/guide", 5), cite("/guide#tls", 5), cite("/old", 0))
     _ = (cite("/guide#faq", 5), cite("/other", 0))
@@ -83,12 +85,12 @@ test "a plan's report has the links that it would break, before and after it's a
 
 test "a plan's report has the links that are in trouble already, if it would make that worse" {
   with_server(() => {
-    expect record(admin(), [
+    happen([
       publish(0, "a", "/old"),
       publish(0, "b", "/b"),
       rename(5, "a", "/a"),
       split(10, "a", ["a", "b"]),
-    ]).status() == 201
+    ])
 
     (partial, broken, day) = (cite("/a", 5), cite("/old", 0), first_day + 7)
     swap = plan([rename(day, "a", "/z"), publish(day, "stranger", "/a")])
@@ -108,7 +110,7 @@ test "a plan's report has the links that are in trouble already, if it would mak
 test "a plan's report goes by the page that an editor chose" {
   with_server(() => {
     pages: List<Step> = [publish(0, "a", "/a"), publish(0, "b", "/b"), publish(0, "c", "/c")]
-    expect record(admin(), pages + [split(10, "a", ["a", "b"])]).status() == 201
+    happen(pages + [split(10, "a", ["a", "b"])])
 
     (to_a, to_b, undecided, day) = (cite("/a", 0), cite("/a", 0), cite("/a", 0), first_day + 1)
     expect scene.choose(admin(), to_a, "a").status() == 204
@@ -130,7 +132,7 @@ test "a plan's report goes by the page that an editor chose" {
 
 test "a plan isn't blamed for what another change does" {
   with_server(() => {
-    _ = record(admin(), [publish(0, "a", "/a"), publish(0, "b", "/b")])
+    happen([publish(0, "a", "/a"), publish(0, "b", "/b")])
     (to_a, to_b, day) = (cite("/a", 0), cite("/b", 0), first_day + 7)
     first = plan([rename(day, "a", "/z")])
     expect approve(admin(), first).status() == 200
@@ -152,7 +154,7 @@ fn first_item(id: Int, side: Str) -> Text {
 test "two plans of one day don't hide a link from each other's reports" {
   with_server(() => {
     pages: List<Step> = [publish(0, "a", "/a"), publish(0, "b", "/b"), publish(0, "j", "/j")]
-    expect record(admin(), pages + [add_section(0, "s", "a", "s")]).status() == 201
+    happen(pages + [add_section(0, "s", "a", "s")])
 
     (cited, day) = (day_of("2020-06-01"), day_of("2040-01-01"))
     (link, _) = (cite("/a#s", cited), cite("/b", cited))
@@ -181,7 +183,7 @@ test "two plans of one day don't hide a link from each other's reports" {
 test "a link that breaks on a plan's day is in its report if the plan moves its successor" {
   with_server(() => {
     pages: List<Step> = [publish(0, "a", "/a"), publish(0, "b", "/b")]
-    expect record(admin(), pages + [add_section(0, "s", "a", "s")]).status() == 201
+    happen(pages + [add_section(0, "s", "a", "s")])
 
     (link, day) = (cite("/a#s", 0), first_day + 1)
     breaks = plan([each(move_section(day, "s", "b", "s"), merge(day, "a", "b"))])
@@ -199,7 +201,7 @@ test "a link that breaks on a plan's day is in its report if the plan moves its 
 
 test "a plan has a report even if another relies on it, but not once it no longer fits" {
   with_server(() => {
-    _ = record(admin(), [publish(0, "a", "/a")])
+    happen([publish(0, "a", "/a")])
     (link, day) = (cite("/a", 0), first_day + 7)
     (frees, rival) = (plan([rename(day, "a", "/z")]), plan([retire(day, "a")]))
     expect approve(admin(), frees).status() == 200
@@ -212,7 +214,7 @@ test "a plan has a report even if another relies on it, but not once it no longe
 test "approving a change that relies on a plan doesn't change which harm is put down to the plan" {
   with_server(() => {
     pages: List<Step> = [publish(0, "a", "/a"), publish(0, "b", "/b"), publish(0, "c", "/c")]
-    expect record(admin(), pages + [split(10, "a", ["a", "b"])]).status() == 201
+    happen(pages + [split(10, "a", ["a", "b"])])
 
     // Another change of that day mends the first link, and breaks the second.
     (mended, _, day) = (cite("/a", 0), cite("/c", 0), first_day + 7)
@@ -229,14 +231,14 @@ test "approving a change that relies on a plan doesn't change which harm is put 
 
 test "a merge that needs a plan to clear an anchor counts as part of that plan" {
   with_server(() => {
-    expect record(admin(), [
+    happen([
       publish(0, "a", "/a"),
       publish(0, "b", "/b"),
       publish(0, "old", "/old"),
       add_section(0, "one", "old", "x"),
       merge(5, "old", "a"),
       add_section(0, "two", "b", "x"),
-    ]).status() == 201
+    ])
 
     (link, day) = (cite("/a", 0), first_day + 1)
     clears = plan([each(move_section(day, "one", "b", "y"), sample.remove_section(day, "two"))])
@@ -248,7 +250,7 @@ test "a merge that needs a plan to clear an anchor counts as part of that plan" 
 
 test "a proposal's report has the links that it would put in the way of a later, approved plan" {
   with_server(() => {
-    _ = record(admin(), [publish(0, "a", "/a"), publish(0, "b", "/b")])
+    happen([publish(0, "a", "/a"), publish(0, "b", "/b")])
     (link, day) = (cite("/a", 0), first_day + 7)
     retirement = plan([retire(day + 1, "b")])
     expect listed("/changes/{retirement}/impact") == []
@@ -267,7 +269,7 @@ test "a proposal's report has the links that it would put in the way of a later,
 
 test "a proposal's report has a link once, on the first day of its harm" {
   with_server(() => {
-    _ = record(admin(), [publish(0, "h", "/h")])
+    happen([publish(0, "h", "/h")])
     link = cite("/h", day_of("2021-01-01"))
     expect approve(admin(), plan([add_section(day_of("2040-02-01"), "s", "h", "s")])).status()
       == 200
@@ -287,7 +289,7 @@ fn reports_with(link: Int) -> List<Text> {
 
 test "a link that was dead when it was cited is reported as broken" {
   with_server(() => {
-    _ = record(admin(), [publish(0, "a", "/a"), rename(day_of("2022-05-01"), "a", "/a2")])
+    happen([publish(0, "a", "/a"), rename(day_of("2022-05-01"), "a", "/a2")])
     link = cite("/a", day_of("2022-05-02"))
     answer = `{"outcome":"unknown","meant":null,"successors":[],"condition":"broken","shown":null}`
     expect admin().get("/links/{link}").json_at("resolution") == answer
@@ -298,7 +300,7 @@ test "a link that was dead when it was cited is reported as broken" {
 
 test "a link that's older than its page is in the report of a plan that changes what it shows" {
   with_server(() => {
-    _ = record(admin(), [publish(0, "b", "/b"), publish(0, "c", "/c")])
+    happen([publish(0, "b", "/b"), publish(0, "c", "/c")])
     (link, day) = (cite("/b", day_of("2019-06-01")), day_of("2040-01-01"))
     found = admin().get("/links/{link}")
     expect found.text_at("resolution.outcome") == "unknown"
@@ -322,7 +324,7 @@ test "a link that's older than its page is in the report of a plan that changes 
 
 test "a link isn't intact once a later section has its anchor" {
   with_server(() => {
-    _ = record(admin(), [publish(0, "d", "/d")])
+    happen([publish(0, "d", "/d")])
     (link, whole) = (cite("/d#setup", day_of("2021-01-01")), cite("/d", day_of("2021-01-01")))
     expect admin().get("/links/{link}").text_at("resolution.outcome") == "found"
     expect admin().get("/links/{link}").text_at("resolution.condition") == "intact"
@@ -330,7 +332,7 @@ test "a link isn't intact once a later section has its anchor" {
       == [(link, "found and intact, then found and unknown")]
 
     wes = scene.join("wes", "writer")
-    late = record(wes, [add_section(day_of("2023-01-01"), "s", "d", "setup")]).int_at("id")
+    late = recorded([add_section(day_of("2023-01-01"), "s", "d", "setup")], by: wes)
     doubted = admin().get("/links/{link}")
     expect doubted.text_at("resolution.outcome") == "found"
     expect doubted.json_at("resolution.successors") == `[{"page":"d","address":"/d","anchor":null}]`
@@ -355,12 +357,12 @@ fn resolved(target: Str, cited_on: Str) -> Text {
 
 test "a link isn't intact at an anchor that a section is known to have left" {
   with_server(() => {
-    expect record(admin(), [
+    happen([
       publish(0, "c", "/c"),
       publish(0, "d", "/d"),
       add_section(day_of("2021-01-01"), "install", "c", "install"),
       move_section(day_of("2022-01-01"), "install", "d", "setup"),
-    ]).status() == 201
+    ])
 
     cited = each("2020-06-01", "2023-06-01")
     expect admin().get("/resolve?address=/c&anchor=install&cited_on={cited}").body
@@ -376,12 +378,12 @@ test "a link isn't intact at an anchor that a section is known to have left" {
 
 test "a section that another page had at an address, or that's still to come, raises no doubt" {
   with_server(() => {
-    expect record(admin(), [
+    happen([
       publish(0, "i", "/i"),
       add_section(0, "auth", "i", "auth"),
       rename(day_of("2021-01-01"), "i", "/i2"),
       publish(day_of("2021-01-01"), "y", "/i"),
-    ]).status() == 201
+    ])
 
     adds = plan([add_section(day_of("2041-01-01"), "new", "y", "auth")])
     expect approve(admin(), adds).status() == 200
@@ -411,7 +413,7 @@ test "a plan's report doesn't carry an anchor to a section that the plan would p
 test "every list of links keeps to its limit, and loses nothing by it" {
   with_server(() => {
     pages: List<Step> = [publish(0, "a", "/a"), publish(0, "b", "/b"), publish(0, "c", "/c")]
-    _ = record(admin(), pages + [split(10, "a", ["a", "b"]), retire(10, "c")])
+    happen(pages + [split(10, "a", ["a", "b"]), retire(10, "c")])
     for _ in 0..3 {
       _ = (cite("/a", 0), cite("/b", 0), cite("/c", 0), cite("/a", -1))
     }

@@ -40,21 +40,31 @@ pub fn record(client: TestClient, steps: [Step], replaces: [Int] = []) -> Reply 
   client.post("/records", json.object().put("steps", steps).put("replaces", replaces).finish())
 }
 
+// Records steps that have to be accepted, and returns the change's id.
+pub fn recorded(steps: [Step], by: TestClient = admin()) -> Int {
+  reply = record(by, steps)
+  expect reply.status() == 201
+  reply.int_at("id")
+}
+
+// The same, where the test has no use for the id.
+pub fn happen(steps: [Step], by: TestClient = admin()) { _ = recorded(steps, by) }
+
 // Pages a to h, at /a to /h, with just one recorded section. Most of them have moved since 2020.
 pub fn with_few_sections(scene: fn()) {
   with_server(() => {
     pages: List<PageKey> = ["a", "b", "c", "d", "e", "f", "g", "h"]
-    expect record(admin(), pages.map(page => sample.publish(0, page, "/{page}"))).status() == 201
+    happen(pages.map(page => sample.publish(0, page, "/{page}")))
 
     day = sample.day_of("2021-01-01")
-    expect record(admin(), [
+    happen([
       sample.add_section(0, "auth", "a", "auth"),
       sample.rename(day, "a", "/a2"),
       sample.merge(day, "c", "d"),
       sample.rename(sample.day_of("2022-01-01"), "d", "/d2"),
       sample.split(day, "e", ["f", "g"]),
       sample.retire(day, "h"),
-    ]).status() == 201
+    ])
 
     scene()
   })
