@@ -87,9 +87,7 @@ test "a retry isn't refused for the record that it made itself" {
 }
 
 // Where a link to /x that was cited on day 0 leads today.
-fn home_of_x() -> Text {
-  admin().get("/resolve?address=/x&cited_on=2020-01-01").text_at("successors.0.address")
-}
+fn home_of_x() -> Text { scene.resolved("/x", 0).text_at("successors.0.address") }
 
 test "a restructuring takes effect on its day, and only if an editor approved it" {
   with_server(() => {

@@ -4,7 +4,8 @@ import server/db { Schema }
 import server/scenarios
 import server/test_db
 import ./main
-import ./scene { admin }
+import ./sample
+import ./scene { admin, map_lines }
 
 with scenarios, Keys, keys.KeyChecks = scene.test_keys()
 
@@ -33,8 +34,6 @@ fn with_escaped_anchors(scene: fn()) {
   test_db.run(main.main, Migrations.steps[..16], inserts: [escaped_anchors], scene)
 }
 
-fn lines() -> List<Text> { scene.map_items().map(item => item.line()) }
-
 test "sections, links and choices that were saved with an escaped / or ? keep their anchor" {
   with_escaped_anchors(() => {
     link = admin().get("/links/1")
@@ -43,19 +42,19 @@ test "sections, links and choices that were saved with an escaped / or ? keep th
     expect scene.summary(link.json_at("resolution")) == "broken ambiguous /f#tag/pets /g#tag/pets"
     expect admin().get("/changes/1").text_at("steps.3.anchor") == "tag/pets"
 
-    odd = admin().get("/resolve?address=/f&anchor={"?%252F/".percent_encode()}&cited_on=2020-06-01")
+    odd = scene.resolved("/f#{"?%252F/".percent_encode()}", sample.day_of("2020-06-01"))
     expect odd.text_at("meant.section") == "odd" and odd.text_at("successors.0.anchor") == "?%252F/"
 
-    expect lines() == ["/e choose /f /g", "/e#tag/pets redirect /g#tag/pets"]
+    expect map_lines() == ["/e choose /f /g", "/e#tag/pets redirect /g#tag/pets"]
     expect scene.map_items()[1].choice?.page == "g"
 
     if each(false, true) {
       expect scene.choose_for(admin(), "/e#tag/pets", "f").status() == 204
-      expect lines() == ["/e choose /f /g", "/e#tag/pets redirect /f#tag/pets"]
+      expect map_lines() == ["/e choose /f /g", "/e#tag/pets redirect /f#tag/pets"]
     }
 
     spelling = each("tag/pets", "tag%2Fpets")
     expect scene.clear_choice_for(admin(), "/e#{spelling.percent_encode()}").status() == 204
-    expect lines() == ["/e choose /f /g", "/e#tag/pets choose /f#tag/pets /g#tag/pets"]
+    expect map_lines() == ["/e choose /f /g", "/e#tag/pets choose /f#tag/pets /g#tag/pets"]
   })
 }

@@ -1,7 +1,7 @@
 import keys
 import server/scenarios { anonymous, kill, start }
-import ./sample { add_section, merge, move_section, publish, rename, split }
-import ./scene { admin, happen, join, recorded, summary, with_server }
+import ./sample { add_section, day_of, merge, move_section, publish, rename, split }
+import ./scene { admin, happen, join, recorded, resolved, summary, with_server }
 import ./steps { Step }
 
 with scenarios, Keys, keys.KeyChecks = scene.test_keys()
@@ -20,14 +20,14 @@ test "an old link is followed through a rename, a merge and a split, after a res
     kill()
     start([])
     rae = join("rae", "reader")
-    early = rae.get("/resolve?address=/api/&cited_on=2020-01-10")
+    early = resolved("/api/", 9, by: rae)
     expect early.text_at("outcome") == "ambiguous" and early.text_at("meant.page") == "rest"
     expect early.int_at("successors.size") == 2
     expect early.text_at("successors.0.address") == "/ws"
     expect early.text_at("successors.1.address") == "/http"
     expect early.text_at("condition") == "changed" and early.text_at("shown.page") == "graphql"
 
-    late = rae.get("/resolve?address=/api&cited_on=2020-01-11")
+    late = resolved("/api", 10, by: rae)
     expect late.text_at("outcome") == "found"
     expect late.json_at("meant") == `{"page":"graphql","section":null}`
     expect late.json_at("successors") == `[{"page":"graphql","address":"/api","anchor":null}]`
@@ -44,38 +44,36 @@ test "a section that a merge carried is followed from its new page" {
       happen(steps)
     }
 
-    reply = admin().get("/resolve?address=/b&anchor=tls&cited_on=2020-01-15")
+    reply = resolved("/b#tls", 14)
     expect reply.json_at("meant") == `{"page":"b","section":"tls"}`
     expect reply.json_at("successors") == `[{"page":"c","address":"/c","anchor":"https"}]`
   })
 }
 
-fn resolved(target: Str) -> Text {
-  admin().get("/resolve?address={target.replace("#", "&anchor=")}&cited_on=2020-06-01").body
-}
+const mid_2020 = day_of("2020-06-01")
 
 test "an unrecorded anchor is kept on a page that never moved, and through renames and merges" {
   scene.with_few_sections(() => {
-    expect resolved("/a#install")
+    expect resolved("/a#install", mid_2020).body
       == `{"outcome":"found","meant":{"page":"a","section":null},"successors":[{"page":"a","address":"/a2","anchor":"install"}],"condition":"broken","shown":null}`
-    expect summary(resolved("/a")) == "broken found /a2"
-    expect summary(resolved("/b#install")) == "intact found /b#install"
-    expect summary(resolved("/b#caf%c3%a9")) == "intact found /b#caf%C3%A9"
+    expect summary(resolved("/a", mid_2020).body) == "broken found /a2"
+    expect summary(resolved("/b#install", mid_2020).body) == "intact found /b#install"
+    expect summary(resolved("/b#caf%c3%a9", mid_2020).body) == "intact found /b#caf%C3%A9"
 
-    moved = move_section(sample.day_of("2022-01-01"), "auth", "b", "login")
+    moved = move_section(day_of("2022-01-01"), "auth", "b", "login")
     happen([moved])
-    expect summary(resolved("/a#auth")) == "broken found /b#login"
-    expect summary(resolved("/a#install")) == "broken found /a2#install"
+    expect summary(resolved("/a#auth", mid_2020).body) == "broken found /b#login"
+    expect summary(resolved("/a#install", mid_2020).body) == "broken found /a2#install"
 
-    expect summary(resolved("/c#install")) == "broken found /d2#install"
-    expect summary(resolved("/h#install")) == "broken gone"
-    expect summary(resolved("/nowhere#install")) == "broken unknown"
+    expect summary(resolved("/c#install", mid_2020).body) == "broken found /d2#install"
+    expect summary(resolved("/h#install", mid_2020).body) == "broken gone"
+    expect summary(resolved("/nowhere#install", mid_2020).body) == "broken unknown"
   })
 }
 
 test "an anchor comes back with its / and ? unescaped, and an address with its own escaped" {
   with_server(() => {
-    steps = [publish(0, "h", "/h"), rename(sample.day_of("2021-01-01"), "h", "/h2")]
+    steps = [publish(0, "h", "/h"), rename(day_of("2021-01-01"), "h", "/h2")]
     happen(steps)
     for (written, given) in [
       ("/pets/addPet", "/pets/addPet"),
@@ -83,7 +81,8 @@ test "an anchor comes back with its / and ? unescaped, and an address with its o
       ("!/pets?x=1", "!/pets?x=1"),
       ("café", "caf%C3%A9"),
     ] {
-      expect summary(resolved("/h#{written.percent_encode()}")) == "broken found /h2#{given}"
+      expect summary(resolved("/h#{written.percent_encode()}", mid_2020).body)
+        == "broken found /h2#{given}"
       expect admin().get("/links/{scene.cite("/h#{written}", 0)}").text_at("anchor") == given
     }
 
@@ -101,11 +100,11 @@ test "an unrecorded anchor isn't carried to a stranger's section, however that g
 
     pages: List<Step> = [publish(0, "c", "/c"), publish(0, "d", "/d"), publish(0, "e", "/e")]
     happen(pages + [merge(10, "c", "d")])
-    path = "/resolve?address=/c&anchor=install&cited_on=2020-01-02"
-    expect admin().get(path).text_at("successors.0.anchor") == "install"
+    expect resolved("/c#install", 1).text_at("successors.0.anchor") == "install"
 
     happen(stranger)
-    expect admin().get(path).json_at("successors") == `[{"page":"d","address":"/d","anchor":null}]`
+    expect resolved("/c#install", 1).json_at("successors")
+      == `[{"page":"d","address":"/d","anchor":null}]`
   })
 }
 

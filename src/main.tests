@@ -56,12 +56,7 @@ fn Cited.answer(self, plain: Model, on: Int) -> model.Answer {
 fn is_sound(steps: [Step]) -> Bool { Model.of(steps, start) is not none }
 
 fn answer_in(resolution: json.Node) -> model.Answer {
-  var homes = List<Text>()
-  for home in resolution.at("successors").items() {
-    anchor = home.at("anchor").opt_text().map(text => "#{text}") else ""
-    homes.push("{home.at("address").text()}{anchor}")
-  }
-
+  homes = resolution.at("successors").items().map(home => scene.place_in(home))
   shown = resolution.at("shown").decode<Content?>()
   model.Answer { homes, condition: resolution.at("condition").text(), shown }
 }
@@ -257,8 +252,7 @@ fn World.check_links(self) {
     expect answer_in(shown.at("resolution")) == link.answer(plain, @today)
 
     // A choice binds only its own link, and not a question about the same citation.
-    query = "address={link.target.replace("#", "&anchor=")}&cited_on={sample.date(link.day)}"
-    resolved = json.parse(admin().get("/resolve?{query}").body)
+    resolved = json.parse(scene.resolved(link.target, link.day).body)
     expect answer_in(resolved.root()) == plain.answer(link.target, link.day, @today)
   }
 

@@ -3,17 +3,13 @@ import ./model { MapItem, Model }
 import ./sample { add_section, date, move_section, publish, remove_section, rename, retire, split }
 import ./steps { Step }
 
-fn written(place: Place) -> Text {
-  if place.anchor is some(anchor) { "{place.address}#{anchor}" } else { "{place.address}" }
-}
-
 fn map_of(steps: [Step], on: Int, choices: Map<Text, Choice> = Map()) -> List<MapItem> {
   site = Site.of(steps)
   chosen = Map.of_pairs(choices.map((place, choice) => (sample.place(place), copy choice)))
   items(site, site.all_addresses().sorted(), chosen, date(on)).map(each => MapItem {
-    place: written(each.place.value),
+    place: sample.written(each.place.value.address, each.place.value.anchor),
     action: each.action.name,
-    targets: each.targets.map(home => written(Place.of(home))),
+    targets: each.targets.map(home => sample.written(home.address, home.anchor)),
     choice: each.choice,
   })
 }

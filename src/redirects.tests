@@ -4,13 +4,13 @@ import server/scenarios { anonymous }
 import server/test_db
 import ./names { PageKey }
 import ./sample { add_section, merge, move_section, publish, rename, retire, split }
-import ./scene { admin, choose_for, clear_choice_for, happen, join, record, recorded, with_server }
+import ./scene {
+  admin, choose_for, clear_choice_for, happen, join, map_lines, record, recorded, with_server,
+}
 
 with scenarios, Keys, keys.KeyChecks = scene.test_keys()
 
 fn new_year(year: Int) -> Int { sample.day_of("{year}-01-01") }
-
-fn lines(query: Str = "") -> List<Text> { scene.map_items(query).map(item => item.line()) }
 
 fn file(query: Str = "") -> Text { admin().get("/redirects/file?{query}").body }
 
@@ -46,7 +46,7 @@ test "the map sends each old place straight to its present home" {
     expect rae.get("/redirects").body == `{"items":[]}`
 
     move_a_and_retire_d()
-    expect lines() == [
+    expect map_lines() == [
       "/a redirect /a3",
       "/a#auth redirect /b#login",
       "/a2 redirect /a3",
@@ -68,7 +68,7 @@ test "an unrecorded anchor is nowhere in the map or the file" {
     _ = scene.cite("/b#install", cited)
     expect scene.propose(admin(), [rename(new_year(2040), "b", "/b2")]).status() == 201
 
-    expect lines() == [
+    expect map_lines() == [
       "/a redirect /a2",
       "/a#auth redirect /b#login",
       "/a2#auth redirect /b#login",
@@ -97,9 +97,9 @@ test "the file has a line for each redirect of a whole address" {
 test "the map can be read a few addresses at a time, or for one address" {
   with_site(() => {
     move_a_and_retire_d()
-    for limit in [1, 2, 500] { expect lines("limit={limit}") == lines() }
+    for limit in [1, 2, 500] { expect map_lines("limit={limit}") == map_lines() }
     expect admin().get("/redirects?limit=1").int_at("items.size") == 2
-    expect lines("address=/a2/") == ["/a2 redirect /a3", "/a2#auth redirect /b#login"]
+    expect map_lines("address=/a2/") == ["/a2 redirect /a3", "/a2#auth redirect /b#login"]
     expect admin().get("/redirects?address=/b&limit=1").body == `{"items":[]}`
     for query in ["address=nonsense", "limit=0", "limit=501", "after=nonsense"] {
       expect admin().get("/redirects?{query}").status() == 400
@@ -113,7 +113,7 @@ test "addresses come in byte order, and `next` needs no escaping" {
     happen([publish(0, "a", "/c")])
     for at, path in paths { happen([rename(20 - at, "a", path)]) }
     happen([rename(30, "a", "/c")])
-    expect lines("limit=1") == paths.map(path => "{path} redirect /c")
+    expect map_lines("limit=1") == paths.map(path => "{path} redirect /c")
   })
 }
 
@@ -123,30 +123,30 @@ test "anchors come in the byte order of the spelling that's shown" {
     anchors = ["%20", "%C3%A9", "-", "/", "0", "?", "A"]
     for at, anchor in anchors { happen([move_section(20 - at, "s", "a", anchor)]) }
     happen([move_section(30, "s", "a", "z")])
-    expect lines() == anchors.map(anchor => "/a#{anchor} redirect /a#z")
+    expect map_lines() == anchors.map(anchor => "/a#{anchor} redirect /a#z")
   })
 }
 
 test "a reused address is redirected only while all of its pages lead to one" {
   with_site(() => {
     happen([rename(new_year(2021), "c", "/c2"), publish(new_year(2022), "n", "/c")])
-    expect lines() == ["/c in_use /c2"] and file() == ""
+    expect map_lines() == ["/c in_use /c2"] and file() == ""
 
     happen([rename(new_year(2023), "n", "/n")])
-    expect lines() == ["/c conflict /c2 /n"] and file() == ""
+    expect map_lines() == ["/c conflict /c2 /n"] and file() == ""
     expect choose_for(admin(), "/c", each("c", "n")).status() == 409
 
     merged = recorded([merge(new_year(2024), "n", "c")])
-    expect lines() == ["/c redirect /c2", "/n redirect /c2"]
+    expect map_lines() == ["/c redirect /c2", "/n redirect /c2"]
     expect scene.withdraw(admin(), merged).status() == 200
-    expect lines() == ["/c conflict /c2 /n"]
+    expect map_lines() == ["/c conflict /c2 /n"]
   })
 }
 
 test "a section that a merge carried has a place on its new page" {
   with_site(() => {
     happen([merge(10, "e", "f"), move_section(20, "tls", "g", "https")])
-    expect lines("address=/f") == ["/f#tls redirect /g#https"]
+    expect map_lines("address=/f") == ["/f#tls redirect /g#https"]
   })
 }
 
@@ -158,9 +158,9 @@ test "there's a choice only among the successors that all of a place's links sha
       rename(new_year(2023), "j", "/j"),
     ])
 
-    expect lines() == ["/i choose /j"] and file() == ""
+    expect map_lines() == ["/i choose /j"] and file() == ""
     expect choose_for(admin(), "/i", "k").status() == 409
-    expect choose_for(admin(), "/i", "j").status() == 204 and lines() == ["/i redirect /j"]
+    expect choose_for(admin(), "/i", "j").status() == 204 and map_lines() == ["/i redirect /j"]
   })
 }
 
@@ -179,7 +179,7 @@ test "a map is for today or a later day" {
 test "a map counts the approved plans that are due by its day, and no others" {
   with_site(() => {
     plan = scene.propose(admin(), [rename(new_year(2040), "k", "/z")]).int_at("id")
-    expect lines("on=2040-01-01") == [] and file("on=2040-01-01") == ""
+    expect map_lines("on=2040-01-01") == [] and file("on=2040-01-01") == ""
 
     expect scene.approve(admin(), plan).status() == 200
     for query in ["", "on=2039-12-31"] {
@@ -187,7 +187,7 @@ test "a map counts the approved plans that are due by its day, and no others" {
     }
 
     for query in ["on=2040-01-01", "on=9999-12-31"] {
-      expect lines(query) == ["/k redirect /z"] and file(query) == "/k /z 301\n"
+      expect map_lines(query) == ["/k redirect /z"] and file(query) == "/k /z 301\n"
     }
   })
 }
@@ -201,19 +201,20 @@ test "an editor's choice binds that place's item alone" {
     _ = split_e()
     (wes, eve) = (join("wes", "writer"), join("eve", "editor"))
     link = scene.cite("/e", new_year(2021))
-    expect lines() == undecided
-    expect scene.choose(eve, link, "g").status() == 204 and lines() == undecided
+    expect map_lines() == undecided
+    expect scene.choose(eve, link, "g").status() == 204 and map_lines() == undecided
 
     expect choose_for(wes, "/e", "f").status() == 403
     expect choose_for(eve, "/e", "h").status() == 409
     expect choose_for(eve, "/e", "f").status() == 204
-    expect lines() == ["/e redirect /f", "/e#tls choose /f#tls /g#tls"] and file() == "/e /f 301\n"
+    expect map_lines() == ["/e redirect /f", "/e#tls choose /f#tls /g#tls"]
+      and file() == "/e /f 301\n"
     expect wes.get("/redirects").json_at("items.0.choice") == `{"page":"f","on":"2027-03-01"}`
 
     recorded = wes.get("/links/{link}")
     expect recorded.text_at("resolution.outcome") == "found"
     expect recorded.text_at("resolution.successors.0.page") == "g"
-    expect wes.get("/resolve?address=/e&cited_on=2021-01-01").text_at("outcome") == "ambiguous"
+    expect scene.resolved("/e", new_year(2021), by: wes).text_at("outcome") == "ambiguous"
   })
 }
 
@@ -228,13 +229,13 @@ test "a place's chosen page is followed into a plan, until an editor deletes the
     expect scene.map_items("on=2040-01-01") == before
     expect scene.approve(eve, plan).status() == 200
     expect scene.map_items() == before and scene.map_items("on=2039-12-31") == before
-    expect lines("on=2040-01-01")
+    expect map_lines("on=2040-01-01")
       == ["/e redirect /h", "/e#tls choose /g#tls /h#tls", "/f redirect /h"]
     expect file("on=2040-01-01") == "/e /h 301\n/f /h 301\n"
 
     expect clear_choice_for(wes, "/e").status() == 403 and scene.map_items() == before
     for _ in 0..2 {
-      expect clear_choice_for(eve, "/e").status() == 204 and lines() == undecided
+      expect clear_choice_for(eve, "/e").status() == 204 and map_lines() == undecided
     }
   })
 }
@@ -243,15 +244,15 @@ test "an address's choice and its anchor's are replaced and deleted apart" {
   with_site(() => {
     _ = split_e()
     for place in ["/e", "/e#tls"] { expect choose_for(admin(), place, "f").status() == 204 }
-    expect lines() == ["/e redirect /f"]
+    expect map_lines() == ["/e redirect /f"]
 
     expect choose_for(admin(), "/e", "g").status() == 204
     expect choose_for(admin(), "/e", "h").text_at("code") == "not_a_target"
-    expect lines() == ["/e redirect /g", "/e#tls redirect /f#tls"]
+    expect map_lines() == ["/e redirect /g", "/e#tls redirect /f#tls"]
 
     expect admin().delete("/redirects/choice?address=/e/&anchor=").status() == 204
-    expect lines() == ["/e choose /f /g", "/e#tls redirect /f#tls"]
-    expect clear_choice_for(admin(), "/e#tls").status() == 204 and lines() == undecided
+    expect map_lines() == ["/e choose /f /g", "/e#tls redirect /f#tls"]
+    expect clear_choice_for(admin(), "/e#tls").status() == 204 and map_lines() == undecided
     for place in ["/f", "/never", "/e#never"] {
       expect choose_for(admin(), place, "f").text_at("code") == "nothing_to_choose"
     }
@@ -267,7 +268,7 @@ test "a misspelled name erases no choice, and gets no answer to another question
 
     refused = eve.delete("/redirects/choice?address=/e&ancor=tls")
     expect refused.status() == 400 and refused.text_at("error").contains("ancor")
-    expect lines() == ["/e redirect /f", "/e#tls redirect /g#tls"] and file() == "/e /f 301\n"
+    expect map_lines() == ["/e redirect /f", "/e#tls redirect /g#tls"] and file() == "/e /f 301\n"
     for path in [
       "/redirects/file?date=2040-01-01",
       "/resolve?address=/e&ancor=tls&cited_on=2020-06-01",
@@ -278,7 +279,7 @@ test "a misspelled name erases no choice, and gets no answer to another question
 
     expect eve.delete("/redirects/choice?address=/e&{each("anchor", "%61nchor")}=tls").status()
       == 204
-    expect lines() == ["/e redirect /f", "/e#tls choose /f#tls /g#tls"]
+    expect map_lines() == ["/e redirect /f", "/e#tls choose /f#tls /g#tls"]
   })
 }
 
@@ -287,7 +288,7 @@ test "an item still shows a choice that a correction has made lapse" {
     id = split_e()
     expect choose_for(admin(), "/e", "f").status() == 204
     expect record(admin(), [split(new_year(2022), "e", ["g", "h"])], replaces: [id]).status() == 201
-    expect lines()[0] == "/e choose /g /h" and scene.map_items()[0].choice?.page == "f"
+    expect map_lines()[0] == "/e choose /g /h" and scene.map_items()[0].choice?.page == "f"
     expect file() == ""
   })
 }
@@ -315,7 +316,7 @@ test "a place's choice that races its page's merge is either refused or followed
       }
     }))
 
-    outcome = (statuses[chooser], statuses[1 - chooser], lines()[0])
+    outcome = (statuses[chooser], statuses[1 - chooser], map_lines()[0])
     expect outcome == (204, 201, "/e redirect /h") or outcome == (409, 201, "/e choose /g /h")
   })
 }

@@ -2,7 +2,7 @@ import keys
 import server/scenarios { anonymous }
 import ./sample { add_section, day_of, merge, move_section, publish, rename, retire, split }
 import ./scene {
-  admin, approve, cite, first_day, happen, listed, propose, record, recorded, with_server,
+  admin, approve, cite, first_day, happen, listed, propose, record, recorded, resolved, with_server,
 }
 import ./steps { Step }
 
@@ -293,7 +293,7 @@ test "a link that was dead when it was cited is reported as broken" {
     link = cite("/a", day_of("2022-05-02"))
     answer = `{"outcome":"unknown","meant":null,"successors":[],"condition":"broken","shown":null}`
     expect admin().get("/links/{link}").json_at("resolution") == answer
-    expect admin().get("/resolve?address=/a&cited_on=2022-05-02").body == answer
+    expect resolved("/a", day_of("2022-05-02")).body == answer
     expect reports_with(link) == ["broken"]
   })
 }
@@ -350,11 +350,6 @@ test "a link isn't intact once a later section has its anchor" {
   })
 }
 
-fn resolved(target: Str, cited_on: Str) -> Text {
-  query = "address={target.replace("#", "&anchor=")}&cited_on={cited_on}"
-  scene.summary(admin().get("/resolve?{query}").body)
-}
-
 test "a link isn't intact at an anchor that a section is known to have left" {
   with_server(() => {
     happen([
@@ -364,14 +359,15 @@ test "a link isn't intact at an anchor that a section is known to have left" {
       move_section(day_of("2022-01-01"), "install", "d", "setup"),
     ])
 
-    cited = each("2020-06-01", "2023-06-01")
-    expect admin().get("/resolve?address=/c&anchor=install&cited_on={cited}").body
+    cited = day_of(each("2020-06-01", "2023-06-01"))
+    expect resolved("/c#install", cited).body
       == `{"outcome":"found","meant":{"page":"c","section":null},"successors":[{"page":"c","address":"/c","anchor":"install"}],"condition":"unknown","shown":{"page":"c","section":null}}`
-    expect reports_with(cite("/c#install", day_of(cited))) == ["unknown"]
+    expect reports_with(cite("/c#install", cited)) == ["unknown"]
 
-    expect resolved("/c#install", "2021-06-01") == "changed found /d#setup"
-    expect resolved("/c", cited) == "intact found /c"
-    expect resolved("/c#usage", cited) == "intact found /c#usage"
+    expect scene.summary(resolved("/c#install", day_of("2021-06-01")).body)
+      == "changed found /d#setup"
+    expect scene.summary(resolved("/c", cited).body) == "intact found /c"
+    expect scene.summary(resolved("/c#usage", cited).body) == "intact found /c#usage"
     expect scene.map_items().map(item => item.line()) == ["/c#install redirect /d#setup"]
   })
 }
@@ -387,7 +383,7 @@ test "a section that another page had at an address, or that's still to come, ra
 
     adds = plan([add_section(day_of("2041-01-01"), "new", "y", "auth")])
     expect approve(admin(), adds).status() == 200
-    expect resolved("/i#auth", "2023-06-01") == "intact found /i#auth"
+    expect scene.summary(resolved("/i#auth", day_of("2023-06-01")).body) == "intact found /i#auth"
   })
 }
 

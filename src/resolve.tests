@@ -10,13 +10,11 @@ import ./steps { Step }
 // The outcome and the successors' addresses, in a line.
 fn answer(steps: [Step], target: Str, cited: Int, today: Int) -> Text {
   found = resolve(Site.of(steps), sample.citation(target, cited), date(today))
-  ([Text(found.outcome.name)] + places(found)).join(" ")
+  ([Text(found.outcome.name)] + successors(found)).join(" ")
 }
 
-fn places(found: Resolution) -> List<Text> {
-  found.successors.map(home => {
-    if home.anchor is some(anchor) { "{home.address}#{anchor}" } else { "{home.address}" }
-  })
+fn successors(found: Resolution) -> List<Text> {
+  found.successors.map(home => sample.written(home.address, home.anchor))
 }
 
 test "a reused address leads where its content went, by the day that it was cited" {
@@ -140,7 +138,7 @@ fn random_history(edit rng: Rng) -> (Site, Model) {
 }
 
 fn as_answer(found: Resolution) -> model.Answer {
-  model.Answer { homes: places(found), condition: found.condition.name, shown: found.shown }
+  model.Answer { homes: successors(found), condition: found.condition.name, shown: found.shown }
 }
 
 test "random histories are accepted and resolved as the model says" (seed: u64) {

@@ -34,6 +34,11 @@ pub fn place(target: Str) -> Place {
   Place { address: cited.address, anchor: cited.anchor }
 }
 
+// Writes a place as `citation` and `place` read one.
+pub fn written<P: Shown, F: Shown>(path: P, fragment: F?) -> Text {
+  if fragment is some(text) { "{path}#{text}" } else { "{path}" }
+}
+
 fn step(day: Int, action: Action) -> Step { Step { on: date(day), action: Flat(action) } }
 
 pub fn publish(day: Int, page: PageKey, path: Str) -> Step {

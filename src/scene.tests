@@ -126,12 +126,20 @@ pub fn choose_for(client: TestClient, target: Str, page: Str) -> Reply {
 }
 
 pub fn clear_choice_for(client: TestClient, target: Str) -> Reply {
-  client.delete("/redirects/choice?address={target.replace("#", "&anchor=")}")
+  client.delete("/redirects/choice?{place_query(target)}")
 }
 
-fn place_in(node: json.Node) -> Text {
-  anchor = node.at("anchor").opt_text().map(text => "#{text}") else ""
-  "{node.at("address").text()}{anchor}"
+// Asks /resolve about a link to the target that was cited on this day.
+pub fn resolved(target: Str, day: Int, by: TestClient = admin()) -> Reply {
+  by.get("/resolve?{place_query(target)}&cited_on={sample.date(day)}")
+}
+
+// The target is sent as it's written, so that a test can choose its escapes.
+fn place_query(target: Str) -> Text { "address={target.replace("#", "&anchor=")}" }
+
+// This reads plain text, since reading an Address or an Anchor would mend a reply's spelling.
+pub fn place_in(node: json.Node) -> Text {
+  sample.written(node.at("address").text(), node.at("anchor").opt_text())
 }
 
 // A resolution's condition, outcome and successors, in a line.
@@ -160,3 +168,5 @@ pub fn map_items(query: Str = "") -> List<MapItem> {
 }
 
 data WithChoice is Json { choice: Choice? }
+
+pub fn map_lines(query: Str = "") -> List<Text> { map_items(query).map(item => item.line()) }
