@@ -108,6 +108,49 @@ test "an unrecorded anchor isn't carried to a stranger's section, however that g
   })
 }
 
+test "a link isn't intact at an anchor that a section is known to have left" {
+  with_server(() => {
+    happen([
+      publish(0, "c", "/c"),
+      publish(0, "d", "/d"),
+      add_section(day_of("2021-01-01"), "install", "c", "install"),
+      move_section(day_of("2022-01-01"), "install", "d", "setup"),
+    ])
+
+    cited = day_of(each("2020-06-01", "2023-06-01"))
+    expect resolved("/c#install", cited).body
+      == `{"outcome":"found","meant":{"page":"c","section":null},"successors":[{"page":"c","address":"/c","anchor":"install"}],"condition":"unknown","shown":{"page":"c","section":null}}`
+
+    expect summary(resolved("/c#install", day_of("2021-06-01")).body) == "changed found /d#setup"
+    expect summary(resolved("/c", cited).body) == "intact found /c"
+    expect summary(resolved("/c#usage", cited).body) == "intact found /c#usage"
+    expect scene.map_lines() == ["/c#install redirect /d#setup"]
+  })
+}
+
+test "a section that another page had at an address, or that's still to come, raises no doubt" {
+  with_server(() => {
+    happen([
+      publish(0, "i", "/i"),
+      add_section(0, "auth", "i", "auth"),
+      rename(day_of("2021-01-01"), "i", "/i2"),
+      publish(day_of("2021-01-01"), "y", "/i"),
+    ])
+
+    adds = scene.propose(admin(), [add_section(day_of("2041-01-01"), "new", "y", "auth")])
+    expect scene.approve(admin(), adds.int_at("id")).status() == 200
+    expect summary(resolved("/i#auth", day_of("2023-06-01")).body) == "intact found /i#auth"
+  })
+}
+
+test "an address that had no page when it was cited means nothing, and is broken" {
+  with_server(() => {
+    happen([publish(0, "a", "/a"), rename(day_of("2022-05-01"), "a", "/a2")])
+    expect resolved("/a", day_of("2022-05-02")).body
+      == `{"outcome":"unknown","meant":null,"successors":[],"condition":"broken","shown":null}`
+  })
+}
+
 test "a question needs a token, a path, and a date that has come" {
   with_server(() => {
     expect anonymous().get("/resolve?address=/a&cited_on=2027-03-01").status() == 401

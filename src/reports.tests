@@ -2,7 +2,7 @@ import keys
 import server/scenarios { anonymous }
 import ./sample { add_section, day_of, merge, move_section, publish, rename, retire, split }
 import ./scene {
-  admin, approve, cite, first_day, happen, listed, propose, record, recorded, resolved, with_server,
+  admin, approve, cite, first_day, happen, listed, propose, record, recorded, with_server,
 }
 import ./steps { Step }
 
@@ -293,7 +293,6 @@ test "a link that was dead when it was cited is reported as broken" {
     link = cite("/a", day_of("2022-05-02"))
     answer = `{"outcome":"unknown","meant":null,"successors":[],"condition":"broken","shown":null}`
     expect admin().get("/links/{link}").json_at("resolution") == answer
-    expect resolved("/a", day_of("2022-05-02")).body == answer
     expect reports_with(link) == ["broken"]
   })
 }
@@ -350,7 +349,7 @@ test "a link isn't intact once a later section has its anchor" {
   })
 }
 
-test "a link isn't intact at an anchor that a section is known to have left" {
+test "a link to an anchor that a section is known to have left is reported as unknown" {
   with_server(() => {
     happen([
       publish(0, "c", "/c"),
@@ -359,31 +358,8 @@ test "a link isn't intact at an anchor that a section is known to have left" {
       move_section(day_of("2022-01-01"), "install", "d", "setup"),
     ])
 
-    cited = day_of(each("2020-06-01", "2023-06-01"))
-    expect resolved("/c#install", cited).body
-      == `{"outcome":"found","meant":{"page":"c","section":null},"successors":[{"page":"c","address":"/c","anchor":"install"}],"condition":"unknown","shown":{"page":"c","section":null}}`
-    expect reports_with(cite("/c#install", cited)) == ["unknown"]
-
-    expect scene.summary(resolved("/c#install", day_of("2021-06-01")).body)
-      == "changed found /d#setup"
-    expect scene.summary(resolved("/c", cited).body) == "intact found /c"
-    expect scene.summary(resolved("/c#usage", cited).body) == "intact found /c#usage"
-    expect scene.map_items().map(item => item.line()) == ["/c#install redirect /d#setup"]
-  })
-}
-
-test "a section that another page had at an address, or that's still to come, raises no doubt" {
-  with_server(() => {
-    happen([
-      publish(0, "i", "/i"),
-      add_section(0, "auth", "i", "auth"),
-      rename(day_of("2021-01-01"), "i", "/i2"),
-      publish(day_of("2021-01-01"), "y", "/i"),
-    ])
-
-    adds = plan([add_section(day_of("2041-01-01"), "new", "y", "auth")])
-    expect approve(admin(), adds).status() == 200
-    expect scene.summary(resolved("/i#auth", day_of("2023-06-01")).body) == "intact found /i#auth"
+    link = cite("/c#install", day_of(each("2020-06-01", "2023-06-01")))
+    expect reports_with(link) == ["unknown"]
   })
 }
 
