@@ -24,17 +24,19 @@ test "the first admin's token is a setting, so the API doesn't pretend to replac
 
 test "each route refuses strangers, and the role just below the one that it needs" {
   with_server(() => {
-    (reader, writer) = (join("rae", "reader"), join("wes", "writer"))
+    (reader, writer, editor) = (join("rae", "reader"), join("wes", "writer"), join("eve", "editor"))
     for (below, routes) in [
       (
         none,
         "GET /resolve, GET /addresses, GET /links, GET /links/1, GET /changes, GET /changes/1",
       ),
       (none, "GET /reports/changed-meaning, GET /reports/broken, GET /reports/ambiguous"),
-      (none, "GET /reports/unknown, GET /changes/1/impact"),
+      (none, "GET /reports/unknown, GET /changes/1/impact, GET /redirects, GET /redirects/file"),
       (some(copy reader), "POST /records, POST /restructurings, POST /changes/1/withdraw"),
       (some(copy reader), "POST /links, DELETE /links/1"),
       (some(copy writer), "POST /changes/1/approve, PUT /links/1/choice, DELETE /links/1/choice"),
+      (some(copy writer), "PUT /redirects/choice, DELETE /redirects/choice"),
+      (some(copy editor), "POST /accounts, POST /accounts/2/token"),
     ] {
       for route in routes.split(',') {
         [method, path] = route.words().list() else panic("a route is a method and a path")
