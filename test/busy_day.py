@@ -2,7 +2,7 @@
 """Times an approved plan's report, on days that each have 600 other plans."""
 import time
 
-from service import ok, record, running, step, timed, whole_list
+from service import cite, ok, record, running, step, timed, whole_list
 
 PLANS = 600
 MIDDLE = PLANS // 2
@@ -15,11 +15,6 @@ def action(kind, **fields):
 
 def publish(pages):
     record([step(SINCE, "publish", page=page, address=f"/{page}") for page in pages])
-
-
-def cite(address, anchor=None):
-    link = {"source": "a blog", "address": address, "anchor": anchor, "cited_on": "2020-06-01"}
-    return ok("POST", "/links", link)["id"]
 
 
 def approved(on, *actions):

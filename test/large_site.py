@@ -6,7 +6,7 @@ from concurrent.futures import ThreadPoolExecutor
 from datetime import date, timedelta
 from urllib.parse import urlencode
 
-from service import MAX_STEPS, call, ok, record, running, step, timed, whole_list
+from service import MAX_STEPS, call, cite, ok, record, running, step, timed, whole_list
 
 PAGES = int(os.environ.get("PAGES", 2000))
 
@@ -49,12 +49,8 @@ def large_site():
         record([step("2021-01-01", "rename", page=f"p{n}", address=f"/moved/p{n}") for n in evens])
         record([step("2022-01-01", "publish", page=f"new{n}", address=f"/p{n}") for n in evens])
 
-    def cite(n):
-        link = {"source": "a blog", "address": f"/p{n}", "anchor": "k1", "cited_on": "2020-06-01"}
-        return ok("POST", "/links", link, copy=n % 2)["id"]
-
     with timed("record a link to each"), ThreadPoolExecutor(8) as pool:
-        ids = list(pool.map(cite, pages))
+        ids = list(pool.map(lambda n: cite(f"/p{n}", "k1", copy=n % 2), pages))
 
     with timed("report changed meanings"):
         changed = whole_list("/reports/changed-meaning")
@@ -81,11 +77,8 @@ def links_older_than_the_history():
     record([step("2020-01-01", "publish", page=key, address=f"/{key}") for key in keys])
     record([step("2021-01-01", "retire", page=key) for key in keys[0::2]])
 
-    def cite(key):
-        return ok("POST", "/links", {"source": "a blog", "address": f"/{key}", "cited_on": "2019-06-01"})["id"]
-
     with ThreadPoolExecutor(8) as pool:
-        ids = list(pool.map(cite, keys))
+        ids = list(pool.map(lambda key: cite(f"/{key}", on="2019-06-01"), keys))
 
     with timed("report broken and unknown links that are older than the history"):
         assert [link["id"] for link in whole_list("/reports/broken")] == sorted(ids[0::2])
@@ -149,8 +142,7 @@ def largest_answers():
         step("2011-01-01", "split", page="wide", into=parts[:100]),
         step("2012-01-01", "split", page=parts[0], into=parts[100:200]),
         step("2012-01-01", "split", page=parts[1], into=parts[200:])])
-    link = {"source": "a blog", "address": "/wide", "anchor": anchor, "cited_on": "2010-01-01"}
-    ids = [ok("POST", "/links", link)["id"] for _ in range(500)]
+    ids = [cite("/wide", anchor, on="2010-01-01") for _ in range(500)]
     with timed("report the largest answers, a few at a time"):
         assert [link["id"] for link in whole_list("/reports/ambiguous", "&limit=50")] == ids
     with timed("look past them for unknown links, and delete one that has a choice"):
@@ -161,15 +153,11 @@ def largest_answers():
 
 def unrecorded_anchors():
     """These links go through the widest split, and into the end of the long lineage."""
-    def cite(address, anchor):
-        link = {"source": "a blog", "address": address, "anchor": anchor, "cited_on": "2010-01-01"}
-        return ok("POST", "/links", link)["id"]
-
     def carried(links):
         return [[home["anchor"] for home in link["resolution"]["successors"]] for link in links]
 
     longest = "u" * 1000
-    ids = [cite("/wide", longest) for _ in range(500)]
+    ids = [cite("/wide", longest, on="2010-01-01") for _ in range(500)]
     with timed("carry the longest anchor to the largest answers, a few at a time"):
         links = whole_list("/reports/ambiguous", "&limit=50", after=ids[0] - 1)
     assert carried(links) == [[longest] * 298] * 500
@@ -178,7 +166,7 @@ def unrecorded_anchors():
     record([step("2010-01-01", "publish", page="aside", address="/aside"),
             step("2011-01-01", "merge", page="aside", into="m900")])
     anchors = [f"k{k}" for k in range(MAX_STEPS - 250, MAX_STEPS + 250)]
-    ids = [cite("/aside", anchor) for anchor in anchors]
+    ids = [cite("/aside", anchor, on="2010-01-01") for anchor in anchors]
     with timed("keep anchors off the sections of a long lineage"):
         links = whole_list("/links", after=ids[0] - 1)
     assert carried(links) == [[None] * 100] * 250 + [[anchor] * 100 for anchor in anchors[250:]]

@@ -45,6 +45,11 @@ def record(steps):
         ok("POST", "/records", {"steps": steps[at:at + MAX_STEPS]})
 
 
+def cite(address, anchor=None, on="2020-06-01", copy=0):
+    link = {"source": "a blog", "address": address, "anchor": anchor, "cited_on": on}
+    return ok("POST", "/links", link, copy)["id"]
+
+
 @contextmanager
 def timed(what):
     began = time.monotonic()
