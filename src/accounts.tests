@@ -15,6 +15,27 @@ test "only an admin hands out tokens, and a new token ends the last one" {
   })
 }
 
+test "a repeated request for a token gets a new one, despite its idempotency key" {
+  with_server(() => {
+    id = admin().post("/accounts", `{"name":"rae","role":"reader"}`).int_at("id")
+    retrying = admin().with_header("idempotency-key", "t")
+    replies = List.filled_by(2, _ => retrying.post("/accounts/{id}/token", ""))
+    expect replies.map(reply => reply.status()) == [201, 201]
+
+    clients = replies.map(reply => scene.with_token("rae", reply.text_at("token")))
+    expect clients.map(client => client.get("/links").status()) == [401, 200]
+  })
+}
+
+test "an account outlives the token of the admin who added it" {
+  with_server(() => {
+    second = join("second", "admin")
+    third = join("third", "admin", by: second)
+    expect admin().post("/accounts/2/token", "").status() == 201
+    expect second.get("/links").status() == 401 and third.get("/links").status() == 200
+  })
+}
+
 test "the first admin's token is a setting, so the API doesn't pretend to replace it" {
   with_server(() => {
     refused = admin().post("/accounts/1/token", "")

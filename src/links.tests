@@ -22,6 +22,18 @@ test "a link can be recorded before its history is" {
   })
 }
 
+test "a link that's cited on the day of a move means what the address held after it" {
+  with_server(() => {
+    happen([publish(0, "c", "/c")])
+    path = "/links/{cite("/c", first_day)}"
+    expect admin().get(path).text_at("resolution.meant.page") == "c"
+
+    happen([rename(first_day, "c", "/c2"), publish(first_day, "n", "/c")])
+    expect admin().get(path).text_at("resolution.meant.page") == "n"
+    expect scene.summary(admin().get(path).json_at("resolution")) == "intact found /c"
+  })
+}
+
 test "writers add and delete links, and readers only see them" {
   with_server(() => {
     (rae, wes) = (join("rae", "reader"), join("wes", "writer"))
@@ -272,5 +284,20 @@ test "a choice gives way to a correction of the history" {
     happen([move_section(10, "faq", "b", "faq")])
     expect successors(section) == "/b" and successors(whole) == "/a"
     expect scene.withdraw(admin(), split_id).status() == 200 and successors(whole) == "/guide"
+  })
+}
+
+test "a link still shows a choice that a writer's correction has made lapse" {
+  with_server(() => {
+    (wes, day) = (join("wes", "writer"), sample.day_of("2021-01-01"))
+    happen([publish(0, "d", "/d"), publish(0, "e", "/e"), publish(0, "f", "/f")])
+    mistake = recorded([split(day, "d", ["e", "f"])], by: wes)
+    id = cite("/d", sample.day_of("2020-06-01"))
+    expect scene.choose(admin(), id, "f").status() == 204
+
+    expect record(wes, [merge(day, "d", "e")], replaces: [mistake]).status() == 201
+    link = admin().get("/links/{id}")
+    expect scene.summary(link.json_at("resolution")) == "broken found /e"
+    expect link.text_at("choice.page") == "f"
   })
 }

@@ -94,6 +94,24 @@ test "the file has a line for each redirect of a whole address" {
   })
 }
 
+test "the file leaves * and : as they are, and drops trailing slashes" {
+  with_site(() => {
+    day = new_year(2021)
+    happen([publish(0, "x", "/old/"), publish(0, "y", "/docs/*"), publish(0, "z", "/u/:id")])
+    happen([rename(day, "x", "/guide/"), rename(day, "y", "/all"), rename(day, "z", "/user")])
+    expect file() == "/docs/* /all 301\n/old /guide 301\n/u/:id /user 301\n"
+  })
+}
+
+test "a retired page's address is gone, even if all of its sections live on" {
+  with_server(() => {
+    happen([publish(0, "a", "/a"), publish(0, "b", "/b"), add_section(0, "s", "a", "s")])
+    happen([move_section(new_year(2021), "s", "b", "s"), retire(new_year(2022), "a")])
+    expect map_lines("address=/a") == ["/a gone", "/a#s redirect /b#s"]
+    expect choose_for(admin(), "/a", "b").text_at("code") == "nothing_to_choose"
+  })
+}
+
 test "the map can be read a few addresses at a time, or for one address" {
   with_site(() => {
     move_a_and_retire_d()

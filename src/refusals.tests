@@ -114,6 +114,38 @@ test "each route refuses another's query names, and misspellings, after any 401 
   try_every_route(known + ["ancor", "Anchor", "anchor ", "anchor[]", "cited-on", "é", ""])
 }
 
+test "a writer is told of every stray name, unless they may not do that anyway" {
+  with_server(() => {
+    happen([publish(0, "i", "/i")])
+    wes = join("wes", "writer")
+    too_late = `{"steps":[{"on":"2040-01-01","type":"retire","page":"i"}]}`
+    refused = wes.post("/records?x=1&y=2", too_late)
+    expect refused.status() == 400 and refused.text_at("code") == "unknown_query_name"
+    expect refused.text_at("error") == `this route's query doesn't take "x" or "y"`
+    expect wes.post("/changes/1/withdraw?x=1", "").status() == 403
+    expect wes.post("/accounts?x=1", "").status() == 403
+  })
+}
+
+test "a stray name is reported ahead of a path that can't be read, or a key that's been used" {
+  with_server(() => {
+    expect admin().get("/changes/%2F/impact?limit=1").text_at("code") == "odd_path"
+    for id in ["%2F", "one"] {
+      expect admin().get("/changes/{id}/impact?x=1").text_at("code") == "unknown_query_name"
+    }
+
+    retrying = admin().with_header("idempotency-key", "k")
+    expect retrying.post("/accounts", `{"name":"new","role":"reader"}`).status() == 201
+    for call in [
+      Call { line: "POST /accounts", body: `{"name":"other","role":"reader"}` },
+      Call { line: "POST /records", body: `{"steps":[` + publish_n + `]}` },
+    ] {
+      expect call.send(retrying).text_at("code") == "key_reused"
+      expect call.send(retrying, "x=1").text_at("code") == "unknown_query_name"
+    }
+  })
+}
+
 test "a path that no route has still gets 404, whatever its query is" {
   with_server(() => { expect admin().get("/nowhere?x=1").status() == 404 })
 }

@@ -180,6 +180,20 @@ test "two plans of one day don't hide a link from each other's reports" {
   })
 }
 
+test "two approved plans that each bring a section to a link's anchor leave it out of both reports" {
+  with_server(() => {
+    happen([publish(0, "g", "/g"), publish(0, "h", "/h"), add_section(0, "t", "h", "t")])
+    (link, day) = (cite("/g#t", day_of("2020-06-01")), day_of("2040-01-01"))
+    plans = [plan([merge(day, "h", "g")]), plan([move_section(day, "t", "g", "t")])]
+    for id in plans {
+      expect harms(id) == [(link, "found and intact, then found and unknown")]
+    }
+
+    for id in plans { expect approve(admin(), id).status() == 200 }
+    for id in plans { expect listed("/changes/{id}/impact") == [] }
+  })
+}
+
 test "a link that breaks on a plan's day is in its report if the plan moves its successor" {
   with_server(() => {
     pages: List<Step> = [publish(0, "a", "/a"), publish(0, "b", "/b")]

@@ -24,16 +24,16 @@ pub fn test_keys() -> FakeKeys {
 
 pub fn with_server(scene: fn()) { test_db.run(main.main, database.Migrations.steps, scene) }
 
-fn with_token(name: Str, token: Str) -> TestClient {
+pub fn with_token(name: Str, token: Str) -> TestClient {
   as_user(name).with_header("authorization", "Bearer {token}")
 }
 
 pub fn admin() -> TestClient { with_token("admin", admin_token) }
 
-pub fn join(name: Str, role: Str) -> TestClient {
+pub fn join(name: Str, role: Str, by: TestClient = admin()) -> TestClient {
   body = json.object().text("name", name).text("role", role).finish()
-  id = admin().post("/accounts", body).int_at("id")
-  with_token(name, admin().post("/accounts/{id}/token", "").text_at("token"))
+  id = by.post("/accounts", body).int_at("id")
+  with_token(name, by.post("/accounts/{id}/token", "").text_at("token"))
 }
 
 pub fn record(client: TestClient, steps: [Step], replaces: [Int] = []) -> Reply {
