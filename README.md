@@ -182,7 +182,7 @@ Random histories and choices are compared with a plain day-by-day model, both in
 | places, redirect_map | Where all of a place's links lead, and what a web server can do about it |
 | history, database | Storing the steps, and loading the part that a request needs |
 | changes, links, lookup, reports, redirects, place_choices, accounts | The routes |
-| access, queries, refusals | Who may call a route, with which query names, and how a refusal is worded |
+| access, routes, refusals | Who may call a route, with which query names, and how a refusal is worded |
 | effects, site_specs | What the claims mean by a step, and by a timeline that's built from steps |
 | place_specs, map_specs | What they mean by a place's links, and by a map that's right |
 | guarantees, timing | Proofs of the rules, from the steps to an answer |

@@ -6,8 +6,7 @@ import sql { Row }
 import server/auth
 import server/http { SignedIn, Staff }
 import server/tables
-import server/verbs
-import ./queries
+import ./routes { Admitted }
 
 // In order of rank, since the library knows a role by its number. Each may do all that those before
 // it may.
@@ -15,30 +14,12 @@ pub type Role = reader | writer | editor | admin
 pub Role is Json
 pub Role is Row
 
-// A caller with at least this role, whose query has no name that the route doesn't take.
-pub check Admitted<least> { pub caller: SignedIn<Text> }
+pub type Reader = Admitted<SignedIn<Text>, 0>
+pub type Writer = Admitted<SignedIn<Text>, 1>
+pub type Editor = Admitted<SignedIn<Text>, 2>
+pub type Admin = Admitted<Staff<Text>, 3>
 
-pub Admitted<least> is verbs.Caller<Text> {
-  checks = []
-  role = least
-  never_refuses = true
-
-  fn enter(_by: SignedIn<Text>, request: http.Request) { queries.check_names(request) }
-
-  fn admit(take by: SignedIn<Text>, _given: (), edit _tx: verbs.NoDatabase) -> Admitted<least> {
-    Admitted { caller: by }
-  }
-}
-
-pub type Reader = Admitted<0>
-pub type Writer = Admitted<1>
-pub type Editor = Admitted<2>
-
-// A writer who may still get 403 for what the request touches. That comes ahead of a refusal of its
-// query, so the handler has to call `queries.check_names` once it has decided.
-pub type UncheckedWriter = verbs.HasRole<Text, 1>
-
-expect Int(Role.writer) == 1 and Int(Role.editor) == 2
+expect Int(Role.writer) == 1 and Int(Role.editor) == 2 and Int(Role.admin) == 3
 
 pub fn is_editor(caller: SignedIn<Text>) -> Bool { caller.role >= Int(Role.editor) }
 

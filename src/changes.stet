@@ -11,21 +11,20 @@ import server/http { Created, SignedIn }
 import server/owned
 import server/row
 import server/tables
-import server/verbs { Verbs }
-import ./access { Editor, Reader, UncheckedWriter, Writer }
+import ./access { Editor, Reader, Writer }
 import ./calendar
 import ./history { Addition }
 import ./names { PageKey, SectionKey }
-import ./queries
+import ./routes { Routes }
 import ./steps { Action, Step }
 
-pub fn add_routes(edit router: http.Router<Text>) {
-  router.change("POST /records", add_record)
-  router.change("POST /restructurings", propose)
-  router.query("GET /changes", list_changes)
-  router.query("GET /changes/:id", (_: Reader, edit tx: Tx, id: Int) => find(edit tx, id))
-  router.change("POST /changes/:id/approve", approve)
-  router.change("POST /changes/:id/withdraw", withdraw)
+pub fn add_routes(edit router: any Routes of Text) {
+  router.guarded_change("POST /records", add_record, guard: check_may_record)
+  router.checked_change("POST /restructurings", propose)
+  router.checked_query("GET /changes", list_changes)
+  router.checked_query("GET /changes/:id", (_: Reader, edit tx: Tx, id: Int) => find(edit tx, id))
+  router.checked_change("POST /changes/:id/approve", approve)
+  router.guarded_change("POST /changes/:id/withdraw", withdraw, guard: check_may_withdraw)
 }
 
 pub type Status = recorded | proposed | approved | withdrawn
@@ -110,16 +109,16 @@ data NewRecord is Json { note: Note = "", steps: Steps, replaces: ChangeIds = []
 data NewRestructuring is Json { on: Date, note: Note = "", steps: Actions }
 data Saved is Json, Row { id: Int, status: Status }
 
-fn add_record(
-  writer: UncheckedWriter,
-  edit tx: Tx,
-  request: http.Request,
-  new: NewRecord,
-) -> Created<Saved> {
+fn check_may_record(writer: Writer, edit tx: Tx, new: NewRecord) {
   for step in new.steps { calendar.check_has_come(step.on) }
-  for id in new.replaces { mark_withdrawn(edit tx, writer, id) }
-  queries.check_names(request)
+  for at, id in new.replaces {
+    if new.replaces[..at].has(id) { fail already_withdrawn() }
+    check_may_withdraw(writer, edit tx, id)
+  }
+}
 
+fn add_record(writer: Writer, edit tx: Tx, new: NewRecord) -> Created<Saved> {
+  for id in new.replaces { mark_withdrawn(edit tx, writer, id) }
   saved = insert(edit tx, writer.caller, none, new.note, new.steps)
   history.revise(edit tx, new.replaces, Addition { change_id: saved.id, steps: new.steps })
   Created(saved)
@@ -195,28 +194,32 @@ fn mark_approved(edit tx: Tx, editor: Editor, id: Int) {
     """)
 }
 
-fn withdraw(writer: UncheckedWriter, edit tx: Tx, request: http.Request, id: Int) -> Saved {
+fn withdraw(writer: Writer, edit tx: Tx, id: Int) -> Saved {
   claim if succeeds {
     any history.revise(_, removed, _) returned _ { removed.has(id) }
   }
 
   mark_withdrawn(edit tx, writer, id)
-  queries.check_names(request)
   history.revise(edit tx, removed: [id])
   Saved { id, status: :withdrawn }
 }
 
-fn mark_withdrawn(edit tx: Tx, writer: UncheckedWriter, id: Int) {
+fn check_may_withdraw(writer: Writer, edit tx: Tx, id: Int) {
   (change, me) = (find(edit tx, id), access.account_id(writer.caller))
-  if change.status == :withdrawn {
-    fail error.conflict("that change has already been withdrawn", code: "withdrawn")
-  }
+  if change.status == :withdrawn { fail already_withdrawn() }
 
   if not access.is_editor(writer.caller)
       and (change.author_id != me or change.status == :approved) {
     fail error.forbidden("only an editor can withdraw an approved change, or someone else's")
   }
+}
 
+fn already_withdrawn() -> error.Error {
+  error.conflict("that change has already been withdrawn", code: "withdrawn")
+}
+
+fn mark_withdrawn(edit tx: Tx, writer: Writer, id: Int) {
+  me = access.account_id(writer.caller)
   tx.must_change(
     "update {Change.rows()} set status = 'withdrawn', withdrawn_by = {me} where id = {id}"
   )

@@ -218,6 +218,9 @@ test "a change that another relies on can be replaced, but not just withdrawn" {
     expect scene.withdraw(admin(), mistake).text_at("code") == "address_taken"
     expect admin().get("/changes/{mistake}").text_at("status") == "recorded"
 
+    twice = record(admin(), [rename(5, "a", "/y")], replaces: [mistake, mistake])
+    expect twice.text_at("code") == "withdrawn"
+
     expect record(admin(), [rename(5, "a", "/y")], replaces: [mistake]).status() == 201
     expect admin().get("/changes/{mistake}").text_at("status") == "withdrawn"
     expect home_of_x() == "/y"

@@ -7,22 +7,21 @@ import server/db { Tx }
 import server/http { Created }
 import server/row
 import server/tables
-import server/verbs { Verbs }
-import ./access { Editor, Reader, UncheckedWriter, Writer }
+import ./access { Editor, Reader, Writer }
 import ./calendar
 import ./follow { Choice, Citation }
 import ./history
 import ./names { Address, Anchor, PageKey }
-import ./queries
 import ./resolve { Resolution }
+import ./routes { Routes }
 import ./site { Site }
 
-pub fn add_routes(edit router: http.Router<Text>) {
-  router.change("POST /links", add_link)
-  router.query("GET /links/:id", show_link)
-  router.change("DELETE /links/:id", delete_link)
-  router.change("PUT /links/:id/choice", choose)
-  router.change("DELETE /links/:id/choice", clear_choice)
+pub fn add_routes(edit router: any Routes of Text) {
+  router.checked_change("POST /links", add_link)
+  router.checked_query("GET /links/:id", show_link)
+  router.guarded_change("DELETE /links/:id", delete_link, guard: check_may_delete)
+  router.checked_change("PUT /links/:id/choice", choose)
+  router.checked_change("DELETE /links/:id/choice", clear_choice)
 }
 
 pub data Link is Row {
@@ -103,13 +102,14 @@ fn show_link(_: Reader, edit tx: Tx, id: Int) -> LinkView {
 }
 
 // A link's choice goes with it. A lapsed one counts too, since a correction can make it bind again.
-fn delete_link(writer: UncheckedWriter, edit tx: Tx, request: http.Request, id: Int) {
+fn check_may_delete(writer: Writer, edit tx: Tx, id: Int) {
   link = error.found(tx.find<Link>(Link.rows(), id))
   if link.choice() is not none and not access.is_editor(writer.caller) {
     fail error.forbidden("only an editor can delete a link that has a choice")
   }
+}
 
-  queries.check_names(request)
+fn delete_link(_: Writer, edit tx: Tx, id: Int) {
   tx.must_change("delete from {Link.rows()} where id = {id}")
 }
 

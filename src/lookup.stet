@@ -3,17 +3,17 @@ import time { Date }
 import server/db { Page, Tx }
 import server/http
 import server/owned
-import server/verbs { Verbs }
 import ./access { Reader }
 import ./calendar
 import ./follow { Citation }
 import ./history { StayRow }
 import ./names { Address, Anchor, PageKey }
 import ./resolve { Resolution }
+import ./routes { Routes }
 
-pub fn add_routes(edit router: http.Router<Text>) {
-  router.query("GET /resolve", resolve_citation)
-  router.query("GET /addresses", list_stays)
+pub fn add_routes(edit router: any Routes of Text) {
+  router.checked_query("GET /resolve", resolve_citation)
+  router.checked_query("GET /addresses", list_stays)
 }
 
 data Question is http.Query { address: Address, anchor: Anchor? = none, cited_on: Date }

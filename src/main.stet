@@ -20,6 +20,7 @@ import ./place_choices
 import ./redirects
 import ./refusals
 import ./reports
+import ./routes { QueryNames, Routes }
 
 // Whichever route it is, steps go into force only if they've already happened, or if an editor is
 // approving them ahead of their day.
@@ -47,7 +48,7 @@ spec fn is_approved_in_time(addition: Addition) -> Bool {
     }
 }
 
-fn add_routes(edit router: http.Router<Text>) {
+fn add_routes(edit router: any Routes of Text) {
   accounts.add_routes(edit router)
   changes.add_routes(edit router)
   links.add_routes(edit router)
@@ -55,7 +56,6 @@ fn add_routes(edit router: http.Router<Text>) {
   place_choices.add_routes(edit router)
   redirects.add_routes(edit router)
   reports.add_routes(edit router)
-  router.health("/healthz", () => true)
 }
 
 // HOSTS lists the names that the server answers to, and DATABASE_URL names the database.
@@ -83,13 +83,17 @@ pub fn main() {
   // connections.
   cores.each(config.core_count(port), _ => {
     with Db = opened {
+      query_names = QueryNames.of(add_routes)
       http.serve(
         host,
         port,
         http_config,
         request => access.sign_in(request, admin_token),
-        refusals.respond,
-        add_routes,
+        (request, e) => refusals.respond(request, query_names.first_refusal(request, e)),
+        router => {
+          add_routes(edit router)
+          router.health("/healthz", () => true)
+        },
       )
     }
   })

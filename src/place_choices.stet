@@ -6,7 +6,6 @@ import time { Date }
 import server/db { Tx }
 import server/http
 import server/tables
-import server/verbs { Verbs }
 import ./access { Editor }
 import ./calendar
 import ./follow { Choice }
@@ -14,10 +13,11 @@ import ./history
 import ./names { Address, Anchor, PageKey }
 import ./places { Place }
 import ./redirect_map
+import ./routes { Routes }
 
-pub fn add_routes(edit router: http.Router<Text>) {
-  router.change("PUT /redirects/choice", choose)
-  router.change("DELETE /redirects/choice", clear_choice)
+pub fn add_routes(edit router: any Routes of Text) {
+  router.checked_change("PUT /redirects/choice", choose)
+  router.checked_change("DELETE /redirects/choice", clear_choice)
 }
 
 data ChoiceRow is Row { address: Address, anchor: Anchor?, chosen_page: PageKey, chosen_on: Date }

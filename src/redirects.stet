@@ -5,17 +5,17 @@ import json { Json }
 import time { Date }
 import server/db { Tx }
 import server/http
-import server/verbs { Verbs }
 import ./access { Reader }
 import ./calendar
 import ./history
 import ./names { Address }
 import ./place_choices
 import ./redirect_map { Item }
+import ./routes { Routes }
 
-pub fn add_routes(edit router: http.Router<Text>) {
-  router.query("GET /redirects", list_items)
-  router.query("GET /redirects/file", send_file)
+pub fn add_routes(edit router: any Routes of Text) {
+  router.checked_query("GET /redirects", list_items)
+  router.checked_query("GET /redirects/file", send_file)
 }
 
 data Day is http.Query { on: Date? = none }

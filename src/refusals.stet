@@ -2,7 +2,6 @@
 import error
 import json
 import server/http
-import ./queries
 import ./site { Conflict }
 
 // The detail has the caller's own words in it, so it's sent as a value, which isn't logged.
@@ -14,18 +13,7 @@ pub fn of_conflict(conflict: Conflict) -> error.Error {
   )
 }
 
-// A misspelled name in the query is reported ahead of other faults, which it may well have caused.
 pub fn respond(request: http.Request, e: error.Error) -> http.Response {
-  if e.status is 400 | 404 | 409
-      and request.route() != ""
-      and queries.refusal(request) is some(first) {
-    return worded(request, first)
-  }
-
-  worded(request, e)
-}
-
-fn worded(request: http.Request, e: error.Error) -> http.Response {
   (_, values) = e.sentence() else return http.json_errors(request, e)
   http.json(e.status, json.encode(Map.of_pairs(values)))
 }

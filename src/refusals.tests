@@ -146,6 +146,14 @@ test "a stray name is reported ahead of a path that can't be read, or a key that
   })
 }
 
+test "a stray name is reported ahead of too large a body, except on a guarded change" {
+  with_server(() => {
+    body = " ".repeat((2 << 20) + 1)
+    expect admin().post("/links?x=1", body).status() == 400
+    expect admin().post("{each("/records", "/accounts")}?x=1", body).status() == 413
+  })
+}
+
 test "a path that no route has still gets 404, whatever its query is" {
   with_server(() => { expect admin().get("/nowhere?x=1").status() == 404 })
 }

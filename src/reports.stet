@@ -5,7 +5,6 @@ import json { Json }
 import time { Date }
 import server/db { Tx }
 import server/http
-import server/verbs { Verbs }
 import ./access { Reader }
 import ./calendar
 import ./changes
@@ -14,30 +13,31 @@ import ./history
 import ./impact
 import ./links { Link, LinkView }
 import ./resolve { Resolution }
+import ./routes { Routes }
 import ./site { Site }
 
-pub fn add_routes(edit router: http.Router<Text>) {
-  router.query("GET /links", (_: Reader, edit tx: Tx, cursor: Cursor) => {
+pub fn add_routes(edit router: any Routes of Text) {
+  router.checked_query("GET /links", (_: Reader, edit tx: Tx, cursor: Cursor) => {
     list_links(edit tx, cursor, _ => true)
   })
 
-  router.query("GET /reports/changed-meaning", (_: Reader, edit tx: Tx, cursor: Cursor) => {
+  router.checked_query("GET /reports/changed-meaning", (_: Reader, edit tx: Tx, cursor: Cursor) => {
     list_links(edit tx, cursor, found => found.condition.is_misleading())
   })
 
-  router.query("GET /reports/broken", (_: Reader, edit tx: Tx, cursor: Cursor) => {
+  router.checked_query("GET /reports/broken", (_: Reader, edit tx: Tx, cursor: Cursor) => {
     list_links(edit tx, cursor, found => found.condition is :broken)
   })
 
-  router.query("GET /reports/unknown", (_: Reader, edit tx: Tx, cursor: Cursor) => {
+  router.checked_query("GET /reports/unknown", (_: Reader, edit tx: Tx, cursor: Cursor) => {
     list_links(edit tx, cursor, found => found.condition is :unknown)
   })
 
-  router.query("GET /reports/ambiguous", (_: Reader, edit tx: Tx, cursor: Cursor) => {
+  router.checked_query("GET /reports/ambiguous", (_: Reader, edit tx: Tx, cursor: Cursor) => {
     list_links(edit tx, cursor, found => found.outcome is :ambiguous)
   })
 
-  router.query("GET /changes/:id/impact", list_harmed)
+  router.checked_query("GET /changes/:id/impact", list_harmed)
 }
 
 const max_batch = 500
