@@ -117,7 +117,7 @@ test "a restructuring takes effect on its day, and only if an editor approved it
 test "the database itself keeps a change in force just while it's recorded or approved" {
   with_server(() => {
     expect recorded([publish(0, "a", "/x")]) == 1
-    expect scene.propose(admin(), [retire(first_day + 1, "a")]).int_at("id") == 2
+    expect scene.plan([retire(first_day + 1, "a")]) == 2
     with db.Pool = db.new_pool(), db.Db = test_db.of_scene() {
       expect db.execute(
         "insert into step (change_id, page, body) select id, 'a', steps -> 0 from change where id = 2"
@@ -139,8 +139,8 @@ test "the database itself keeps a change in force just while it's recorded or ap
 test "a plan's day begins at midnight in UTC, on a server that stays up" {
   with_server(() => {
     happen([publish(0, "a", "/x")])
-    in_time = scene.propose(admin(), [rename(first_day + 1, "a", "/y")]).int_at("id")
-    too_late = scene.propose(admin(), [publish(first_day + 1, "b", "/z")]).int_at("id")
+    in_time = scene.plan([rename(first_day + 1, "a", "/y")])
+    too_late = scene.plan([publish(first_day + 1, "b", "/z")])
 
     scenarios.move_clock(sample.date(first_day + 1).start_of_day() - Clock.now() - 10s)
     expect scene.approve(admin(), in_time).status() == 200 and home_of_x() == "/x"
@@ -179,7 +179,7 @@ test "a proposal has to be for a later day, and to fit the history" {
 test "of two plans for one address only one is approved, and then the address is reserved" {
   with_server(() => {
     ids = [publish(first_day + 5, "a", "/x"), publish(first_day + 9, "b", "/x")].map(
-      step => scene.propose(admin(), [copy step]).int_at("id")
+      step => scene.plan([copy step])
     )
 
     expect tasks.map_index(2, i => scene.approve(admin(), ids[i]).status()).sorted() == [200, 409]
@@ -229,7 +229,7 @@ test "a change that another relies on can be replaced, but not just withdrawn" {
 
 test "a plan that's approved and withdrawn at once doesn't stay in force" {
   with_server(() => {
-    id = scene.propose(admin(), [publish(first_day + 1, "a", "/x")]).int_at("id")
+    id = scene.plan([publish(first_day + 1, "a", "/x")])
     verbs = each(["approve", "withdraw"], ["withdraw", "approve"])
     _ = tasks.map_index(2, i => admin().post("/changes/{id}/{verbs[i]}", "").status())
     expect admin().get("/changes/{id}").text_at("status") == "withdrawn"
@@ -242,7 +242,7 @@ test "an editor can find the proposals for a page, and the merges into it" {
     first = recorded([publish(0, "a", "/a"), publish(0, "b", "/b")])
     added = recorded([add_section(0, "tls", "b", "tls")])
     merged = recorded([merge(5, "a", "b")])
-    proposal = scene.propose(admin(), [retire(first_day + 1, "b")]).int_at("id")
+    proposal = scene.plan([retire(first_day + 1, "b")])
 
     expect scene.listed("/changes?status=proposed&page=b") == [proposal]
     expect scene.listed("/changes?page=b") == [first, added, merged, proposal]

@@ -137,8 +137,8 @@ test "a section that another page had at an address, or that's still to come, ra
       publish(day_of("2021-01-01"), "y", "/i"),
     ])
 
-    adds = scene.propose(admin(), [add_section(day_of("2041-01-01"), "new", "y", "auth")])
-    expect scene.approve(admin(), adds.int_at("id")).status() == 200
+    adds = scene.plan([add_section(day_of("2041-01-01"), "new", "y", "auth")])
+    expect scene.approve(admin(), adds).status() == 200
     expect summary(resolved("/i#auth", day_of("2023-06-01")).body) == "intact found /i#auth"
   })
 }

@@ -17,6 +17,7 @@ import ./history { Addition }
 import ./links
 import ./lookup
 import ./place_choices
+import ./plan_report
 import ./redirects
 import ./refusals
 import ./reports
@@ -54,6 +55,7 @@ fn add_routes(edit router: any Routes of Text) {
   links.add_routes(edit router)
   lookup.add_routes(edit router)
   place_choices.add_routes(edit router)
+  plan_report.add_routes(edit router)
   redirects.add_routes(edit router)
   reports.add_routes(edit router)
 }

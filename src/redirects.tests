@@ -196,7 +196,7 @@ test "a map is for today or a later day" {
 
 test "a map counts the approved plans that are due by its day, and no others" {
   with_site(() => {
-    plan = scene.propose(admin(), [rename(new_year(2040), "k", "/z")]).int_at("id")
+    plan = scene.plan([rename(new_year(2040), "k", "/z")])
     expect map_lines("on=2040-01-01") == [] and file("on=2040-01-01") == ""
 
     expect scene.approve(admin(), plan).status() == 200

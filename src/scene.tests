@@ -104,6 +104,20 @@ pub fn propose(client: TestClient, steps: [Step]) -> Reply {
   )
 }
 
+pub fn plan(steps: [Step]) -> Int { propose(admin(), steps).int_at("id") }
+
+// Each link in a plan's report, with what it would be without the plan and then with it.
+pub fn harms(id: Int) -> List<(Int, Text)> {
+  report = admin().get("/changes/{id}/impact")
+  List.filled_by(report.int_at("items.size"), i => {
+    states = ["items.{i}.without_plan", "items.{i}.resolution"].map(path => {
+      report.text_at("{path}.outcome") + " and " + report.text_at("{path}.condition")
+    })
+
+    (report.int_at("items.{i}.id"), states.join(", then "))
+  })
+}
+
 pub fn approve(client: TestClient, id: Int) -> Reply { client.post("/changes/{id}/approve", "") }
 
 // Time passes quickest while the server is off.
