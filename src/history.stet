@@ -8,9 +8,8 @@ import server/tables
 import ./follow { Citation }
 import ./names { Address, Anchor, PageKey, SectionKey }
 import ./refusals
-import ./reliance { Eve, Planned }
 import ./site { Site }
-import ./steps { Step }
+import ./steps { Action, Step }
 
 data StepRow is Row {
   change_id: Int,
@@ -48,6 +47,18 @@ pub fn addresses_by(
     """)
 }
 
+// The page that has each of these addresses on this day, if any does.
+pub fn holders_on(edit tx: Tx, addresses: [Address], day: Date) -> Map<Address, PageKey> {
+  // With `any`, Postgres may compare each row with the whole list.
+  held = tx.all<StayRow>("""
+    select * from {StayRow.rows()}
+    where address in (select unnest({addresses}::text[]))
+      and from_day <= {day} and (until_day is null or until_day > {day})
+    """)
+
+  Map.of(held, stay => (copy stay.address, copy stay.page))
+}
+
 // The pages and sections whose steps are to be loaded.
 pub type Scope { pages: List<PageKey>, sections: List<SectionKey> }
 
@@ -63,13 +74,17 @@ pub fn site_for(edit tx: Tx, citations: [Citation]) -> Site {
 // As much of the site as it takes to resolve any citation of these addresses, with any anchor.
 pub fn site_at(edit tx: Tx, addresses: [Address]) -> Site {
   pages = holders(edit tx, addresses)
-  sources = with_ancestors(edit tx, pages)
-  site_of(edit tx, Scope { pages, sections: sections_on(edit tx, sources) })
+  site_of(edit tx, Scope { pages, sections: sections_ever_on(edit tx, pages) })
 }
 
 // The same without any sections, for citations that have no anchor.
 pub fn pages_at(edit tx: Tx, addresses: [Address]) -> Site {
   site_of(edit tx, Scope { pages: holders(edit tx, addresses), sections: [] })
+}
+
+// As much of the site as it takes to tell where these sections are, on any day.
+pub fn site_for_sections(edit tx: Tx, sections: [SectionKey]) -> Site {
+  site_of(edit tx, Scope { pages: [], sections: copy sections })
 }
 
 fn site_of(edit tx: Tx, scope: Scope) -> Site {
@@ -96,46 +111,6 @@ pub fn days_after(edit tx: Tx, scope: Scope, day: Date) -> List<Date> {
   Set.of(load(edit tx, scope).map(step => step.on).filter(on => on > day)).keys().sorted()
 }
 
-// Which of its day's other changes, `peers`, rely on an approved plan, as by taking an address that
-// it frees. They're the ones that couldn't be approved again, one at a time, without it. The
-// changes of later days are set aside.
-pub fn reliant_on(edit tx: Tx, plan: Int, eve: Date, peers: [Int], later: [Int]) -> List<Int> {
-  affected = affected_by(edit tx, steps_of(edit tx, [plan]))
-  if would_agree(edit tx, affected, except: later + [plan]) { return [] }
-
-  actions = tx.all<StepRow>(
-    "select * from {StepRow.rows()} where change_id = any({peers + [plan]})"
-  ).map(row => Planned { plan: row.change_id, action: copy row.body.value.action.value })
-  reliance.left_waiting(in_the_way_of(edit tx, actions, eve), actions, peers)
-}
-
-fn would_agree(edit tx: Tx, scope: Scope, except: [Int]) -> Bool {
-  steps = load(edit tx, scope, except)
-  _ = Site.of(steps) catch _ { return false }
-  true
-}
-
-// What a day's eve has at the addresses that these actions take, and on the pages that they take
-// sections from or to. There can be very many, so only one batch's history is loaded at a time.
-fn in_the_way_of(edit tx: Tx, actions: [Planned], day: Date) -> Eve {
-  // With `any`, Postgres may compare each row with the whole list.
-  taken = actions.filter_map(each => each.action.address())
-  held = tx.all<StayRow>("""
-    select * from {StayRow.rows()}
-    where address in (select unnest({taken}::text[]))
-      and from_day <= {day} and (until_day is null or until_day > {day})
-    """)
-
-  var eve = Eve { addresses: Map.of(held, stay => (copy stay.address, copy stay.page)) }
-  pages =
-    actions.filter(each => each.action.address() is none).flat_map(each => each.action.pages())
-  for batch in sections_on(edit tx, with_ancestors(edit tx, pages)).chunks(1_000) {
-    eve.add_sections(site_of(edit tx, Scope { pages: [], sections: copy batch }), day)
-  }
-
-  eve
-}
-
 pub data Addition { change_id: Int, steps: List<Step> }
 
 // Takes some changes out of force and puts another in, or fails with 409 if the history would then
@@ -155,6 +130,12 @@ pub fn revise(edit tx: Tx, removed: [Int] = [], added: Addition? = none) {
 pub fn steps_of(edit tx: Tx, changes: [Int]) -> List<Step> {
   tx.all<json.AsText<Step>>("select body from {StepRow.rows()} where change_id = any({changes})")
     .map(body => copy body.value)
+}
+
+// What each step of these changes does, after the id of its change.
+pub fn actions_of(edit tx: Tx, changes: [Int]) -> List<(Int, Action)> {
+  tx.all<StepRow>("select * from {StepRow.rows()} where change_id = any({changes})")
+    .map(row => (row.change_id, copy row.body.value.action.value))
 }
 
 fn save_steps(edit tx: Tx, change_id: Int, steps: [Step]) {
@@ -225,7 +206,7 @@ pub fn affected_by(edit tx: Tx, steps: [Step]) -> Scope {
 // All the steps of the scope's sections, of its pages and the sections' pages, and of their heirs.
 // Nothing that those steps refer to is left out, so they make a Site by themselves, unless `except`
 // names changes to leave out.
-fn load(edit tx: Tx, scope: Scope, except: [Int] = []) -> List<Step> {
+pub fn load(edit tx: Tx, scope: Scope, except: [Int] = []) -> List<Step> {
   family = with_descendants(edit tx, scope.pages + pages_of(edit tx, scope.sections))
   bodies = tx.all<json.AsText<Step>>("""
     select body from {StepRow.rows()}
@@ -243,6 +224,11 @@ fn sections_at(edit tx: Tx, pages: [PageKey], anchors: [Anchor]) -> List<Section
     select distinct section from {StepRow.rows()}
     where page = any({sources}) and anchor = any({anchors}) and section is not null
     """)
+}
+
+// The sections that may ever have been on one of these pages, whether put or carried there.
+pub fn sections_ever_on(edit tx: Tx, pages: [PageKey]) -> List<SectionKey> {
+  sections_on(edit tx, with_ancestors(edit tx, pages))
 }
 
 // The sections that a step has put on one of these pages.

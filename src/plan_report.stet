@@ -12,6 +12,7 @@ import ./history
 import ./impact
 import ./links { Link, LinkView }
 import ./listing { Cursor, Examined, Listing }
+import ./reliance
 import ./resolve { Resolution }
 import ./routes { Routes }
 import ./site { Site }
@@ -41,7 +42,7 @@ fn list_harmed(_: Reader, edit tx: Tx, id: Int, cursor: Cursor) -> Listing<Harme
   if change.status == :approved {
     later = changes.approved_for_after(edit tx, on)
     peers = changes.approved_for(edit tx, on).filter(peer => peer != id)
-    reliant = history.reliant_on(edit tx, id, eve, peers, later)
+    reliant = reliance.reliant_on(edit tx, id, eve, peers, later)
   }
 
   plan = change.steps.value

@@ -4,16 +4,52 @@
 // known to agree when all are in force. So some of them can only disagree by using a page that
 // hasn't been published, or by putting something at an address or an anchor that hasn't been left.
 import time { Date }
+import server/db { Tx }
+import ./history
 import ./names { Address, PageKey, SectionKey }
 import ./site { Site, Spot }
 import ./steps { Action }
 
-pub data Planned { plan: Int, action: Action }
+// Which of its day's other changes, `peers`, rely on an approved plan, as by taking an address that
+// it frees. The changes of later days are set aside.
+pub fn reliant_on(edit tx: Tx, plan: Int, eve: Date, peers: [Int], later: [Int]) -> List<Int> {
+  if can_do_without(edit tx, plan, later) { return [] }
+
+  var actions = List<Planned>()
+  for (id, action) in take history.actions_of(edit tx, peers + [plan]) {
+    actions.push(Planned { plan: id, action })
+  }
+
+  left_waiting(Eve.in_the_way_of(edit tx, actions, eve), actions, peers)
+}
+
+fn can_do_without(edit tx: Tx, plan: Int, later: [Int]) -> Bool {
+  affected = history.affected_by(edit tx, history.steps_of(edit tx, [plan]))
+  others = history.load(edit tx, affected, except: later + [plan])
+  _ = Site.of(others) catch _ { return false }
+  true
+}
+
+data Planned { plan: Int, action: Action }
 
 // What was where on the day before the plans. It needs only what could be in their way.
-pub data Eve { addresses: Map<Address, PageKey>, anchors: Map<Spot, SectionKey> = Map() }
+data Eve { addresses: Map<Address, PageKey>, anchors: Map<Spot, SectionKey> = Map() }
 
-pub fn Eve.add_sections(edit self, site: Site, day: Date) {
+// What the eve has at the addresses that these actions take, and on the pages that they take
+// sections from or to. There can be very many, so only one batch's history is loaded at a time.
+fn Eve.in_the_way_of(edit tx: Tx, actions: [Planned], day: Date) -> Eve {
+  taken = actions.filter_map(each => each.action.address())
+  var eve = Eve { addresses: history.holders_on(edit tx, taken, day) }
+  pages =
+    actions.filter(each => each.action.address() is none).flat_map(each => each.action.pages())
+  for batch in history.sections_ever_on(edit tx, pages).chunks(1_000) {
+    eve.add_sections(history.site_for_sections(edit tx, batch), day)
+  }
+
+  eve
+}
+
+fn Eve.add_sections(edit self, site: Site, day: Date) {
   for spot in site.anchors.names_where(_ => true) {
     @anchors[spot] = site.anchors.holder(spot, day.day_number()) else continue
   }
@@ -21,7 +57,7 @@ pub fn Eve.add_sections(edit self, site: Site, day: Date) {
 
 // Returns those of `peers` that never fit, when they're tried in order until no more do. `actions`
 // are those of all of the day's plans.
-pub fn left_waiting(eve: Eve, actions: [Planned], peers: [Int]) -> List<Int> {
+fn left_waiting(eve: Eve, actions: [Planned], peers: [Int]) -> List<Int> {
   day = Day.of(eve, actions)
   var approved = Set<Int>()
   loop {
