@@ -1,6 +1,58 @@
 // What a planned restructuring would do to links.
+import time { Date }
 import ./condition { Condition }
-import ./resolve { Outcome, Resolution }
+import ./follow { Citation }
+import ./resolve { Outcome, Resolution, resolve }
+import ./site { Site }
+
+// The site as it would be without a plan and with it. `eve` is the day before the plan's.
+pub data Forecast { without_plan: Site, with_plan: Site, plan_day: Date, eve: Date }
+
+// How a link would resolve on a day that the plan harms it.
+pub data Harm { on: Date, without_plan: Resolution, with_plan: Resolution }
+
+pub fn Forecast.first_harm(self, citation: Citation, days: [Date]) -> Harm? {
+  proved require days.is_sorted()
+  claim (result is not none) == any on in days { @harms_on(citation, on) }
+  claim if result is some(harm) { @harms_on(citation, harm.on) }
+  claim if result is some(harm) {
+    every on in days {
+      if on < harm.on { not @harms_on(citation, on) }
+    }
+  }
+
+  for on in days {
+    with_plan = resolve(@with_plan, citation, on)
+    without_plan = resolve(@without_plan, citation, on)
+    if is_harmed(without_plan, with_plan)
+        or (on == @plan_day and @helps_break(citation, without_plan, with_plan)) {
+      return Harm { on, without_plan, with_plan }
+    }
+  }
+
+  none
+}
+
+spec fn Forecast.harms_on(self, citation: Citation, on: Date) -> Bool {
+  on_the_eve = condition.of(@with_plan, citation, @eve)
+  without_plan = resolve(@without_plan, citation, on)
+  with_plan = resolve(@with_plan, citation, on)
+  breaks = on_the_eve is :intact and with_plan.condition is not :intact
+  is_harmed(without_plan, with_plan) or (on == @plan_day and breaks and with_plan != without_plan)
+}
+
+// If several plans of one day would each break a link, it fares no better without any one of them.
+// So a link that stops being intact that day is put down to each plan that changes its resolution.
+fn Forecast.helps_break(
+  self,
+  citation: Citation,
+  without_plan: Resolution,
+  with_plan: Resolution,
+) -> Bool {
+  with_plan.condition is not :intact
+    and with_plan != without_plan
+    and condition.of(@with_plan, citation, @eve) is :intact
+}
 
 // A link is harmed if its readers would fare worse, or if this service could no longer send them to
 // the right place. If it can't be judged, any change in what it shows may be for the worse.

@@ -66,6 +66,10 @@ pub data LinkView {
 pub LinkView is Json { writes_null = true }
 
 pub fn Link.view(self, site: Site, on: Date) -> LinkView {
+  @view_with(resolve.resolve(site, @citation(), on))
+}
+
+pub fn Link.view_with(self, take resolution: Resolution) -> LinkView {
   LinkView {
     id: @id,
     source: @source,
@@ -73,7 +77,7 @@ pub fn Link.view(self, site: Site, on: Date) -> LinkView {
     anchor: @anchor,
     cited_on: @cited_on,
     choice: @choice(),
-    resolution: resolve.resolve(site, @citation(), on),
+    resolution,
   }
 }
 
