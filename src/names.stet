@@ -43,8 +43,12 @@ pub Address is FromText {
   }
 }
 
-// What follows the # in a link to a section. `fragment` is escaped as a path's segment is, so sort
-// anchors by their text, which isn't.
+// What follows the # in a link to a section.
+//
+// `fragment` has its / and ? escaped, though the text that's shown and saved doesn't. Saved steps
+// rule out changing that. saved/ records the value that each text is read as, and `stet accept`
+// allows another only if those steps are declared lost, and not with `Anchor:same`. So the field is
+// private, and an Anchor isn't Ordered, which would sort by it.
 pub type Anchor { fragment: Text }
 
 pub Anchor is Equal
