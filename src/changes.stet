@@ -141,7 +141,7 @@ fn propose(writer: Writer, edit tx: Tx, new: NewRestructuring) -> Created<Saved>
 
   steps = new.steps.map(action => Step { on: new.on, action: Flat(copy action) })
   scope = history.affected_by(edit tx, steps)
-  _ = history.site_with(edit tx, scope, steps)
+  _ = history.site_if_revised(edit tx, scope, steps)
   Created(insert(edit tx, writer.caller, new.on, new.note, steps))
 }
 

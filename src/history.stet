@@ -67,27 +67,27 @@ pub fn Scope.joined(self, other: Scope) -> Scope {
 }
 
 // As much of the site as it takes to resolve these citations, on any day.
-pub fn site_for(edit tx: Tx, citations: [Citation]) -> Site {
-  site_of(edit tx, cited_by(edit tx, citations))
+pub fn site_for_citations(edit tx: Tx, citations: [Citation]) -> Site {
+  site_in_force(edit tx, cited_by(edit tx, citations))
 }
 
 // As much of the site as it takes to resolve any citation of these addresses, with any anchor.
-pub fn site_at(edit tx: Tx, addresses: [Address]) -> Site {
+pub fn site_for_addresses(edit tx: Tx, addresses: [Address]) -> Site {
   pages = holders(edit tx, addresses)
-  site_of(edit tx, Scope { pages, sections: sections_ever_on(edit tx, pages) })
+  site_in_force(edit tx, Scope { pages, sections: sections_ever_on(edit tx, pages) })
 }
 
 // The same without any sections, for citations that have no anchor.
-pub fn pages_at(edit tx: Tx, addresses: [Address]) -> Site {
-  site_of(edit tx, Scope { pages: holders(edit tx, addresses), sections: [] })
+pub fn site_without_sections(edit tx: Tx, addresses: [Address]) -> Site {
+  site_in_force(edit tx, Scope { pages: holders(edit tx, addresses), sections: [] })
 }
 
 // As much of the site as it takes to tell where these sections are, on any day.
 pub fn site_for_sections(edit tx: Tx, sections: [SectionKey]) -> Site {
-  site_of(edit tx, Scope { pages: [], sections: copy sections })
+  site_in_force(edit tx, Scope { pages: [], sections: copy sections })
 }
 
-fn site_of(edit tx: Tx, scope: Scope) -> Site {
+fn site_in_force(edit tx: Tx, scope: Scope) -> Site {
   claim if succeeds { result.is_consistent() }
 
   Site.of(load(edit tx, scope)) catch _ {
@@ -97,7 +97,7 @@ fn site_of(edit tx: Tx, scope: Scope) -> Site {
 
 // The scope's part of the site, as it would be with these steps in force and without the changes in
 // `except`. Fails with 409 if what's left disagrees.
-pub fn site_with(edit tx: Tx, scope: Scope, steps: [Step], except: [Int] = []) -> Site {
+pub fn site_if_revised(edit tx: Tx, scope: Scope, steps: [Step], except: [Int] = []) -> Site {
   others = load(edit tx, scope, except)
   Site.of(others + steps) catch conflict { fail refusals.of_conflict(conflict) }
 }
@@ -119,7 +119,7 @@ pub fn revise(edit tx: Tx, removed: [Int] = [], added: Addition? = none) {
   steps = added?.steps else []
   touched = steps + steps_of(edit tx, removed)
   scope = affected_by(edit tx, touched)
-  site = site_with(edit tx, scope, steps, except: removed)
+  site = site_if_revised(edit tx, scope, steps, except: removed)
 
   tx.execute("delete from {StepRow.rows()} where change_id = any({removed})")
   tx.execute("delete from {HeirRow.rows()} where change_id = any({removed})")

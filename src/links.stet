@@ -102,7 +102,7 @@ fn add_link(writer: Writer, edit tx: Tx, new: NewLink) -> Created<Saved> {
 
 fn show_link(_: Reader, edit tx: Tx, id: Int) -> LinkView {
   link = error.found(tx.find<Link>(Link.rows(), id))
-  link.view(history.site_for(edit tx, [link.citation()]), calendar.today())
+  link.view(history.site_for_citations(edit tx, [link.citation()]), calendar.today())
 }
 
 // A link's choice goes with it. A lapsed one counts too, since a correction can make it bind again.
@@ -123,7 +123,7 @@ data NewChoice is Json { page: PageKey }
 fn choose(editor: Editor, edit tx: Tx, id: Int, new: NewChoice) {
   link = error.found(tx.find<Link>(Link.rows(), id))
   (citation, today) = (Citation { ..link.citation(), choice: none }, calendar.today())
-  found = resolve.resolve(history.site_for(edit tx, [copy citation]), citation, today)
+  found = resolve.resolve(history.site_for_citations(edit tx, [copy citation]), citation, today)
   if found.outcome != :ambiguous {
     fail error.conflict("this link has no successors to choose between", code: "not_ambiguous")
   }

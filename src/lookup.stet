@@ -26,7 +26,7 @@ fn resolve_citation(_: Reader, edit tx: Tx, question: Question) -> Resolution {
     cited_on: question.cited_on,
   }
 
-  resolve.resolve(history.site_for(edit tx, [copy citation]), citation, calendar.today())
+  resolve.resolve(history.site_for_citations(edit tx, [copy citation]), citation, calendar.today())
 }
 
 data Filter is http.Query { address: Address? = none, page: PageKey? = none }

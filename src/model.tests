@@ -13,11 +13,11 @@ const anchors: List<Text> = ["x", "y"]
 pub const page_keys: List<PageKey> = ["a", "b", "c", "d", "e", "f"]
 pub const section_keys: List<SectionKey> = ["one", "two", "three", "four"]
 
-data Place { pages: List<PageKey>, anchor: Text }
+data Position { pages: List<PageKey>, anchor: Text }
 
 data Picture {
   addresses: Map<PageKey, Text> = Map(),
-  sections: Map<SectionKey, Place> = Map(),
+  sections: Map<SectionKey, Position> = Map(),
   used_keys: Set<Text> = Set(),
 }
 
@@ -51,7 +51,9 @@ fn passed_on(actions: [Action], pages: [PageKey], is_section: Bool) -> List<Page
 fn next_picture(before: Picture, actions: [Action]) -> Picture? {
   var after = copy before, done = Set<Text>()
   after.addresses.retain((page, _) => heirs_of(actions, page)?.has(page) else true)
-  for _, edit place in after.sections { place.pages = passed_on(actions, place.pages, true) }
+  for _, edit position in after.sections {
+    position.pages = passed_on(actions, position.pages, true)
+  }
 
   var needed = List<PageKey>()
   for action in actions {
@@ -75,15 +77,15 @@ fn next_picture(before: Picture, actions: [Action]) -> Picture? {
       :split(split) => needed.extend(split.into)
       :retire(_) => {}
       :add_section(new) | :move_section(new) => {
-        after.sections[new.section] = Place { pages: [copy new.page], anchor: "{new.anchor}" }
+        after.sections[new.section] = Position { pages: [copy new.page], anchor: "{new.anchor}" }
         needed.push(new.page)
       }
       :remove_section(gone) => _ = after.sections.swap_remove(gone.section)
     }
   }
 
-  taken = after.addresses.values()
-    + after.sections.values().flat_map(place => place.pages.map(page => "{page}#{place.anchor}"))
+  taken = after.addresses.values() + after.sections.values()
+    .flat_map(position => position.pages.map(page => "{page}#{position.anchor}"))
 
   is_sound = needed.all(page => after.addresses.has(page)) and Set.of(taken).size == taken.size
   if is_sound { after } else { none }
@@ -174,8 +176,8 @@ pub fn Model.answer(self, target: Str, cited: Int, today: Int, choice: Choice? =
 fn Model.has_had_a_section(self, target: Str, today: Int) -> Bool {
   shown = @content_at(target, today) else return false
   @pictures.first_items(today - @first_day + 1).any(picture => {
-    picture.sections.values().any(place => {
-      place.pages.has(shown.page) and target.cut('#').1 == place.anchor
+    picture.sections.values().any(position => {
+      position.pages.has(shown.page) and target.cut('#').1 == position.anchor
     })
   })
 }

@@ -40,7 +40,7 @@ data NewChoice is Json { address: Address, anchor: Anchor? = none, page: PageKey
 // This replaces any earlier choice, so the editor picks from the targets that there'd be with none.
 fn choose(editor: Editor, edit tx: Tx, new: NewChoice) {
   (place, today) = (Place { address: new.address, anchor: new.anchor }, calendar.today())
-  site = history.site_for(edit tx, [place.link(today.day_number(), none)])
+  site = history.site_for_citations(edit tx, [place.link(today.day_number(), none)])
   item = redirect_map.item(site, place, none, today)
   if item is not some(open) or open.action is not :choose {
     fail error.conflict("there's nothing to choose for this place", code: "nothing_to_choose")

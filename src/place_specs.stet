@@ -92,24 +92,25 @@ spec fn Place.stand_for(
     and any narrow in days { @covers(site, cited, narrow, choice, on) }
 }
 
-spec fn has_both_ends(stay: Tenure<PageKey>, days: [DayNumber]) -> Bool {
-  (any day in days { day == stay.from }) and any day in days { day == stay.until - 1 }
+spec fn has_both_ends(tenure: Tenure<PageKey>, days: [DayNumber]) -> Bool {
+  (any day in days { day == tenure.from }) and any day in days { day == tenure.until - 1 }
 }
 
-// Each day of the stay follows one of these days, with no handover between them.
-spec fn has_each_turn(lineage: Lineage, stay: Tenure<PageKey>, days: [DayNumber]) -> Bool {
+// Each day of the tenure follows one of these days, with no handover between them.
+spec fn has_each_turn(lineage: Lineage, tenure: Tenure<PageKey>, days: [DayNumber]) -> Bool {
   every cited: DayNumber {
-    if stay.from <= cited < stay.until {
+    if tenure.from <= cited < tenure.until {
       any day in days {
-        day <= cited and lineage.is_quiet(stay.holder, day, cited + 1)
+        day <= cited and lineage.is_quiet(tenure.holder, day, cited + 1)
       }
     }
   }
 }
 
-spec fn Place.has_stay(self, site: Site, stay: Tenure<PageKey>, on: Date) -> Bool {
-  stay.until <= on.day_number() + 1 and every day: Int {
-    if stay.from <= day < stay.until { site.addresses.holds(@address, stay.holder, day) }
+// The tenure's page has this place's address on all of its days, and none is after the map's.
+spec fn Place.is_held_during(self, site: Site, tenure: Tenure<PageKey>, on: Date) -> Bool {
+  tenure.until <= on.day_number() + 1 and every day: Int {
+    if tenure.from <= day < tenure.until { site.addresses.holds(@address, tenure.holder, day) }
   }
 }
 
@@ -178,17 +179,17 @@ proof fn an_intact_link_leads_to_its_place(
 proof fn section_links_agree(
   place: Place,
   site: Site,
-  stay: Tenure<PageKey>,
+  tenure: Tenure<PageKey>,
   anchor: Anchor,
   choice: Choice?,
   on: Date,
 ) {
-  spec spot = Spot { page: stay.holder, anchor }
+  spec spot = Spot { page: tenure.holder, anchor }
 
-  require site.is_consistent(), place.anchor == anchor, place.has_stay(site, stay, on)
+  require site.is_consistent(), place.anchor == anchor, place.is_held_during(site, tenure, on)
 
   claim every section: SectionKey, early: DayNumber, late: DayNumber {
-    if stay.from <= early and late < stay.until and rests_at(site, section, spot, early, late) {
+    if tenure.from <= early and late < tenure.until and rests_at(site, section, spot, early, late) {
       place.covers(site, early, late, choice, on) and place.covers(site, late, early, choice, on)
     }
   } by {
@@ -208,16 +209,17 @@ proof fn section_links_agree(
 proof fn page_links_agree(
   place: Place,
   site: Site,
-  stay: Tenure<PageKey>,
+  tenure: Tenure<PageKey>,
   choice: Choice?,
   on: Date,
 ) {
-  spec page = stay.holder
+  spec page = tenure.holder
 
-  require site.is_consistent(), place.anchor is none, place.has_stay(site, stay, on)
+  require site.is_consistent(), place.anchor is none, place.is_held_during(site, tenure, on)
 
   claim every early: DayNumber, late: DayNumber {
-    if stay.from <= early <= late < stay.until and site.lineage.is_quiet(page, early, late + 1) {
+    if tenure.from <= early <= late < tenure.until
+        and site.lineage.is_quiet(page, early, late + 1) {
       place.covers(site, early, late, choice, on) and place.covers(site, late, early, choice, on)
     }
   } by {
@@ -225,18 +227,18 @@ proof fn page_links_agree(
   }
 
   claim every early: DayNumber, late: DayNumber {
-    if stay.from <= early <= late < stay.until
-        and could_be_chosen(site.lineage, page, stay.until - 1, choice) {
+    if tenure.from <= early <= late < tenure.until
+        and could_be_chosen(site.lineage, page, tenure.until - 1, choice) {
       place.covers(site, early, late, choice, on)
     }
   } by {
     citing_days.a_live_page_leads_to_itself(site, page, place.address, early, late)
-    citing_days.a_live_page_leads_to_itself(site, page, place.address, late, stay.until - 1)
+    citing_days.a_live_page_leads_to_itself(site, page, place.address, late, tenure.until - 1)
     citing_days.an_earlier_link_leads_further(
       site.lineage,
       page,
       late,
-      stay.until - 1,
+      tenure.until - 1,
       choice,
       on.day_number(),
     )

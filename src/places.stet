@@ -82,10 +82,10 @@ fn Place.sample_days(self, site: Site, choice: Choice?, on: Date) -> List<DayNum
     if @has_link(site, cited, on) { @stand_for(site, result, cited, choice, on) }
   }
 
-  stays = site.addresses.tenures_of(@address)
+  tenures = site.addresses.tenures_of(@address)
   var days = List<DayNumber>()
-  for at, stay in stays {
-    invariant every done in stays[..at] {
+  for at, tenure in tenures {
+    invariant every done in tenures[..at] {
       every cited: DayNumber {
         if done.from <= cited < done.until and @has_link(site, cited, on) {
           @stand_for(site, days, cited, choice, on)
@@ -93,7 +93,7 @@ fn Place.sample_days(self, site: Site, choice: Choice?, on: Date) -> List<DayNum
       }
     }
 
-    days += @days_of(site, stay, choice, on)
+    days += @days_of(site, tenure, choice, on)
   }
 
   days
@@ -118,63 +118,63 @@ fn Place.days_of(
     }
   }
 
-  stay = Tenure { ..whole, until: min(whole.until, on.day_number() + 1) }
+  tenure = Tenure { ..whole, until: min(whole.until, on.day_number() + 1) }
   if @anchor is some(anchor) {
-    proof section_links_agree(self, site, stay, anchor, choice, on)
-    return section_days(site, stay, anchor)
+    proof section_links_agree(self, site, tenure, anchor, choice, on)
+    return section_days(site, tenure, anchor)
   }
 
-  proof page_links_agree(self, site, stay, choice, on)
-  page_days(site, stay, choice)
+  proof page_links_agree(self, site, tenure, choice, on)
+  page_days(site, tenure, choice)
 }
 
 // For as long as one section has the anchor, its links all lead the same way.
-fn section_days(site: Site, stay: Tenure<PageKey>, anchor: Anchor) -> List<DayNumber> {
-  spec spot = Spot { page: stay.holder, anchor }
+fn section_days(site: Site, tenure: Tenure<PageKey>, anchor: Anchor) -> List<DayNumber> {
+  spec spot = Spot { page: tenure.holder, anchor }
   claim every first in result {
-    stay.from <= first < stay.until
+    tenure.from <= first < tenure.until
       and any section: SectionKey { site.anchors.holds(spot, section, first) }
   }
 
   claim every section: SectionKey, cited: DayNumber {
-    if stay.from <= cited < stay.until and site.anchors.holds(spot, section, cited) {
+    if tenure.from <= cited < tenure.until and site.anchors.holds(spot, section, cited) {
       any first in result { rests_at(site, section, spot, first, cited) }
     }
   }
 
-  site.anchors.tenures_of(Spot { page: stay.holder, anchor }).filter_map(held => {
-    first = max(stay.from, held.from)
-    if first < min(stay.until, held.until) { first } else { none }
+  site.anchors.tenures_of(Spot { page: tenure.holder, anchor }).filter_map(held => {
+    first = max(tenure.from, held.from)
+    if first < min(tenure.until, held.until) { first } else { none }
   })
 }
 
-// A link leads to the parts that were split off its page after it was cited. So of one stay's
+// A link leads to the parts that were split off its page after it was cited. So of one tenure's
 // links, the first has the most successors and the last has the fewest. That needn't be so if a
 // choice binds only the earlier ones, and then each split has to be tried.
-fn page_days(site: Site, stay: Tenure<PageKey>, choice: Choice?) -> List<DayNumber> {
-  claim every day in result { stay.from <= day < stay.until }
-  claim has_each_turn(site.lineage, stay, result)
-    or (has_both_ends(stay, result)
-      and could_be_chosen(site.lineage, stay.holder, stay.until - 1, choice))
+fn page_days(site: Site, tenure: Tenure<PageKey>, choice: Choice?) -> List<DayNumber> {
+  claim every day in result { tenure.from <= day < tenure.until }
+  claim has_each_turn(site.lineage, tenure, result)
+    or (has_both_ends(tenure, result)
+      and could_be_chosen(site.lineage, tenure.holder, tenure.until - 1, choice))
 
-  (days, last) = (turning_days(site.lineage, stay), stay.until - 1)
-  if days.size > 2 and binds_alike(site, stay.holder, last, choice) { return [stay.from, last] }
+  (days, last) = (turning_days(site.lineage, tenure), tenure.until - 1)
+  if days.size > 2 and binds_alike(site, tenure.holder, last, choice) { return [tenure.from, last] }
   days
 }
 
-// A stay's first day, and each later one on which its page was split.
-fn turning_days(lineage: Lineage, stay: Tenure<PageKey>) -> List<DayNumber> {
-  claim every day in result { stay.from <= day < stay.until }
-  claim has_each_turn(lineage, stay, result)
+// A tenure's first day, and each later one on which its page was split.
+fn turning_days(lineage: Lineage, tenure: Tenure<PageKey>) -> List<DayNumber> {
+  claim every day in result { tenure.from <= day < tenure.until }
+  claim has_each_turn(lineage, tenure, result)
 
-  splits = lineage.handovers.get(stay.holder)?.map(handover => handover.day) else []
-  days = ([stay.from] + splits.filter(day => day > stay.from))
-    .filter(day => day < stay.until)
+  splits = lineage.handovers.get(tenure.holder)?.map(handover => handover.day) else []
+  days = ([tenure.from] + splits.filter(day => day > tenure.from))
+    .filter(day => day < tenure.until)
     .map(day => DayNumber(day))
   prove every cited: DayNumber {
-    if stay.from <= cited < stay.until {
+    if tenure.from <= cited < tenure.until {
       days.filter(day => day <= cited).max() is some(latest)
-        and lineage.is_quiet(stay.holder, latest, cited + 1)
+        and lineage.is_quiet(tenure.holder, latest, cited + 1)
     }
   }
 

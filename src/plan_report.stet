@@ -89,14 +89,14 @@ fn Comparison.of_approved(edit tx: Tx, take plan: Change, plan_day: Date) -> Com
 
 // Only links to these can be harmed. Fails with 409 if a proposal no longer fits the history.
 fn Comparison.addresses(self, edit tx: Tx) -> List<Address> {
-  history.site_with(edit tx, @affected, @plan.steps.value, except: [@plan.id]).all_addresses()
+  history.site_if_revised(edit tx, @affected, @plan.steps.value, except: [@plan.id]).all_addresses()
 }
 
 fn Comparison.forecast_for(self, edit tx: Tx, batch: [Link]) -> Forecast {
   scope = @affected.joined(history.cited_by(edit tx, batch.map(link => link.citation())))
   Forecast {
-    without_plan: history.site_with(edit tx, scope, [], except: @set_aside + [@plan.id]),
-    with_plan: history.site_with(edit tx, scope, @plan.steps.value, except: [@plan.id]),
+    without_plan: history.site_if_revised(edit tx, scope, [], except: @set_aside + [@plan.id]),
+    with_plan: history.site_if_revised(edit tx, scope, @plan.steps.value, except: [@plan.id]),
     plan_day: @plan_day,
     eve: eve_of(@plan_day),
   }

@@ -10,14 +10,14 @@ import ./places { Place }
 import ./resolve { Home, Resolution }
 import ./site { Site, Spot }
 
-pub type Action =
+pub type ItemAction =
   | in_use    // It has a page, or with an anchor a section, so it has to be left alone.
   | gone      // All of its links are gone.
   | redirect  // All of its links are found at one successor.
   | choose    // Its links share some successors, and an editor can pick one.
   | conflict  // Any redirect would be wrong for one of its links.
 
-pub data Item { place: Flat<Place>, action: Action, targets: List<Home>, choice: Choice? }
+pub data Item { place: Flat<Place>, action: ItemAction, targets: List<Home>, choice: Choice? }
 pub Item is Json { writes_null = true }
 
 // Returns none if all of the place's links are intact.
@@ -49,7 +49,7 @@ fn decide(
 
   prove every home in common { all.has(home) }
   proof a_lone_successor_is_shared(all, common)
-  action: Action = if place.is_in_use(site, on.day_number()) {
+  action: ItemAction = if place.is_in_use(site, on.day_number()) {
     :in_use
   } else {
     action_for(all.size, common.size)
@@ -73,7 +73,7 @@ fn decide(
   Item { place: Flat(copy place), action, targets, choice }
 }
 
-table action_for(successors: Size, shared_by_all: Size) -> Action {
+table action_for(successors: Size, shared_by_all: Size) -> ItemAction {
   0 | _ => :gone
   _ | 0 => :conflict
   1 | _ => :redirect
@@ -149,7 +149,7 @@ fn holders(site: Site, addresses: [Address]) -> Set<PageKey> {
 
   var pages = Set<PageKey>()
   for address in addresses {
-    for stay in site.addresses.tenures_of(address) { pages.add(stay.holder) }
+    for tenure in site.addresses.tenures_of(address) { pages.add(tenure.holder) }
   }
 
   pages

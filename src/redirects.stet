@@ -62,7 +62,7 @@ fn list_items(_: Reader, edit tx: Tx, day: Day, filter: Filter, cursor: Cursor) 
   batch = found.first_items(cursor.limit)
   choices = place_choices.at(edit tx, batch)
   Listing {
-    items: redirect_map.items(history.site_at(edit tx, batch), batch, choices, on),
+    items: redirect_map.items(history.site_for_addresses(edit tx, batch), batch, choices, on),
     next: if found.size > batch.size { Bookmark { address: batch[batch.size - 1] } } else { none },
   }
 }
@@ -77,7 +77,8 @@ fn send_file(_: Reader, edit tx: Tx, day: Day) -> http.Response {
     if batch.is_empty() { break }
 
     choices = place_choices.at(edit tx, batch)
-    for item in redirect_map.items(history.pages_at(edit tx, batch), batch, choices, on) {
+    site = history.site_without_sections(edit tx, batch)
+    for item in redirect_map.items(site, batch, choices, on) {
       if item.action is :redirect {
         file.add("{item.place.value.address} {item.targets[0].address} 301\n")
       }

@@ -34,7 +34,7 @@ fn list_links(edit tx: Tx, cursor: Cursor, is_wanted: fn(Resolution) -> Bool) ->
   today = calendar.today()
   listing.scan(cursor, cursor.effort(), (after, count) => {
     batch = links.after(edit tx, after, count)
-    site = history.site_for(edit tx, batch.map(link => link.citation()))
+    site = history.site_for_citations(edit tx, batch.map(link => link.citation()))
     batch.map(link => {
       view = link.view(site, today)
       Examined { id: link.id, item: if is_wanted(view.resolution) { view } else { none } }

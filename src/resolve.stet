@@ -46,7 +46,7 @@ pub fn resolve(site: Site, citation: Citation, today: Date) -> Resolution {
 
   day = today.day_number()
   found = follow.whereabouts(site, citation, today)
-  successors = if found is some(places) { homes(site, citation, places, day) } else { [] }
+  successors = if found is some(known) { homes(site, citation, known, day) } else { [] }
   Resolution {
     outcome: if found is none { :unknown } else { outcome_of(successors.size) },
     meant: follow.meaning(site, citation),

@@ -241,33 +241,33 @@ fn Site.register_addresses(edit self) {
 fn Site.register_anchors(edit self) {
   proved require @has_placements_in_order(no_end)
   claim if succeeds {
-    every holder: SectionKey, place: Spot, day: Int {
-      @anchors.holds(place, holder, day)
-        == ((old @anchors).holds(place, holder, day) or @may_be_at(holder, place, day))
+    every holder: SectionKey, spot: Spot, day: Int {
+      @anchors.holds(spot, holder, day)
+        == ((old @anchors).holds(spot, holder, day) or @may_be_at(holder, spot, day))
     }
   }
 
   for section, placements in @placements {
-    invariant every holder: SectionKey, place: Spot, day: Int {
-      @anchors.holds(place, holder, day)
-        == ((old @anchors).holds(place, holder, day)
-          or (not _rest.has(holder) and @may_be_at(holder, place, day)))
+    invariant every holder: SectionKey, spot: Spot, day: Int {
+      @anchors.holds(spot, holder, day)
+        == ((old @anchors).holds(spot, holder, day)
+          or (not _rest.has(holder) and @may_be_at(holder, spot, day)))
     }
 
     spec before = @anchors
     for at, placement in placements {
-      invariant every holder: SectionKey, place: Spot, day: Int {
-        @anchors.holds(place, holder, day)
-          == (before.holds(place, holder, day)
+      invariant every holder: SectionKey, spot: Spot, day: Int {
+        @anchors.holds(spot, holder, day)
+          == (before.holds(spot, holder, day)
             or (holder == section and any done in placements[..at] {
-              is_latest(placements, done, day) and carries(@endings, done, place, day)
+              is_latest(placements, done, day) and carries(@endings, done, spot, day)
             }))
       }
 
-      spot = placement.spot else continue
+      put = placement.spot else continue
       until = placements.get(at + 1)?.day else no_end
       tenure = Tenure { holder: copy section, from: placement.day, until }
-      register_carried(edit @anchors, @endings, spot, tenure)
+      register_carried(edit @anchors, @endings, put, tenure)
     }
   }
 }
@@ -277,42 +277,42 @@ fn Site.register_anchors(edit self) {
 fn register_carried(
   edit anchors: Register<Spot, SectionKey>,
   endings: Lineage,
-  spot: Spot,
+  put: Spot,
   whole: Tenure<SectionKey>,
 ) {
   claim if succeeds {
-    has_carried(anchors, old anchors, endings, spot, whole, whole.until)
+    has_carried(anchors, old anchors, endings, put, whole, whole.until)
   }
 
-  var pages = Set.of([copy spot.page]), from = whole.from
+  var pages = Set.of([copy put.page]), from = whole.from
   while from < whole.until {
     invariant whole.from <= from <= max(whole.from, whole.until)
 
     // `pages` is where the section may be on the day `from`, and the days before that are done.
-    invariant endings.passes_through(spot.page, whole.from, pages, from)
-      and has_carried(anchors, old anchors, endings, spot, whole, from)
+    invariant endings.passes_through(put.page, whole.from, pages, from)
+      and has_carried(anchors, old anchors, endings, put, whole, from)
 
     until = min(endings.next_handover(pages, from), whole.until)
     heirs = endings.hand_over(pages, until)
-    proof lineage.passes_on(endings, spot.page, whole.from, pages, from, heirs, until)
+    proof lineage.passes_on(endings, put.page, whole.from, pages, from, heirs, until)
     spec before = anchors
     for page in pages {
-      invariant every holder: SectionKey, place: Spot, day: Int {
-        anchors.holds(place, holder, day)
-          == (before.holds(place, holder, day)
+      invariant every holder: SectionKey, spot: Spot, day: Int {
+        anchors.holds(spot, holder, day)
+          == (before.holds(spot, holder, day)
             or (holder == whole.holder
-              and place.anchor == spot.anchor
+              and spot.anchor == put.anchor
               and from <= day < until
-              and pages.has(place.page)
-              and not _rest.has(place.page)))
+              and pages.has(spot.page)
+              and not _rest.has(spot.page)))
       }
 
       tenure = Tenure { holder: copy whole.holder, from, until }
-      if anchors.add(Spot { page, anchor: spot.anchor }, tenure) is some(rival) {
+      if anchors.add(Spot { page, anchor: put.anchor }, tenure) is some(rival) {
         fail Conflict {
           problem: :anchor_taken,
           on: Date.from_day_number(max(rival.from, from)),
-          detail: "#{spot.anchor} on page {page} would belong to both {rival.holder} and {whole.holder}",
+          detail: "#{put.anchor} on page {page} would belong to both {rival.holder} and {whole.holder}",
         }
       }
     }
