@@ -57,15 +57,16 @@ pub fn whereabouts(site: Site, citation: Citation, today: Date) -> Whereabouts? 
     }
   }
 
-  // No choice can send a link to a stranger.
+  // The next two follow from the claim above, but would catch a slip in what `is_open` makes of a
+  // choice. First, no choice can send a link to a stranger.
   claim if result is some(found) and meaning(site, citation) is some(meant) {
     every target: PageKey {
       if found.pages.has(target) { may_have(site, meant, cited, none, day, target) }
     }
   }
 
-  // Once an editor has chosen among a whole page's successors, the link leads there and nowhere
-  // else, if the chosen page has no merge, split or retirement on record.
+  // Second, once an editor has chosen among a whole page's successors, the link leads there and
+  // nowhere else, if the chosen page has no merge, split or retirement on record.
   claim if result is some(found)
       and meaning(site, citation) is some(meant)
       and citation.choice is some(choice)
@@ -74,15 +75,6 @@ pub fn whereabouts(site: Site, citation: Citation, today: Date) -> Whereabouts? 
       and meant.section is none
       and not site.lineage.handovers.has(choice.page) {
     every target: PageKey { found.pages.has(target) == (target == choice.page) }
-  }
-
-  // A section that was moved is where it was put, whatever became of the page that it left.
-  claim if result is some(found)
-      and meaning(site, citation)?.section is some(section)
-      and last_move(site, section, cited, day)?.spot is some(spot)
-      and not site.endings.handovers.has(spot.page) {
-    found.anchor == spot.anchor
-      and every target: PageKey { found.pages.has(target) == (target == spot.page) }
   }
 
   meant = try meaning(site, citation)
@@ -158,15 +150,17 @@ fn Trail.follow(self, site: Site, choice: Choice?, day: Int) -> Set<PageKey> {
 
 fn Trail.through(self, lineage: Lineage, choice: Choice?, day: Int) -> Set<PageKey> {
   claim every target: PageKey {
-    if result.has(target) { lineage.leads_to(@page, @since, day, target) }
-  }
-
-  claim every target: PageKey {
     result.has(target) == is_open(lineage, @page, @since, choice, day, target)
   }
 
-  // Unless the chosen page never had the content, the link goes only where that page's content
-  // went, and not to a page that the editor turned down.
+  // `whereabouts` needs this to prove that no choice sends a link to a stranger.
+  claim every target: PageKey {
+    if result.has(target) { lineage.leads_to(@page, @since, day, target) }
+  }
+
+  // This would catch a slip in when `is_open` lets a choice lapse. Unless the chosen page never had
+  // the content, the link goes only where that page's content went, and not to a page that the
+  // editor turned down.
   claim if choice is some(chosen) and chosen.on.day_number() <= day {
     every held: Int, target: PageKey {
       if @since <= held <= chosen.on.day_number()

@@ -66,7 +66,9 @@ pub fn is_harmed(without_plan: Resolution, with_plan: Resolution) -> Bool {
   spec may_go_wrong = (was is :unknown or now is :unknown) and without_plan.shown != with_plan.shown
   claim result == (stops_being_intact or goes_wrong or loses_its_home or vanishes or may_go_wrong)
 
-  // Nobody who finds some of what was meant loses it, or starts to be misled, without a report.
+  // These follow from the claim above, but would catch a slip in its terms. Nobody who finds some
+  // of what was meant loses it, or starts to be misled, without a report. And a plan isn't blamed
+  // for a link that it makes no difference to.
   claim if was is :intact | :partial and now is :changed | :broken { result }
   claim if was is :broken and now is :changed { result }
   claim if without_plan == with_plan { not result }
