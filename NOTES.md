@@ -25,7 +25,6 @@
 ## Other rules
 - An address is a path, with no host, query, empty segment or dot segment. A trailing slash and the way it's escaped make no difference, but case does. Addresses and anchors have up to 1,000 bytes, as the service spells them.
 - A key is never used again, and a page or a section that has been ended can't come back, unless the change that ended it is withdrawn.
-- Time goes in whole days, in UTC. A step holds for all of its day, so a link that was cited on the day of a move means what the address held after the move.
 - Nothing can be cited after today.
 - A day's steps take effect together, so two pages can swap addresses. In one day a page can have one new address and one merge, split or retirement, and a section can be placed once. A page can't be renamed, merged away, split or retired on the day that it's published.
 - The pages that a merge or a split goes into have to be on the site at the end of that day.
@@ -36,12 +35,10 @@
 - A link to a whole page follows that page's merges and splits, and not its sections. It's intact even if every section has moved away, and gone if the page is then retired.
 - A link to a page whose only successor has its address is intact, and so is a link to a page that another was merged into.
 - If a link's address had no page when it was cited, the service doesn't guess at an earlier or a later holder. The link has no `meant` and no successors, and its condition is unknown while a page has the address.
-- What has already happened needs no approval, even a merge or a split. Only a restructuring, which is dated after today, waits for an editor.
 - A proposal reserves nothing, and has to be approved before its day. Editors may approve their own. Once it's approved, any record that would disagree with it is refused, and the list of addresses shows the ones that it will give.
 - A withdrawn change is kept, but counts as never having happened. It can't be withdrawn while another relies on it, unless a record replaces it.
 - An account can't be removed or given another role. To shut someone out, replace their token.
 - An editor's choice for a recorded link binds that link, and not others with the same citation or the redirect map.
 - A chosen page is followed onward from the day of the choice. If it's merged away, split up or retired, the link follows that, however the step is dated. But if the page carries on after a split that's dated no later than the choice, the link stays with it, even if the split is recorded afterward. An editor can choose again.
-- A choice is ignored, though the link still shows it, if a correction shows that the page had never been a successor by the day of the choice, or if the link's section has been placed again since the page had it.
 - A place's choice is kept until an editor replaces or deletes it, even if it lapses or the place is used again. It doesn't bind the place's links from after its day. If it makes all of the place's links intact, or gives an anchor the same redirect as its address, no item shows it.
 - The redirect map examines only the addresses that a page has had by the map's day, so a later plan doesn't move `next`, which is an opaque token.

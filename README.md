@@ -1,20 +1,18 @@
 # Where Old Links Should Lead
 
-An HTTP service on Postgres that resolves a documentation link by the date that it was cited. It works out which page or section the link meant, and follows that through renames, merges, splits and reused addresses. It also reports the links that have silently changed meaning, and those that a planned move would break, and gives the site its redirect map.
+When a documentation site moves its pages often, an old link may lead nowhere, or to an unrelated page that has since taken its address. This HTTP service works out where such a link should lead. Given an address and the date that it was cited, it finds the page or section that was meant, and follows that through renames, merges and splits to its present home.
 
-## Running it
-It needs Postgres 14 or later, with the btree_gist extension that comes with Postgres. It creates its own tables, and any number of copies can share them.
+Writers record links and what has happened to the site, which needs no approval. Editors approve planned restructurings, and choose when a link has several possible successors. The service also reports the links that have silently changed meaning and those that a plan would break, and gives the site its redirect map. It keeps its data in Postgres.
+
+## An example
+Run these commands in one shell, from the top of this project. The first few build the server, start it in the background on a development database, and wait until it answers. The example needs that database to be empty, so delete data/ if an earlier try left it there.
 
     stet build
     export ADMIN_TOKEN=$(openssl rand -hex 16)
-    DATABASE_URL=postgres://user:password@localhost/links tmp/main
+    kit/bin/with-database tmp/main > server.log 2>&1 &
+    curl -s --retry 60 --retry-delay 1 --retry-connrefused 127.0.0.1:8080/healthz; echo
 
-It listens on 127.0.0.1:8080, unless you set HOST and PORT. To try it on a development database, start it with `kit/bin/with-database tmp/main`.
-
-If your running copies still escape the / in an anchor, stop them before you start this build. It respells the saved anchors, which they would then miss, and they can't be started on that database again.
-
-## An example
-The REST guide left /api in 2022, and GraphQL took that address.
+Record that the REST guide left /api in 2022, and that GraphQL took that address. Then ask where a link to /api#auth from 2021 should lead.
 
     api() { curl -s -H "Authorization: Bearer $ADMIN_TOKEN" "127.0.0.1:8080$1" ${2:+--json "$2"}; echo; }
 
@@ -26,7 +24,7 @@ The REST guide left /api in 2022, and GraphQL took that address.
 
     api '/resolve?address=/api&anchor=auth&cited_on=2021-03-15'
 
-The answer is:
+The answer says that the section is now at /rest#auth, and that the old link shows something else:
 
     {"outcome":"found","meant":{"page":"rest","section":"rest-auth"},
      "successors":[{"page":"rest","address":"/rest","anchor":"auth"}],
@@ -58,8 +56,21 @@ This file can't redirect an anchor, because a browser doesn't send that to the s
 
     api '/redirects?on=2040-01-01'
 
+When you're done, stop the server:
+
+    kill $!
+
+## Running it on your own database
+The service needs Postgres 14 or later, with the btree_gist extension that comes with Postgres. It creates its own tables, and any number of copies can share them. Set ADMIN_TOKEN to a secret of at least 16 bytes, as above, and name the database:
+
+    DATABASE_URL=postgres://user:password@localhost/links tmp/main
+
+It listens on 127.0.0.1:8080, unless you set HOST and PORT.
+
+If you're upgrading from a build that escapes the / in an anchor, stop its copies before you start this one. This build respells the saved anchors, which the old copies would then miss, and they can't be started on that database again.
+
 ## The API
-Every route but /healthz needs a bearer token. The roles are reader, writer, editor and admin, and each may do all that those before it may. A write that's repeated with the same `Idempotency-Key` header is done once. There are no quotas or rate limits.
+Every route but /healthz needs a bearer token. The roles are reader, writer, editor and admin, and each may do all that those before it may. A write that's repeated with the same `Idempotency-Key` header is done once, except for a request for a token. There are no quotas or rate limits.
 
 Every route but /healthz refuses a query name that it doesn't take, with 400 and an `error` that names it, and changes nothing. A route takes the names that are shown below, and a list also takes `after` and `limit`.
 
@@ -111,7 +122,9 @@ A list has `items`, and `next` if there may be more. Pass that as `after`, and g
 
 **Unrecorded anchors.** If no section had a link's anchor when it was cited, the link is followed and judged as one to its whole page, and its successors keep that anchor. So once /a is renamed to /a2, /a#install is found at /a2#install. The service can't tell whether an unrecorded heading still exists, or which part of a split has it. But if a recorded section has ever had that anchor on the page that the link shows, the link is unknown where it would have been intact.
 
-A successor with no anchor means the whole page. That's what such a link gets on a page where a recorded section now has its anchor, since nothing shows that this section is what was cited.
+A successor with no anchor means the whole page. That's what such a link gets on a page where a recorded section now has its anchor, since nothing shows that this section is what was cited. If it is, date its `add_section` from when the heading was first there.
+
+**Choices.** An editor's choice narrows a link's successors to the chosen page, or to wherever that has since gone. It lapses if a correction shows that the page had never been a successor by the day of the choice, or if the link's section has been placed again since the page had it. A lapsed choice is ignored, though the link still shows it.
 
 **The redirect map.** A place is an address that a page has had, or an address and anchor that a section has had. It has a link for each day on which it was in use, up to the map's day. Recorded links play no part. A place is listed if one of its links isn't intact, with its `address`, `anchor`, `targets`, `choice` and the first `action` that fits.
 
@@ -125,55 +138,65 @@ A successor with no anchor means the whole page. That's what such a link gets on
 
 A browser keeps its anchor across a redirect. So an anchor's `redirect` is left out if the anchor is unchanged and its address redirects to the same page, and its `gone` is left out if its address is `gone`. Items and targets are in byte order of address and then anchor, with no anchor first. With a choice, each of a place's links resolves as a recorded link with that choice would. It binds only that place, and not its address's anchors, /resolve or a recorded link.
 
+## Limits
+- The redirect file has no `limit`, so a very large or tangled history can get 500 or 504 after 30 s. The file took about 4 s for 20,000 pages that were each renamed twice. It failed for 130,000, where paging through /redirects still worked. For a chain of 5,000 merges, it failed for the first minute after they were recorded, and then took 3 to 6 s.
+- The file leaves `*` and `:` as they are, and some hosts read those as patterns. It also drops trailing slashes, so a move from /old/ to /guide/ is written `/old /guide 301`.
+- Time goes in whole days, in UTC, and a step holds for all of its day. So a link that's cited on the day of a move means what the address held after the move, even if the link was recorded first.
+- Two approved plans of one day that each put the same section at a link's unrecorded anchor can leave that link out of both of their reports.
+- A request for a token ignores `Idempotency-Key`. A repeat gets a new token, and the earlier one stops working.
+- No route lists the accounts, and those that an admin added go on working after that admin's token is replaced.
+
 ## What's proved and what's tested
-The numbers are those of the rules in NOTES.md. The proofs go by what writers have recorded. So if a split ends a page and doesn't say where a section went, the section counts as being on every part, though a reader may find it on only one. And an intact link's unrecorded heading may no longer exist.
+`stet prove` checks the proofs, which hold for every input, and `stet test --scripts` runs the tests. The proofs go by what writers have recorded. So if a split ends a page and doesn't say where a section went, the section counts as being on every part, though a reader may find it on only one. And an intact link's unrecorded heading may no longer exist.
 
-**Proved, for any steps that the service accepts.** The timeline that's built from them has exactly their addresses, merges, splits, retirements and section moves. From that:
-1. No address has two pages on one day, and no anchor on a page has two sections.
-2. A link means the page and the section that were at its address and anchor on the day that it was cited. Each successor is listed at today's address, and no choice can send a link to a stranger. A successor's anchor never opens a recorded section other than the one that was meant.
-3. A link to a section that has moved is found at just the page and anchor of its latest move. If that page has since ended, the section keeps the anchor, and rule 4 gives its pages.
-4. An answer lists exactly the pages that the meant content could have passed to, each once, and is ambiguous just when there are several. An editor's choice narrows them to the chosen page, or to wherever that has since gone, unless the choice has lapsed as NOTES.md describes.
-5. Steps that are dated after today don't change a link's resolution.
-6. A link's condition goes by the page that its address shows:
-   - It's intact just when that's its only successor, with the section that it meant. If it meant none, no section may have had its anchor on that page, on any day so far.
-   - It's partial just when that's one of several successors, with the section that it meant, if any.
-   - It's unknown just when it meant nothing, or it meant a whole page and shows its only successor, where a section has or has had its anchor.
-   - It's changed if it shows anything else.
-7. A link is broken just when no page has its address, whenever it was cited.
-8. A plan harms a link just when the link would stop being intact, become broken or changed, go from found to ambiguous, or become gone. It also harms one that would show something different, if its condition is unknown with or without the plan. On the first day that a report compares, it harms one that was intact on the eve, isn't with the plan, and would resolve differently without it. Of the days that a report compares, `on` is the first with harm. So a plan harms a link on any day when its address would have a page without the plan and none with it, whenever it was cited.
+### Proved
+**Where a link leads.** For any steps that the service accepts, the timeline that's built from them has exactly their addresses, merges, splits, retirements and section moves. These follow from that:
+- No address has two pages on one day, and no anchor on a page has two sections.
+- A link means the page and the section that were at its address and anchor on the day that it was cited.
+- An answer lists exactly the pages that the meant content could have passed to, each once and at today's address, and is ambiguous just when there are several. A successor's anchor never opens a recorded section other than the one that was meant.
+- A link to a section that has moved is found at just the page and anchor of its latest move. If that page has since ended, the section keeps its anchor on the page's successors.
+- An editor's choice narrows the successors to the chosen page, or to wherever that has since gone, unless the choice has lapsed. No choice can send a link to a page that isn't one of its successors.
+- A link to an unrecorded anchor has the same outcome and successor pages as it would with no anchor. Each successor has the anchor that was cited, unless a recorded section has that anchor there, and then it has none. A link with no anchor is never given one.
+- Steps that are dated after today don't change a link's resolution.
 
-And for a link to an unrecorded anchor (rule 13):
+**What a reader finds.** A link's condition goes by the page that its address shows:
+- It's broken just when there's no such page, whenever it was cited.
+- It's intact just when that page is its only successor, with the section that it meant. If it meant none, no section may have had its anchor on that page, on any day so far.
+- It's partial just when that page is one of several successors, with the section that it meant, if any.
+- It's unknown just when it shows a page but meant nothing, or it meant a whole page and shows its only successor, where a section has or has had its anchor.
+- It's changed if it shows anything else.
 
-- It has the same outcome and successor pages as it would with no anchor. It has the same condition too, except that it's unknown and not intact if a section has had its anchor on the page that it shows.
-- Each successor has the anchor that was cited, as the service spells it. The only exception is a successor where a recorded section has that anchor, which gets none. A link with no anchor is never given one.
+**What counts as harm by a plan.** Given the timelines with and without a plan, and the days to compare them on, a link is reported just when it's harmed on one of those days, and `on` is the first of them. It's harmed in just these cases:
+- It would stop being intact, become broken or changed, go from found to ambiguous, or become gone. So it's harmed if its address would have a page without the plan and none with it, whenever it was cited.
+- It would show something different, and its condition is unknown with or without the plan.
+- On the plan's own day, it isn't intact with the plan, though it was the day before, and it would resolve differently without the plan.
 
-So such a link is never intact on a page where a recorded section has had its anchor, or may have after a split.
+**The redirect map.** Given a timeline, some addresses and their choices, each item has just the action and the targets in the table above. That goes by its place's links of every day, though the code resolves only a few of them.
+- A redirect leads to a successor of every one of its place's links, with the section that was meant. It's each link's only successor, or the only one that the place's choice leaves. This doesn't cover a link to an unrecorded anchor. A browser keeps that anchor across its address's redirect, and it may open another section there.
+- A place that's listed is `in_use` just when it's in use, and every target is in use.
+- Every place at those addresses with a link that isn't intact has an item, or its address's item gives the same result. No other place has one.
 
-**Proved, for the redirect map** of a given timeline, addresses and choices. Each item has just the action and the targets in the table above, going by its place's links of every day, though the code resolves only a few of them.
+**When steps take effect.** On every route, steps are put in force only if they're dated today or earlier, or if they're those of a proposal that the same transaction has read, found to be ahead of its day, and marked as approved. Proposing puts nothing in force, and dates every step for the plan's day. These proofs see which functions are called, and not what their SQL does.
 
-10. A redirect leads to a successor of every one of its place's links, with the section that was meant. It's each link's only successor, or the only one that the place's choice leaves. This doesn't cover a link to an unrecorded anchor. A browser keeps that anchor across its address's redirect, and it may open another section there.
-11. A place that's listed is `in_use` just when it's in use, and every target is in use.
-12. Every place at those addresses with a link that isn't intact has an item, or its address's item gives the same result. No other place has one.
+### Checked by Postgres on every write
+Postgres refuses a second page at an address, an approved plan with no approver, and a change that has steps in force without being recorded or approved, or the other way round.
 
-**Proved, for every route (rule 5).** Steps are put in force only if they're dated today or earlier, or if they're those of a proposal that the same transaction has read, found to be ahead of its day, and marked as approved. Proposing puts nothing in force, and dates every step for the plan's day. These proofs see which functions are called, and not what their SQL does.
+### Only tested
+- Valid steps are accepted, and a successor always has an address. The proofs don't rule out a refusal or a panic.
+- Each address and anchor has one spelling, so /a and /a/ can't belong to different pages. That includes which bytes an anchor has escaped, and the anchors that an earlier build saved.
+- Each route refuses a query name that it doesn't take, and then changes nothing.
+- Steps and choices are saved, and a request loads all of the history that it needs. The proofs about links and the map see only what was loaded, so they all rely on this.
+- Each route needs its role, and only an editor approves a plan or makes, changes or erases a choice. When a choice is made, it has to be one of a link's several successors, or of a place's `choose` targets.
+- Each route goes by today's date in UTC, and a withdrawal undoes a change.
+- Each link that isn't intact is in exactly one of the reports changed-meaning, broken and unknown.
+- A plan's report examines the right links, and compares the right timelines on the right days, so it finds every harmed link. A link that goes from intact to changed, partial or broken on a day is in the report of at least one of that day's approved plans.
+- The redirect map is given the right addresses and choices, and ignores plans that aren't due. Its items are in order, none comes twice, and an anchor's is left out whenever its address's gives the same result. The file has the right lines.
+- Lists keep to their filters and limits.
 
-**Checked by Postgres on every write.** It refuses a second page at an address, an approved plan with no approver, and a change that has steps in force without being recorded or approved, or the other way round.
-
-**Only tested:**
-- That valid steps are accepted, and that a successor always has an address. The proofs don't rule out a refusal or a panic.
-- That each address and anchor is given one spelling, so that /a and /a/ can't belong to different pages. That includes which bytes an anchor has escaped, and the anchors that an earlier build saved.
-- That each route refuses a query name that it doesn't take, and then changes nothing (rule 14).
-- Saving steps and choices, and loading the part of the history that a request needs. The proofs about links and the map see only that part, so they all rely on this.
-- Roles, including that only an editor approves a plan or makes, changes or erases a choice (rule 9), and that a choice has to be one of a link's several successors, or of a place's `choose` targets, when it's made.
-- That each route goes by today's date in UTC, and that a withdrawal undoes a change.
-- Which links a report examines and lists, which steps a plan is compared with, on which days, and which day is its eve. So it's only tested that each link that isn't intact is in exactly one of changed-meaning, broken and unknown (rule 7), that a plan's report finds every harmed link, and that a link that breaks on a day is in the report of at least one of its approved plans (rule 8).
-- Which addresses and choices a redirect map is given, that it ignores plans that aren't due, its order, that nothing in it comes twice, that an anchor is left out whenever its address gives the same result, and the file's lines.
-- The filters and limits on lists.
-
-Random histories and choices are compared with a plain day-by-day model, both in memory and through the whole server. There the days go by, while plans are approved, left waiting, come due and are withdrawn. test/large_site.py races two copies of the built program, and sends them a large site and the largest requests. test/busy_day.py times a plan's report on days with 600 plans that rely on each other.
+The tests compare random histories and choices with a plain day-by-day model, both in memory and through the whole server. There the days go by, while plans are approved, left waiting, come due and are withdrawn. test/large_site.py races two copies of the built program, and sends them a large site and the largest requests. test/busy_day.py times a plan's report on days with 600 plans that rely on each other.
 
 ## The source
-| Files in src/ | |
+| Files in src/ | What they cover |
 |-|-|
 | names, steps | What writers send |
 | register, lineage, site | The timeline, and the checks that steps agree |
@@ -181,8 +204,9 @@ Random histories and choices are compared with a plain day-by-day model, both in
 | reliance | Which of a day's plans rely on another |
 | places, redirect_map | Where all of a place's links lead, and what a web server can do about it |
 | history, database | Storing the steps, and loading the part that a request needs |
-| changes, links, lookup, reports, redirects, place_choices, accounts | The routes |
-| access, routes, refusals | Who may call a route, with which query names, and how a refusal is worded |
+| changes, links, lookup, reports, plan_report, redirects, place_choices, accounts | The routes' handlers |
+| listing | Paging through the links for a report |
+| access, routes, refusals | Who may call a route, with which query names, which refusal comes first, and how it's worded |
 | effects, site_specs | What the claims mean by a step, and by a timeline that's built from steps |
 | place_specs, map_specs | What they mean by a place's links, and by a map that's right |
 | guarantees, timing | Proofs of the rules, from the steps to an answer |
